@@ -27,6 +27,8 @@ pub data Pose { swing: Angle = 0, elbow: Angle = 0, swivel: Angle = 0 }
 // Where an arm's post stands, and the heading of the middle of its swing.
 pub data Post { x: Coordinate, y: Coordinate, heading: Angle = 0 }
 
+pub fn Post.point(self) -> Point { point(@x, @y) }
+
 pub spec fn is_within_limits(arm: Arm, pose: Pose) -> Bool {
   pose.swing.abs() <= arm.swing_limit * degree
     and pose.elbow.abs() <= arm.elbow_limit * degree
@@ -62,7 +64,7 @@ pub fn Linkage.new(arm: Arm, post: Post, wanted: Pose) -> Linkage {
     swivel: stopped_at(wanted.swivel, arm.swivel_limit),
   }
 
-  shoulder = point(post.x, post.y)
+  shoulder = post.point()
   elbow = shoulder.along(post.heading + pose.swing, arm.upper)
   wrist = elbow.along(post.heading + pose.swing + pose.elbow, arm.forearm)
   plate = wrist.along(post.heading + pose.swing + pose.elbow + pose.swivel, arm.head)

@@ -34,7 +34,7 @@ pub fn solutions(arm: Arm, post: Post, place: Place) -> List<Linkage> {
 
 // The place fixes the wrist, and the law of cosines then gives the elbow. Limits are ignored here.
 fn proposed_poses(arm: Arm, post: Post, place: Place) -> List<Pose> {
-  shoulder = point(post.x, post.y)
+  shoulder = post.point()
   wrist = wanted_wrist(arm, place)
   (upper, forearm, span) = (F64(arm.upper), F64(arm.forearm), shoulder.distance(wrist))
   if span > upper + forearm + 1.0 { return [] }

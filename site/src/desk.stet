@@ -1,0 +1,75 @@
+// The desk, the wall behind it, and the positions along its edges where a clamp can go.
+import json { Json }
+import ./arm { Post }
+import ./geometry { Point, degree, point }
+
+pub type DeskWidth = Int where 600 <= it <= 3000, "Enter 600 to 3000 mm."
+pub type DeskDepth = Int where 400 <= it <= 1500, "Enter 400 to 1500 mm."
+pub type WallGap = Int where 0 <= it <= 1000, "Enter 0 to 1000 mm."
+
+pub data Desk is Json { width: DeskWidth, depth: DeskDepth, wall_gap: WallGap }
+
+// The front edge is the artist's, and takes no clamps.
+pub table Edge | label: Str   | measured_from: Str {
+  left         | "Left edge"  | "the back"
+  back         | "Back edge"  | "the left"
+  right        | "Right edge" | "the back"
+}
+
+// Clamps go on marks this many millimeters apart, so that every position can be tried.
+pub const mark_spacing = 10
+
+// A clamp's foot is round, and stands wholly on the desk with the post at its center.
+pub const foot_radius = 50
+
+pub type Offset = Int where 0 <= it <= 3000, "Enter 0 to 3000 mm."
+pub data Clamp is Json { edge: Edge, offset: Offset }
+
+pub fn Desk.length_of(self, edge: Edge) -> Int {
+  if edge == :back { @width } else { @depth }
+}
+
+pub fn Desk.takes(self, clamp: Clamp) -> Bool {
+  clamp.offset % mark_spacing == 0
+    and foot_radius <= clamp.offset <= @length_of(clamp.edge) - foot_radius
+}
+
+// The nearest mark to an offset along an edge.
+pub fn Desk.mark(self, edge: Edge, offset: Int) -> Clamp {
+  claim @takes(result) and result.edge == edge
+
+  last = (@length_of(edge) - foot_radius) / mark_spacing
+  nearest = (offset + mark_spacing / 2) / mark_spacing
+  Clamp { edge, offset: nearest.clamp(foot_radius / mark_spacing, last) * mark_spacing }
+}
+
+// Every mark, an edge at a time, in order of offset.
+pub fn Desk.marks(self) -> List<Clamp> {
+  var marks = List<Clamp>()
+  for edge in Edge.all {
+    for offset in foot_radius..=@length_of(edge) - foot_radius by mark_spacing {
+      marks.push(Clamp { edge, offset })
+    }
+  }
+
+  marks
+}
+
+pub fn Desk.nearest_mark(self, to: Point) -> Clamp {
+  (x, y) = (to.x.round().to_int_clamped(0, @width), to.y.round().to_int_clamped(0, @depth))
+  back = @mark(:back, x)
+  side = @mark(if x < @width / 2 { :left } else { :right }, y)
+  if @post(side).point().distance(to) < @post(back).point().distance(to) { side } else { back }
+}
+
+// An arm's swing is centered on the direction straight in from its edge.
+pub fn Desk.post(self, clamp: Clamp) -> Post {
+  match clamp.edge {
+    :left => Post { x: foot_radius, y: clamp.offset, heading: -90 * degree }
+    :back => Post { x: clamp.offset, y: foot_radius }
+    :right => Post { x: @width - foot_radius, y: clamp.offset, heading: 90 * degree }
+  }
+}
+
+// The artist sits at the middle of the front edge, with their eyes a little outside it.
+pub fn Desk.eyes(self) -> Point { point(@width / 2, @depth + 130) }

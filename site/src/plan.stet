@@ -1,0 +1,88 @@
+// A plan is all that the technician enters for one desk.
+import json { Json }
+import ./arm { Arm, Weight }
+import ./desk { Clamp, Desk, Edge }
+import ./reach { Place }
+
+// The solver tries both sides for every elbow, so each screen doubles its work.
+pub const max_screens = 4
+pub const max_arrangements = 6
+
+pub type Name = Text where not it.is_blank() and it.size <= 80, "Enter a short name."
+pub type PanelSize = Int where 100 <= it <= 1500, "Enter 100 to 1500 mm."
+
+pub data Panel is Json { name: Name, width: PanelSize, height: PanelSize, weight: Weight }
+
+// A screen holds its own arm and clamp, so it can't have two mounts, or none, or share one.
+pub data Screen is Json { panel: Panel, arm: Arm, clamp: Clamp }
+
+// A way of working, with a place for each of the plan's screens, in their order.
+pub data Arrangement is Json { name: Name, places: List<Place> }
+
+pub type Plan {
+  pub readonly title: Name,
+  pub readonly desk: Desk,
+  pub readonly screens: List<Screen>,
+  pub readonly arrangements: List<Arrangement>,
+}
+  claim @screens.size <= max_screens and 1 <= @arrangements.size <= max_arrangements
+  claim every arrangement in @arrangements { arrangement.places.size == @screens.size }
+  claim every screen in @screens { @desk.takes(screen.clamp) }
+
+pub Plan is Json
+
+pub fn Plan.new(title: Name, desk: Desk) -> Plan {
+  Plan { title, desk, screens: [], arrangements: [Arrangement { name: "Drawing", places: [] }] }
+}
+
+pub fn Plan.set_title(edit self, title: Name) { @title = title }
+
+// A clamp that a smaller desk leaves hanging slides back along its edge.
+pub fn Plan.set_desk(edit self, desk: Desk) {
+  @screens = @screens.map(it => Screen { ..it, clamp: desk.mark(it.clamp.edge, it.clamp.offset) })
+  @desk = desk
+}
+
+// The new screen starts in the same place in every arrangement.
+pub fn Plan.add_screen(edit self, panel: Panel, arm: Arm, place: Place) {
+  if @screens.size == max_screens { return }
+  @screens.push(Screen { panel, arm, clamp: @desk.mark(:back, place.x) })
+  for edit arrangement in @arrangements { arrangement.places.push(place) }
+}
+
+pub fn Plan.remove_screen(edit self, screen: Size) {
+  _ = @screens.remove(screen)
+  for edit arrangement in @arrangements { _ = arrangement.places.remove(screen) }
+}
+
+pub fn Plan.set_panel(edit self, screen: Size, panel: Panel) { @screens[screen].panel = panel }
+pub fn Plan.set_arm(edit self, screen: Size, arm: Arm) { @screens[screen].arm = arm }
+
+pub fn Plan.set_clamp(edit self, screen: Size, edge: Edge, offset: Int) {
+  @screens[screen].clamp = @desk.mark(edge, offset)
+}
+
+pub fn Plan.set_place(edit self, arrangement: Size, screen: Size, place: Place) {
+  @arrangements[arrangement].places[screen] = place
+}
+
+// Adds a copy of an arrangement at the end, under a name that isn't in use.
+pub fn Plan.copy_arrangement(edit self, arrangement: Size) {
+  if @arrangements.size == max_arrangements { return }
+  (name, places) = (@unused_name(), @arrangements[arrangement].places)
+  @arrangements.push(Arrangement { name, places })
+}
+
+fn Plan.unused_name(self) -> Name {
+  var number = @arrangements.size + 1
+  while @arrangements.any(it => it.name == "Arrangement {number}") { number += 1 }
+  "Arrangement {number}"
+}
+
+pub fn Plan.rename_arrangement(edit self, arrangement: Size, name: Name) {
+  @arrangements[arrangement].name = name
+}
+
+pub fn Plan.remove_arrangement(edit self, arrangement: Size) {
+  if @arrangements.size > 1 { _ = @arrangements.remove(arrangement) }
+}

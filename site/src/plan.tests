@@ -1,0 +1,39 @@
+import ./fixtures { at, plan_with }
+
+test "removing a screen takes its mount and its places with it" {
+  var plan = plan_with([at(300, 400), at(900, 400), at(1500, 400)])
+  plan.copy_arrangement(0)
+  plan.set_place(1, 2, at(1600, 200))
+  plan.remove_screen(1)
+  expect plan.screens.map(it => "{it.panel.name} {it.clamp.offset}") == ["A 300", "C 1500"]
+  expect plan.arrangements[0].places == [at(300, 400), at(1500, 400)]
+  expect plan.arrangements[1].places == [at(300, 400), at(1600, 200)]
+}
+
+test "a smaller desk moves only the clamps that it has to" {
+  var plan = plan_with([at(300, 400), at(1500, 400)])
+  plan.set_desk(Desk { ..plan.desk, width: 1000 })
+  expect plan.screens.map(it => Int(it.clamp.offset)) == [300, 950]
+}
+
+test "a copy gets a new name, and the last arrangement stays" {
+  var plan = plan_with([])
+  plan.copy_arrangement(0)
+  plan.remove_arrangement(0)
+  plan.remove_arrangement(0)
+  plan.copy_arrangement(0)
+  expect plan.arrangements.map(it => "{it.name}") == ["Arrangement 2", "Arrangement 3"]
+}
+
+test "a saved plan reads back, unless it breaks a rule" {
+  plan = plan_with([at(300, 400)])
+  saved = json.encode(plan)
+  expect json.try_decode<Plan>(saved) == plan
+  (good, bad) = each(
+    (`"offset":300`, `"offset":2500`),
+    (`"upper":300`, `"upper":0`),
+    (`"arm":`, `"leg":`),
+    (`{"x":300,"y":400,"turn":0,"tilt":0}`, ""),
+  )
+  expect json.try_decode<Plan>(saved.replace(good, bad)) is none
+}
