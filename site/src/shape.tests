@@ -1,0 +1,29 @@
+import ./geometry { point }
+
+fn line(x1: Int, y1: Int, x2: Int, y2: Int) -> Shape {
+  thick_line([point(x1, y1), point(x2, y2)], 10.0)
+}
+
+fn square(x: Int, y: Int, side: Int) -> Shape {
+  polygon([point(x, y), point(x + side, y), point(x + side, y + side), point(x, y + side)])
+}
+
+expect line(0, 50, 100, 50).contact(line(30, 0, 30, 100)) == point(30, 50)
+expect line(0, 0, 100, 0).contact(line(50, 18, 50, 100)) == point(50, 9)
+expect line(0, 0, 100, 0).contact(line(50, 21, 50, 100)) is none
+expect line(0, 0, 100, 100).contact(line(30, 0, 130, 100)) is none
+expect line(0, 40, 70, -20).rearmost() == point(70, -30)
+
+test "a solid shape touches what's wholly inside it, and a bent line doesn't" {
+  inside = line(100, 100, 150, 150)
+  expect square(0, 0, 300).contact(inside) is not none
+  expect inside.contact(square(0, 0, 300)) is not none
+  bent = thick_line([point(0, 0), point(300, 0), point(300, 300), point(0, 300)], 10.0)
+  expect bent.contact(inside) is none
+}
+
+test "two squares touch just when they meet both across and down" {
+  (x, y, side) = (each(-5..=5), each(-5..=5), each(1, 3, 8))
+  do_meet = -side <= x <= 3 and -side <= y <= 3
+  expect (square(0, 0, 3).contact(square(x, y, side)) is not none) == do_meet
+}
