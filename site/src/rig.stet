@@ -1,0 +1,57 @@
+// A rig is one screen on its arm in one pose, with the room that each part takes up.
+import ./arm { Linkage }
+import ./desk { Desk }
+import ./geometry { Point, direction }
+import ./plan { Panel, Screen }
+import ./reach { Place, Tilt, holds }
+import ./shape { Shape }
+
+pub const link_radius = 25.0
+const panel_thickness = 40.0
+
+pub data Rig { linkage: Linkage, links: Shape, footprint: Shape, self_contact: Point? }
+
+pub fn Rig.new(linkage: Linkage, panel: Panel, tilt: Tilt) -> Rig {
+  joints: List<Point> = [linkage.shoulder, linkage.elbow, linkage.wrist, linkage.plate]
+
+  // A tilted screen leans over its own arm, which can only meet it at the height of the plate.
+  without_head = shape.thick_line(joints[..3], link_radius)
+  Rig {
+    linkage,
+    links: shape.thick_line(joints, link_radius),
+    footprint: footprint(linkage, panel, tilt),
+    self_contact: without_head.contact(footprint(linkage, panel, 0)),
+  }
+}
+
+// The ways for an arm to hold its screen in a place, or else the one that comes closest.
+pub fn choices(desk: Desk, screen: Screen, place: Place) -> List<Rig> {
+  claim not result.is_empty()
+  claim every rig in result { is_mount_of(rig.linkage, desk, screen) }
+
+  post = desk.post(screen.clamp)
+  var linkages = reach.solutions(screen.arm, post, place)
+  if linkages.is_empty() { linkages.push(reach.closest(screen.arm, post, place)) }
+  linkages.map(linkage => Rig(linkage, screen.panel, place.tilt))
+}
+
+pub spec fn is_mount_of(linkage: Linkage, desk: Desk, screen: Screen) -> Bool {
+  linkage.arm == screen.arm and linkage.post == desk.post(screen.clamp)
+}
+
+// How far a screen extends behind its plate and in front of it. It tilts about its middle, so one
+// that lies back covers more of the plan.
+pub fn extent(panel: Panel, tilt: F64) -> (F64, F64) {
+  overhang = F64(panel.height) / 2.0 * tilt.to_radians().sin()
+  (overhang, overhang + panel_thickness * tilt.to_radians().cos())
+}
+
+// Half a millimeter comes off each side, so that two screens can be set edge to edge.
+fn footprint(linkage: Linkage, panel: Panel, tilt: Tilt) -> Shape {
+  (behind, ahead) = extent(panel, F64(tilt))
+  forward = direction(linkage.facing())
+  right = Point { x: forward.y, y: -forward.x } * (F64(panel.width) / 2.0 - 0.5)
+  back = linkage.plate - forward * (behind - 0.5)
+  front = linkage.plate + forward * (ahead - 0.5)
+  shape.polygon([back - right, back + right, front + right, front - right])
+}

@@ -1,0 +1,91 @@
+import ./clash { Parts }
+import ./fixtures { at, plan_with, test_arm }
+import ./arm { Arm }
+import ./geometry { point }
+import ./plan { Panel }
+import ./reach { Place }
+
+fn clashing(plan: Plan) -> List<Parts> { solve(plan, 0).clashes.map(it => it.parts) }
+
+expect clashing(plan_with([])).is_empty()
+
+// With the wrist 360 mm from the post, the elbow is 240 mm to one side of the midpoint.
+test "an elbow swings forward to miss the wall, from either side" {
+  var plan = plan_with([at(1000, 150)], wall_gap: 100)
+  (offset, elbow_x) = each((640, 820), (1360, 1180))
+  plan.set_clamp(0, :back, offset)
+  plan.set_arm(0, Arm { ..test_arm, swivel_limit: 180, head: 250 })
+  plan.set_place(0, 0, at(1000, 300))
+  plan.set_panel(0, Panel { ..plan.screens[0].panel, width: 200 })
+  expect clashing(plan).is_empty()
+  expect solve(plan, 0).rigs[0].linkage.elbow.distance(point(elbow_x, 290)) < 0.1
+}
+
+test "an elbow that can only bend backward needs 215 mm behind the desk" {
+  (wall_gap, hits) = each((214, true), (216, false))
+  var plan = plan_with([at(1000, 150)], wall_gap)
+  plan.set_clamp(0, :back, 640)
+  expect clashing(plan) == if hits { [:arm_and_wall(0)] } else { [] }
+}
+
+test "neighboring elbows bend away from each other" {
+  var plan = plan_with([at(800, 510), at(1200, 510)])
+  elbows = solve(plan, 0).rigs.map(it => it.linkage.elbow.x.round())
+  expect elbows != [1040.0, 960.0]
+  expect clashing(plan).is_empty()
+  plan.set_place(0, 1, at(1198, 510))
+  expect clashing(plan) == [:screens(0, 1)]
+}
+
+test "arms that have to cross are caught" {
+  var plan = plan_with([at(750, 500), at(1250, 500)])
+  plan.set_clamp(0, :back, 1100)
+  plan.set_clamp(1, :back, 900)
+  expect clashing(plan) == [:arms(0, 1)]
+}
+
+test "two clamps need 100 mm" {
+  var plan = plan_with([at(750, 500), at(1250, 500)])
+  plan.set_clamp(0, :back, 950)
+  plan.set_clamp(1, :back, 1050)
+  expect clashing(plan).is_empty()
+  plan.set_clamp(1, :back, 1040)
+  expect clashing(plan) == [:clamps(0, 1)]
+}
+
+test "an arm can't pass through another screen" {
+  expect clashing(plan_with([at(800, 750), at(990, 600)])) == [:arm_and_screen(0, 1)]
+  expect clashing(plan_with([at(990, 600), at(800, 750)])) == [:arm_and_screen(1, 0)]
+}
+
+test "an arm can't pass through its own screen" {
+  var plan = plan_with([at(200, 300)])
+  plan.set_arm(0, Arm { ..test_arm, swivel_limit: 180 })
+  plan.set_clamp(0, :left, 750)
+  expect clashing(plan) == [:arm_and_screen(0, 0)]
+}
+
+test "a screen that's turned or tilted can reach the wall" {
+  place = each(Place { x: 1000, y: 190, turn: 90 }, Place { x: 1000, y: 140, tilt: 90 })
+  expect clashing(plan_with([place], wall_gap: 0)).has(:screen_and_wall(0))
+  expect not clashing(plan_with([place], wall_gap: 10)).has(:screen_and_wall(0))
+}
+
+type Across = Int where 600 <= it <= 1400
+type Forward = Int where 100 <= it <= 700
+
+test "no combination has fewer clashes than the one that's picked" (spots: [(Across, Forward); 3]) {
+  plan = plan_with(spots.map(((x, y)) => at(x, y)), wall_gap: 50)
+  choices = all_choices(plan, 0)
+  var counts = List<Int>()
+  for a in choices[0] {
+    for b in choices[1] {
+      for c in choices[2] {
+        pairs = clash.between(0, a, 1, b) + clash.between(0, a, 2, c) + clash.between(1, b, 2, c)
+        counts.push(pairs.size + [a, b, c].sum(it => clash.alone(plan.desk, 0, it).size))
+      }
+    }
+  }
+
+  expect clashing(plan).size == counts.min()
+}
