@@ -17,11 +17,17 @@ pub fn holds(linkage: Linkage, place: Place) -> Bool {
   linkage.plate.distance(place.point()) <= 1.0 and linkage.facing() == place.turn * degree
 }
 
+pub spec fn can_reach(arm: Arm, post: Post, place: Place) -> Bool {
+  any pose: Pose { holds(Linkage(arm, post, pose), place) }
+}
+
 // The poses that hold the screen in its place. There's at most one with the elbow bent each way.
 pub fn solutions(arm: Arm, post: Post, place: Place) -> List<Linkage> {
   claim every found in result {
     found.arm == arm and found.post == post and holds(found, place)
   }
+
+  claim result.is_empty() or can_reach(arm, post, place)
 
   var found = List<Linkage>()
   for pose in proposed_poses(arm, post, place) {

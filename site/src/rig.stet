@@ -9,15 +9,22 @@ import ./shape { Shape }
 pub const link_radius = 25.0
 const panel_thickness = 40.0
 
-pub data Rig { linkage: Linkage, links: Shape, footprint: Shape, self_contact: Point? }
+pub data Rig {
+  linkage: Linkage,
+  is_in_place: Bool,
+  links: Shape,
+  footprint: Shape,
+  self_contact: Point?,
+}
 
-pub fn Rig.new(linkage: Linkage, panel: Panel, tilt: Tilt) -> Rig {
+pub fn Rig.new(linkage: Linkage, panel: Panel, tilt: Tilt, is_in_place: Bool = true) -> Rig {
   joints: List<Point> = [linkage.shoulder, linkage.elbow, linkage.wrist, linkage.plate]
 
   // A tilted screen leans over its own arm, which can only meet it at the height of the plate.
   without_head = shape.thick_line(joints[..3], link_radius)
   Rig {
     linkage,
+    is_in_place,
     links: shape.thick_line(joints, link_radius),
     footprint: footprint(linkage, panel, tilt),
     self_contact: without_head.contact(footprint(linkage, panel, 0)),
@@ -28,11 +35,16 @@ pub fn Rig.new(linkage: Linkage, panel: Panel, tilt: Tilt) -> Rig {
 pub fn choices(desk: Desk, screen: Screen, place: Place) -> List<Rig> {
   claim not result.is_empty()
   claim every rig in result { is_mount_of(rig.linkage, desk, screen) }
+  claim every rig in result {
+    if rig.is_in_place { holds(rig.linkage, place) }
+  }
 
   post = desk.post(screen.clamp)
-  var linkages = reach.solutions(screen.arm, post, place)
-  if linkages.is_empty() { linkages.push(reach.closest(screen.arm, post, place)) }
-  linkages.map(linkage => Rig(linkage, screen.panel, place.tilt))
+  linkages = reach.solutions(screen.arm, post, place)
+  if not linkages.is_empty() { return linkages.map(it => Rig(it, screen.panel, place.tilt)) }
+
+  // Even a miss by a hair counts, so that a scene and a survey agree on what's in reach.
+  [Rig(reach.closest(screen.arm, post, place), screen.panel, place.tilt, is_in_place: false)]
 }
 
 pub spec fn is_mount_of(linkage: Linkage, desk: Desk, screen: Screen) -> Bool {

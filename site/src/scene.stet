@@ -43,7 +43,7 @@ pub fn untangle(desk: Desk, choices: [List<Rig>]) -> Combination {
   best else panic("every screen has a choice")
 }
 
-fn complete(desk: Desk, choices: [List<Rig>], take so_far: Combination, edit best: Combination?) {
+fn complete(desk: Desk, choices: [List<Rig>], so_far: Combination, edit best: Combination?) {
   if best is some(found) and found.clashes.size <= so_far.clashes.size { return }
   screen = so_far.picks.size
   if screen == choices.size {

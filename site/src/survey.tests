@@ -1,0 +1,66 @@
+import ./arm { Arm }
+import ./fixtures { at, plan_with, test_arm }
+
+fn works(found: [Stretch]) -> List<Text> {
+  found.filter(it => it.verdict == :works).map(it => "{it.edge.name} {it.from}-{it.to}")
+}
+
+// The links span 600 mm. So a wrist that's 360 mm ahead of the posts can be reached from 480 mm to
+// either side, and one that's 480 mm ahead from 360 mm.
+test "a clamp is recommended only where it serves every arrangement" {
+  var plan = plan_with([at(800, 510)])
+  plan.copy_arrangement(0)
+  plan.set_place(1, 0, at(1200, 630))
+  survey = Survey(plan, 0)
+  expect survey.by_arrangement.map(it => works(it)) == [["back 320-1280"], ["back 840-1560"]]
+  expect works(survey.recommended()) == ["back 840-1280"]
+
+  plan.set_place(1, 0, at(1650, 630))
+  expect Survey(plan, 0).recommended().is_empty()
+}
+
+test "a stretch ends at a corner, and the side edge has its own" {
+  found = Survey(plan_with([at(300, 510)]), 0).recommended()
+  expect found.map(it => (it.edge, it.from)) == [(:left, 50), (:back, 50)]
+}
+
+test "the marks near another clamp are blocked" {
+  survey = Survey(plan_with([at(800, 510), at(1220, 750)]), 0)
+  beside = survey.overall.first_where(it => it.has(Clamp { edge: :back, offset: 1130 }))
+  expect beside == Stretch { edge: :back, from: 1130, to: 1280, verdict: :blocked }
+}
+
+test "a place that a swing limit puts barely out of reach is out of reach in the scene too" {
+  var plan = plan_with([at(300, 150), at(300, 150)], wall_gap: 60)
+  plan.set_arm(0, Arm { ..test_arm, swing_limit: 97 })
+  check_verdicts(plan)
+}
+
+type Across = Int where 300 <= it <= 1200
+type Forward = Int where 150 <= it <= 700
+type Limit = Int where 60 <= it <= 180
+
+test "each verdict is what comes of really moving the clamp there" (
+  spots: [(Across, Forward); 3],
+  swing_limit: Limit,
+) {
+  var plan = plan_with(spots[..2].map(((x, y)) => at(x, y)), wall_gap: 60)
+  plan.set_arm(0, Arm { ..test_arm, swing_limit })
+  plan.copy_arrangement(0)
+  plan.set_place(1, 0, at(spots[2].0, spots[2].1))
+  check_verdicts(plan)
+}
+
+fn check_verdicts(take plan: Plan) {
+  for stretch in Survey(plan, 0).overall {
+    for offset in [stretch.from, (stretch.from + stretch.to) / 2, stretch.to] {
+      plan.set_clamp(0, stretch.edge, offset)
+      scenes = scene.solve_all(plan)
+      reaches = scenes.all(it => it.rigs[0].is_in_place)
+
+      is_clear = scenes.all(it => not it.clashes.any(clash => clash.involves_mount(0)))
+      expect (stretch.verdict != :out_of_reach) == reaches
+      expect (stretch.verdict == :works) == (reaches and is_clear)
+    }
+  }
+}
