@@ -57,6 +57,6 @@ fn complete(desk: Desk, choices: [List<Rig>], so_far: Combination, edit best: Co
       clashes.append(clash.between(earlier, choices[earlier][its_pick], screen, choice))
     }
 
-    complete(desk, choices, Combination { picks: so_far.picks + [pick], clashes }, edit best)
+    complete(desk, choices, Combination { picks: (copy so_far.picks) + [pick], clashes }, edit best)
   }
 }

@@ -1,0 +1,85 @@
+// Everything that's wrong with a plan, and the words for it.
+import ./arm { Linkage }
+import ./clash { Parts }
+import ./plan { Plan }
+import ./reach
+import ./scene { Scene }
+
+pub type Problem =
+  | overloaded(screen: Size)
+  | out_of_reach(arrangement: Size, screen: Size)
+  | clash(arrangement: Size, parts: Parts)
+
+// `scenes` has the solved scene for each of the plan's arrangements.
+pub fn find(plan: Plan, scenes: [Scene]) -> List<Problem> {
+  // An overloaded arm is always flagged, whatever else is wrong, and no other arm is.
+  claim every index in 0..plan.screens.size {
+    screen = plan.screens[index]
+    result.has(:overloaded(index)) == (screen.panel.weight > screen.arm.weight_limit)
+  }
+
+  var found = List<Problem>()
+  for index, screen in plan.screens {
+    if screen.panel.weight > screen.arm.weight_limit { found.push(:overloaded(index)) }
+  }
+
+  found + in_scenes(scenes)
+}
+
+fn in_scenes(scenes: [Scene]) -> List<Problem> {
+  claim every problem in result { problem is not :overloaded(_) }
+
+  var found = List<Problem>()
+  for arrangement, scene in scenes {
+    for screen, rig in scene.rigs {
+      if not rig.is_in_place { found.push(:out_of_reach(arrangement, screen)) }
+    }
+
+    for clash in scene.clashes { found.push(:clash(arrangement, clash.parts)) }
+  }
+
+  found
+}
+
+// This is none for a problem that every arrangement has.
+pub fn Problem.arrangement(self) -> Size? {
+  match self {
+    :overloaded(_) => none
+    :out_of_reach(arrangement, _) | :clash(arrangement, _) => arrangement
+  }
+}
+
+pub fn Problem.describe(self, plan: Plan, scenes: [Scene]) -> Text {
+  match self {
+    :overloaded(screen) => {
+      (panel, limit) = (plan.screens[screen].panel, plan.screens[screen].arm.weight_limit)
+      "{panel.name} weighs {panel.weight} kg, which overloads its {limit} kg arm."
+    }
+    :out_of_reach(arrangement, screen) => {
+      linkage = scenes[arrangement].rigs[screen].linkage
+      miss = describe_miss(linkage, plan.arrangements[arrangement].places[screen])
+      "{name(plan, screen)} is out of its arm’s reach, by {miss}."
+    }
+    :clash(_, parts) => describe_clash(plan, parts)
+  }
+}
+
+fn describe_miss(linkage: Linkage, place: reach.Place) -> Text {
+  distance = max(linkage.plate.distance(place.point()), 1.0).to_fixed(0)
+  degrees = reach.degrees_out(linkage, place)
+  if degrees < 0.5 { "{distance} mm" } else { "{distance} mm and {degrees.to_fixed(0)}°" }
+}
+
+fn describe_clash(plan: Plan, parts: Parts) -> Text {
+  match parts {
+    :arm_and_wall(one) => "{name(plan, one)}’s arm hits the wall."
+    :arms(one, other) => "{name(plan, one)}’s arm hits {name(plan, other)}’s arm."
+    :arm_and_screen(one, other) if one == other => "{name(plan, one)}’s arm hits its own screen."
+    :arm_and_screen(one, other) => "{name(plan, one)}’s arm hits {name(plan, other)}."
+    :clamps(one, other) => "{name(plan, one)}’s clamp overlaps {name(plan, other)}’s clamp."
+    :screen_and_wall(one) => "{name(plan, one)} hits the wall."
+    :screens(one, other) => "{name(plan, one)} hits {name(plan, other)}."
+  }
+}
+
+fn name(plan: Plan, screen: Size) -> Str { plan.screens[screen].panel.name }
