@@ -1,0 +1,31 @@
+// Helpers for page tests, which read the drawing back in millimeters.
+import test_tabs { BrowserTab, css }
+import ./geometry { Point, point }
+
+pub fn number(tab: BrowserTab, selector: Str, attribute: Str) -> F64 {
+  tab.attribute(css(selector), attribute)?.to_float() else panic("{selector} has no {attribute}")
+}
+
+// The ends of one of an arm's three links, counted from the post.
+pub fn drawn_link(tab: BrowserTab, screen: Int, link: Int) -> (Point, Point) {
+  line = "#stage .tone-{screen} .links line:nth-of-type({2 * link + 1})"
+  from = Point { x: number(tab, line, "x1"), y: number(tab, line, "y1") }
+  (from, Point { x: number(tab, line, "x2"), y: number(tab, line, "y2") })
+}
+
+pub fn drawn_lengths(tab: BrowserTab, screen: Int) -> List<F64> {
+  links = [0, 1, 2].map(link => drawn_link(tab, screen, link))
+  links.map(((from, to)) => from.distance(to).round_to(3))
+}
+
+pub fn drawn_post(tab: BrowserTab, screen: Int) -> Point { drawn_link(tab, screen, 0).0 }
+
+// This is rounded to the millimeter.
+pub fn drawn_plate(tab: BrowserTab, screen: Int) -> Point {
+  end = drawn_link(tab, screen, 2).1
+  Point { x: end.x.round(), y: end.y.round() }
+}
+
+pub fn findings(tab: BrowserTab) -> List<Text> { tab.texts(css("main .findings li")) }
+
+pub fn arrangement_tab(name: Str) -> Text { css(".arrangements [role=tab]", showing: name) }

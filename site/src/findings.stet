@@ -1,0 +1,39 @@
+// The list of the plan's problems.
+import icons { Icon }
+import ./editor
+import ./problems { Problem }
+
+pub view Findings() {
+  count = editor.found_problems.size
+
+  <section class="findings" aria-label="Problems">
+    <h2 role="status">
+      if count > 0 {
+        <span class="danger"><Icon name={icons.triangle_alert}/>{count.with_noun("problem")}</span>
+      } else {
+        <span class="success"><Icon name={icons.circle_check}/>"No problems"</span>
+      }
+    </h2>
+    if count > 0 {
+      <ul>
+        for index, problem in editor.found_problems key index { <Finding problem={problem}/> }
+      </ul>
+    } else if not editor.plan.screens.is_empty() {
+      <p class="muted">
+        "In every arrangement, each arm carries its screen, reaches it, and clears the wall and its neighbors."
+      </p>
+    }
+  </section>
+}
+
+view Finding(problem: Problem) {
+  <li>
+    if problem.arrangement() is some(index) {
+      <button class="link" on.click={editor.show_arrangement(index)}>
+        "{editor.plan.arrangements[index].name}:"
+      </button>
+      " "
+    }
+    {problem.describe(editor.plan, editor.scenes)}
+  </li>
+}

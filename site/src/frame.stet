@@ -1,0 +1,32 @@
+// The part of the room that a drawing shows.
+import ./plan { Plan }
+
+pub data Frame { left: Int, top: Int, right: Int, bottom: Int }
+
+pub const wall_thickness = 70
+
+// A screen's plate is always at least this far inside the frame, where it can be picked up.
+const plate_margin = 60
+
+// It holds the desk, the wall, the artist and every arrangement's places.
+pub fn Frame.new(plan: Plan) -> Frame {
+  desk = plan.desk
+  var frame = Frame {
+    left: -200,
+    top: min(-desk.wall_gap - wall_thickness, -150),
+    right: desk.width + 200,
+    bottom: desk.depth + 250,
+  }
+
+  for place in plan.arrangements.flat_map(it => it.places) {
+    frame.left = min(frame.left, place.x - plate_margin)
+    frame.top = min(frame.top, place.y - plate_margin)
+    frame.right = max(frame.right, place.x + plate_margin)
+    frame.bottom = max(frame.bottom, place.y + plate_margin)
+  }
+
+  frame
+}
+
+pub fn Frame.width(self) -> Int { @right - @left }
+pub fn Frame.height(self) -> Int { @bottom - @top }

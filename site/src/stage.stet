@@ -1,0 +1,53 @@
+// The large drawing of the arrangement that's being worked on.
+import ./desk { Desk }
+import ./editor
+import ./figures
+import ./frame { wall_thickness }
+import ./geometry { Point }
+
+pub view Stage() {
+  (plan, frame) = (editor.plan, editor.view_frame)
+  scene = editor.scenes[editor.arrangement]
+
+  <svg
+    id="stage"
+    viewBox="{frame.left} {frame.top} {frame.width()} {frame.height()}"
+    font-size={max(frame.width() / 72, frame.height() / 44)}
+    role="group"
+    aria-label="The desk from above"
+  >
+    <figures.Room desk={plan.desk} frame={frame}/>
+    <Captions desk={plan.desk}/>
+    for index, rig in scene.rigs key index {
+      tilt = plan.arrangements[editor.arrangement].places[index].tilt
+      <g class="tone-{index}">
+        <figures.Foot linkage={rig.linkage}/>
+        <figures.Links linkage={rig.linkage}/>
+        <figures.Display
+          panel={plan.screens[index].panel}
+          at={rig.linkage.plate}
+          facing={rig.linkage.facing()}
+          tilt={F64(tilt)}
+        />
+      </g>
+    }
+    for index, clash in scene.clashes key index { <ClashMark at={clash.at}/> }
+  </svg>
+}
+
+view Captions(desk: Desk) {
+  <g class="captions">
+    for x in 100..desk.width by 100 { <line x1={x} x2={x} y2={desk.depth}/> }
+    for y in 100..desk.depth by 100 { <line y1={y} y2={y} x2={desk.width}/> }
+    <text y={desk.depth + 50}>"{desk.width} × {desk.depth} mm, in 100 mm squares"</text>
+    <text x="-180" y={-desk.wall_gap - wall_thickness / 2}>"Wall"</text>
+  </g>
+}
+
+view ClashMark(at: Point) {
+  <g class="clash" transform="translate({at.x.round()} {at.y.round()})">
+    <circle class="glow" r="56"/>
+    <circle r="28"/>
+    <path d="M-10 -10 L10 10 M10 -10 L-10 10"/>
+  </g>
+}
