@@ -2,11 +2,12 @@
 import icons { Icon }
 import widgets/tabs
 import ./arrangements { ArrangementTabs }
+import ./editor
 import ./findings { Findings }
 import ./stage { Stage }
 
 view Page() {
-  <div class="app">
+  <div class="app" on.keydown.escape={editor.discard_draft()}>
     <header>
       <h1><Icon name={icons.monitor_cog}/>"Elbow Room"</h1>
     </header>

@@ -29,3 +29,16 @@ pub fn drawn_plate(tab: BrowserTab, screen: Int) -> Point {
 pub fn findings(tab: BrowserTab) -> List<Text> { tab.texts(css("main .findings li")) }
 
 pub fn arrangement_tab(name: Str) -> Text { css(".arrangements [role=tab]", showing: name) }
+
+pub fn move_to(tab: BrowserTab, x: Int, y: Int) { tab.point_at(css("#stage"), F64(x), F64(y)) }
+
+pub fn grab(tab: BrowserTab, x: Int, y: Int) {
+  move_to(tab, x, y)
+  tab.pointer_down()
+}
+
+pub fn drag(tab: BrowserTab, from: (Int, Int), to: (Int, Int)) {
+  grab(tab, from.0, from.1)
+  move_to(tab, to.0, to.1)
+  tab.pointer_up()
+}

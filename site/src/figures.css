@@ -7,5 +7,6 @@
 .link-edge { stroke: var(--tone); }
 .link-face { stroke: color-mix(in oklab, var(--tone) 38%, var(--paper)); }
 .joint { fill: var(--paper); stroke: var(--tone); stroke-width: 6; }
+.display { opacity: 0.86; }
 .case { fill: light-dark(#232833, #0b0d12); stroke: var(--outline, var(--tone)); stroke-width: 5; }
 .glass { fill: color-mix(in oklab, var(--tone) 62%, light-dark(white, #333)); }

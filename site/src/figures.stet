@@ -18,7 +18,7 @@ pub view Miniature(plan: Plan, arrangement: Size, scene: Scene) {
   >
     <Room desk={plan.desk} frame={frame}/>
     for index, rig in scene.rigs key index {
-      tilt = plan.arrangements[arrangement].places[index].tilt
+      tilt = plan.place(arrangement, index).tilt
       <g class="tone-{index}">
         <Foot linkage={rig.linkage}/>
         <Links linkage={rig.linkage}/>
@@ -38,9 +38,9 @@ pub view Room(desk: Desk, frame: Frame) {
 
   <rect
     class="wall"
-    x={frame.left}
+    x={frame.left - frame.width()}
     y={-desk.wall_gap - wall_thickness}
-    width={frame.width()}
+    width={3 * frame.width()}
     height={wall_thickness}
   />
   <rect class="desk" width={desk.width} height={desk.depth} rx="10"/>

@@ -1,4 +1,5 @@
 // The part of the room that a drawing shows.
+import ./geometry { Point }
 import ./plan { Plan }
 
 pub data Frame { left: Int, top: Int, right: Int, bottom: Int }
@@ -30,3 +31,18 @@ pub fn Frame.new(plan: Plan) -> Frame {
 
 pub fn Frame.width(self) -> Int { @right - @left }
 pub fn Frame.height(self) -> Int { @bottom - @top }
+
+// The nearest point at which a plate fits in the frame, so that a drag never makes it grow.
+pub fn Frame.confine(self, plate: Point) -> (Int, Int) {
+  (
+    plate.x.round().to_int_clamped(@left + plate_margin, @right - plate_margin),
+    plate.y.round().to_int_clamped(@top + plate_margin, @bottom - plate_margin),
+  )
+}
+
+// The point that's drawn at a pixel of a box, which shows the whole frame in its middle.
+pub fn Frame.point_at(self, pixel: Point, box: Point) -> Point {
+  scale = max(F64(@width()) / box.x, F64(@height()) / box.y)
+  middle = Point { x: F64(@left + @right), y: F64(@top + @bottom) } / 2.0
+  middle + (pixel - box / 2.0) * scale
+}

@@ -35,6 +35,10 @@ pub fn Plan.new(title: Name, desk: Desk) -> Plan {
   Plan { title, desk, screens: [], arrangements: [Arrangement { name: "Drawing", places: [] }] }
 }
 
+pub fn Plan.place(self, arrangement: Size, screen: Size) -> Place {
+  @arrangements[arrangement].places[screen]
+}
+
 pub fn Plan.set_title(edit self, title: Name) { @title = title }
 
 // A clamp that a smaller desk leaves hanging slides back along its edge.

@@ -33,7 +33,7 @@ test "a saved plan reads back, unless it breaks a rule" {
     (`"offset":300`, `"offset":2500`),
     (`"upper":300`, `"upper":0`),
     (`"arm":`, `"leg":`),
-    (`{"x":300,"y":400,"turn":0,"tilt":0}`, ""),
+    (`{"x":300,"y":400,"turn":0,"tilt":0,"bend":"clockwise"}`, ""),
   )
   expect json.try_decode<Plan>(saved.replace(good, bad)) is none
 }

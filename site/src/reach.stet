@@ -6,11 +6,28 @@ import ./geometry { Angle, Point, degree, from_radians, half_turn, point, to_deg
 pub type Turn = Int where -90 <= it <= 90, "Enter -90 to 90 degrees."
 pub type Tilt = Int where 0 <= it <= 90, "Enter 0 to 90 degrees."
 
+// Most places can be reached with the elbow bent either way.
+pub type Bend = clockwise | counterclockwise
+
+pub fn bend_of(linkage: Linkage) -> Bend {
+  if linkage.pose.elbow < 0 { :counterclockwise } else { :clockwise }
+}
+
 // Where a screen's plate is wanted. The screen is turned clockwise from facing the desk's front,
-// and tilted back from upright.
-pub data Place is Json { x: Coordinate, y: Coordinate, turn: Turn = 0, tilt: Tilt = 0 }
+// and tilted back from upright. `bend` is the way that the elbow goes if it's free to.
+pub data Place is Json {
+  x: Coordinate,
+  y: Coordinate,
+  turn: Turn = 0,
+  tilt: Tilt = 0,
+  bend: Bend = :clockwise,
+}
 
 pub fn Place.point(self) -> Point { point(@x, @y) }
+
+pub fn Place.turned_toward(self, target: Point) -> Place {
+  Place { ..self, turn: to_degrees(@point().heading_to(target)).round().to_int_clamped(-90, 90) }
+}
 
 // Whether the arm's plate is within a millimeter of the place, and faces just the way it asks.
 pub fn holds(linkage: Linkage, place: Place) -> Bool {
@@ -21,7 +38,8 @@ pub spec fn can_reach(arm: Arm, post: Post, place: Place) -> Bool {
   any pose: Pose { holds(Linkage(arm, post, pose), place) }
 }
 
-// The poses that hold the screen in its place. There's at most one with the elbow bent each way.
+// The poses that hold the screen in its place. There's at most one with the elbow bent each way,
+// and the place's own bend comes first.
 pub fn solutions(arm: Arm, post: Post, place: Place) -> List<Linkage> {
   claim every found in result {
     found.arm == arm and found.post == post and holds(found, place)
@@ -46,7 +64,8 @@ fn proposed_poses(arm: Arm, post: Post, place: Place) -> List<Pose> {
   if span > upper + forearm + 1.0 { return [] }
 
   cosine = (span * span - upper * upper - forearm * forearm) / (2.0 * upper * forearm)
-  bend = cosine.clamp(-1.0, 1.0).acos()
+  side = if place.bend == :clockwise { 1.0 } else { -1.0 }
+  bend = side * cosine.clamp(-1.0, 1.0).acos()
   elbow = from_radians(bend)
   toward_wrist = shoulder.heading_to(wrist) - post.heading
   lean = from_radians((forearm * bend.sin()).atan2(upper + forearm * bend.cos()))

@@ -10,6 +10,8 @@ test "links of 300 and 400 mm span 500 mm with the elbow square, to either side"
   ]
 }
 
+expect poses(plain_arm, Place { x: 0, y: 580, bend: :counterclockwise })[0].elbow == -9000
+
 test "an arm reaches as far as its three links, and no farther" {
   expect poses(plain_arm, Place { x: 0, y: 780 }).has(Pose {})
   expect poses(plain_arm, Place { x: 0, y: 782 }).is_empty()
@@ -31,12 +33,12 @@ test "an arm straightens toward a place that's too far" {
 }
 
 type Swing = Int where -170 <= it <= 170
-type Bend = Int where 20 <= it <= 150
+type ElbowAngle = Int where 20 <= it <= 150
 type Swivel = Int where -85 <= it <= 85
 
 test "the solver finds a pose again from where it put the screen" (
   swing: Swing,
-  bend: Bend,
+  bend: ElbowAngle,
   swivel: Swivel,
   is_mirrored: Bool,
 ) {

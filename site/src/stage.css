@@ -5,6 +5,7 @@
   min-height: 0;
   background: var(--paper);
   user-select: none;
+  touch-action: none;
 }
 
 text { dominant-baseline: central; }

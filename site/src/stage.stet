@@ -1,9 +1,11 @@
 // The large drawing of the arrangement that's being worked on.
 import ./desk { Desk }
+import ./dragging
 import ./editor
 import ./figures
 import ./frame { wall_thickness }
 import ./geometry { Point }
+import ./pieces
 
 pub view Stage() {
   (plan, frame) = (editor.plan, editor.view_frame)
@@ -15,22 +17,20 @@ pub view Stage() {
     font-size={max(frame.width() / 72, frame.height() / 44)}
     role="group"
     aria-label="The desk from above"
+    on.pointermove={dragging.follow(event)}
+    on.pointerdown={dragging.anchor(event)}
+    on.pointerup={dragging.drop(event)}
+    on.pointercancel={dragging.cancel(event)}
   >
     <figures.Room desk={plan.desk} frame={frame}/>
     <Captions desk={plan.desk}/>
+    for index, rig in scene.rigs key index { <pieces.Mount screen={index} linkage={rig.linkage}/> }
     for index, rig in scene.rigs key index {
-      tilt = plan.arrangements[editor.arrangement].places[index].tilt
-      <g class="tone-{index}">
-        <figures.Foot linkage={rig.linkage}/>
-        <figures.Links linkage={rig.linkage}/>
-        <figures.Display
-          panel={plan.screens[index].panel}
-          at={rig.linkage.plate}
-          facing={rig.linkage.facing()}
-          tilt={F64(tilt)}
-        />
-      </g>
+      tilt = F64(plan.place(editor.arrangement, index).tilt)
+      if not rig.is_in_place { <pieces.Ghost screen={index} plate={rig.linkage.plate}/> }
+      <pieces.Monitor screen={index} linkage={rig.linkage} tilt={tilt}/>
     }
+    if editor.selected is some(screen) { <pieces.TurnHandle screen={screen}/> }
     for index, clash in scene.clashes key index { <ClashMark at={clash.at}/> }
   </svg>
 }

@@ -1,0 +1,21 @@
+.piece { cursor: grab; outline: none; }
+.piece:active { cursor: grabbing; }
+.piece:hover { filter: drop-shadow(0 0 8px var(--tone)); }
+.piece:focus-visible { filter: drop-shadow(0 0 6px var(--tone)) drop-shadow(0 0 16px var(--tone)); }
+.inert { pointer-events: none; }
+.margin { fill: transparent; }
+
+text { fill: var(--foreground); font-weight: 600; text-anchor: middle; dominant-baseline: central; }
+text.on-glass { fill: #0b0d12; }
+.overloaded { --outline: #e0262f; }
+.overloaded text { fill: var(--destructive); stroke: var(--paper); stroke-width: 9; stroke-linejoin: round; paint-order: stroke; }
+
+.wanted { fill: #e0262f18; stroke: #e0262f; stroke-width: 5; stroke-dasharray: 16 12; }
+
+.knob { fill: var(--paper); }
+.knob, .turn-handle path { stroke: var(--tone); stroke-width: 4.5; stroke-linecap: round; }
+.turn-handle path { fill: none; }
+
+@media (width < 600px) {
+  text { font-size: 1.7em; }
+}
