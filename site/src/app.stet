@@ -2,6 +2,7 @@
 import icons { Icon }
 import widgets/tabs
 import ./arrangements { ArrangementTabs }
+import ./coverage { Coverage }
 import ./editor
 import ./findings { Findings }
 import ./stage { Stage }
@@ -14,7 +15,10 @@ view Page() {
     <main>
       <ArrangementTabs/>
       <tabs.Panel id="arrangements" class="drawing"><Stage/></tabs.Panel>
-      <div class="reports"><Findings/></div>
+      <div class="reports">
+        <Findings/>
+        if editor.selected is some(screen) { <Coverage screen={screen}/> }
+      </div>
     </main>
   </div>
 }

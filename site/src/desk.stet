@@ -71,5 +71,14 @@ pub fn Desk.post(self, clamp: Clamp) -> Post {
   }
 }
 
+// How far round the three edges an offset is, from the desk's front left corner.
+pub fn Desk.unrolled(self, edge: Edge, offset: Int) -> Int {
+  match edge {
+    :left => @depth - offset
+    :back => @depth + offset
+    :right => @depth + @width + offset
+  }
+}
+
 // The artist sits at the middle of the front edge, with their eyes a little outside it.
 pub fn Desk.eyes(self) -> Point { point(@width / 2, @depth + 130) }

@@ -5,6 +5,7 @@ import ./plan { Plan }
 import ./problems
 import ./reach { Place, bend_of }
 import ./scene
+import ./survey { Survey }
 
 var saved = catalog.example_plan()
 
@@ -23,6 +24,7 @@ pub live selected = Size.of(min(@chosen_screen, Int(@plan.screens.size) - 1))
 pub live view_frame = Frame(@saved)
 pub live scenes = scene.solve_all(@plan)
 pub live found_problems = problems.find(@plan, @scenes)
+pub live surveys = List.filled_by(@plan.screens.size, screen => Survey(@plan, screen))
 
 pub fn show_arrangement(index: Size) {
   @draft = none

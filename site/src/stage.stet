@@ -6,6 +6,7 @@ import ./figures
 import ./frame { wall_thickness }
 import ./geometry { Point }
 import ./pieces
+import ./survey { Stretch }
 
 pub view Stage() {
   (plan, frame) = (editor.plan, editor.view_frame)
@@ -24,6 +25,15 @@ pub view Stage() {
   >
     <figures.Room desk={plan.desk} frame={frame}/>
     <Captions desk={plan.desk}/>
+    for index, survey in editor.surveys key index {
+      <g class="lane tone-{index}">
+        for number, stretch in survey.overall key number {
+          if stretch.verdict != :out_of_reach {
+            <Band desk={plan.desk} lane={index} stretch={stretch}/>
+          }
+        }
+      </g>
+    }
     for index, rig in scene.rigs key index { <pieces.Mount screen={index} linkage={rig.linkage}/> }
     for index, rig in scene.rigs key index {
       tilt = F64(plan.place(editor.arrangement, index).tilt)
@@ -42,6 +52,18 @@ view Captions(desk: Desk) {
     <text y={desk.depth + 50}>"{desk.width} × {desk.depth} mm, in 100 mm squares"</text>
     <text x="-180" y={-desk.wall_gap - wall_thickness / 2}>"Wall"</text>
   </g>
+}
+
+// Each screen has a lane outside the desk's edge, in which its stretches are drawn.
+view Band(desk: Desk, lane: Size, stretch: Stretch) {
+  out = 24 + 24 * Int(lane)
+  (x1, y1, x2, y2) = match stretch.edge {
+    :left => (-out, stretch.from, -out, stretch.to)
+    :back => (stretch.from, -out, stretch.to, -out)
+    :right => (desk.width + out, stretch.from, desk.width + out, stretch.to)
+  }
+
+  <line class="verdict-{stretch.verdict.name}" x1={x1} y1={y1} x2={x2} y2={y2}/>
 }
 
 view ClashMark(at: Point) {

@@ -25,6 +25,12 @@ pub fn Stretch.has(self, clamp: Clamp) -> Bool {
     and (clamp.offset - @from) % mark_spacing == 0
 }
 
+pub fn Stretch.middle(self) -> Int { (@from + @to) / 2 }
+
+pub fn Stretch.describe(self) -> Text {
+  if @from == @to { "{@edge.label} {@from} mm" } else { "{@edge.label} {@from}–{@to} mm" }
+}
+
 // `overall` gives each mark its worst verdict in any arrangement.
 pub data Survey { overall: List<Stretch>, by_arrangement: List<List<Stretch>> }
 

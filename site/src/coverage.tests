@@ -1,0 +1,41 @@
+import test_tabs { BrowserTab, css, open_tab }
+import ./driver { drag, drawn_post, findings, number }
+import ./geometry { point }
+
+with test_tabs
+
+fn recommended(tab: BrowserTab) -> List<Text> { tab.texts(css(".coverage button")) }
+
+// For drawing, the pen display's wrist is 460 mm ahead of the posts and its links span 640. So it's
+// reached from 445 mm to either side of 1000, and the last mark that works is 1440. For judging
+// color, its swivel stops with the elbow at (1439, 190), which puts the post at 1173 or beyond.
+test "the words, the band on the desk and the strips show the same stretch" {
+  tab = open_tab("/")
+  band = "#stage .lane.tone-0 .verdict-works"
+  expect recommended(tab) == ["Back edge 1180–1440 mm"]
+  expect (number(tab, band, "x1"), number(tab, band, "x2")) == (1180.0, 1440.0)
+
+  // The strips begin with the left edge's 800 mm.
+  strip = ".coverage svg:nth-of-type(4)"
+  expect number(tab, "{strip} .verdict-works", "x") == 1975.0
+  expect number(tab, "{strip} .verdict-works", "width") == 270.0
+  expect number(tab, "{strip} line", "x1") == 2130.0
+}
+
+test "the last mark of a stretch works, the next doesn't, and its button mends that" {
+  tab = open_tab("/")
+  drag(tab, (1330, 50), (1440, 50))
+  expect findings(tab) == []
+  tab.press_in("Move Pen display’s clamp", "right")
+  expect findings(tab) == ["Drawing: Pen display is out of its arm’s reach, by 4 mm."]
+  tab.click("Back edge 1180–1440 mm")
+  expect (drawn_post(tab, 0), findings(tab)) == (point(1310, 50), [])
+}
+
+test "nothing is recommended when two arrangements are too far apart" {
+  tab = open_tab("/")
+  drag(tab, (1000, 600), (400, 680))
+  expect recommended(tab) == []
+  expect tab.count(css("#stage .lane.tone-0 .verdict-works")) == 0
+  expect tab.is_visible("No position serves every arrangement")
+}
