@@ -1,17 +1,23 @@
 // A planner for monitor arms. This file lays out the page's parts.
-import icons { Icon }
+import widgets/shortcuts
 import widgets/tabs
+import widgets/tooltips
 import ./arrangements { ArrangementTabs }
+import ./commands
 import ./coverage { Coverage }
 import ./editor
 import ./findings { Findings }
 import ./stage { Stage }
+import ./toolbar { Toolbar }
 
 view Page() {
-  <div class="app" on.keydown.escape={editor.discard_draft()}>
-    <header>
-      <h1><Icon name={icons.monitor_cog}/>"Elbow Room"</h1>
-    </header>
+  var listener = shortcuts.Listener()
+
+  <div
+    class="app"
+    on.keydown={if @listener.press(event, commands.all) is some(id) { commands.run(id) }}
+  >
+    <Toolbar/>
     <main>
       <ArrangementTabs/>
       <tabs.Panel id="arrangements" class="drawing"><Stage/></tabs.Panel>
@@ -20,5 +26,6 @@ view Page() {
         if editor.selected is some(screen) { <Coverage screen={screen}/> }
       </div>
     </main>
+    <tooltips.Tooltips/>
   </div>
 }

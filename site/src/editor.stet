@@ -1,4 +1,6 @@
 // The plan that's open, what's selected in it, and all that's worked out from it.
+import storage
+import extra/undo
 import ./catalog
 import ./frame { Frame }
 import ./plan { Plan }
@@ -7,7 +9,8 @@ import ./reach { Place, bend_of }
 import ./scene
 import ./survey { Survey }
 
-var saved = catalog.example_plan()
+live saved = storage.slot("plan", catalog.example_plan(), on.outside_change: forget_history())
+pub var history = undo.History<Plan>.new()
 
 // While something is dragged, this is the plan as it would be after the drop.
 pub var draft: Plan? = none
@@ -15,13 +18,13 @@ pub var draft: Plan? = none
 var chosen_arrangement: Size = 0
 var chosen_screen: Size = 0
 
-pub live plan = @draft else @saved
+pub live plan = @draft else @saved.value
 
 // What was chosen may since have been removed.
 pub live arrangement = Size(min(@chosen_arrangement, @plan.arrangements.size - 1))
 pub live selected = Size.of(min(@chosen_screen, Int(@plan.screens.size) - 1))
 
-pub live view_frame = Frame(@saved)
+pub live view_frame = Frame(@saved.value)
 pub live scenes = scene.solve_all(@plan)
 pub live found_problems = problems.find(@plan, @scenes)
 pub live surveys = List.filled_by(@plan.screens.size, screen => Survey(@plan, screen))
@@ -36,7 +39,30 @@ pub fn select_screen(index: Size) { @chosen_screen = index }
 // A change ends any drag, whose draft would otherwise overwrite it.
 pub fn change(make_change: fn(edit Plan)) {
   @draft = none
-  make_change(edit @saved)
+  var changed = copy @saved.value
+  make_change(edit changed)
+  if changed == @saved.value { return }
+  @history.record(@saved.value)
+  @saved.set(changed)
+}
+
+pub fn replace_plan(plan: Plan) { change((edit it) => it = copy plan) }
+
+// During a drag, Undo takes back just the drag.
+pub fn step_back() {
+  var restored = copy @saved.value
+  if @draft.take() is none and @history.undo(edit restored) { @saved.set(restored) }
+}
+
+pub fn step_forward() {
+  var restored = copy @saved.value
+  if @draft is none and @history.redo(edit restored) { @saved.set(restored) }
+}
+
+// Once another tab has changed the plan, an Undo or a drop here would erase its work.
+fn forget_history() {
+  @history.clear()
+  @draft = none
 }
 
 pub fn preview(plan: Plan) { @draft = plan }
@@ -44,7 +70,7 @@ pub fn discard_draft() { @draft = none }
 
 pub fn keep_draft() {
   kept = @draft else return
-  change((edit it) => it = copy kept)
+  replace_plan(kept)
 }
 
 // A screen that's moved keeps its elbow on the side where it is now, as a real arm would.

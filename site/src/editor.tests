@@ -1,0 +1,62 @@
+import test_tabs { css, open_blank_tab, open_tab }
+import ./driver { drag, drawn_link, drawn_plate, grab, move_to }
+import ./geometry { point }
+
+with test_tabs
+
+test "a whole drag is one step to undo, and a click is none" {
+  tab = open_tab("/")
+  drag(tab, (1000, 600), (1000, 600))
+  expect tab.is_disabled("Undo")
+  grab(tab, 1000, 600)
+  for x in [1050, 1100, 1150] { move_to(tab, x, 600) }
+  tab.pointer_up()
+  tab.click("Undo")
+  expect drawn_plate(tab, 0) == point(1000, 600) and tab.is_disabled("Undo")
+  tab.press("ctrl+shift+z")
+  expect drawn_plate(tab, 0) == point(1150, 600) and tab.is_disabled("Redo")
+}
+
+test "Undo in the middle of a drag takes back only that drag" {
+  tab = open_tab("/")
+  drag(tab, (1000, 600), (1100, 600))
+  grab(tab, 1100, 600)
+  move_to(tab, 1200, 600)
+  tab.press("ctrl+z")
+  move_to(tab, 1250, 600)
+  tab.pointer_up()
+  expect drawn_plate(tab, 0) == point(1100, 600)
+}
+
+test "changes and their undoing outlast a reload" {
+  tab = open_tab("/")
+  for key in ["]", "]", "[", "ctrl+z"] { tab.press(key) }
+  tab.reload()
+  (wrist, plate) = drawn_link(tab, 0, 2)
+  expect wrist.heading_to(plate) == 1000
+}
+
+test "two tabs build on each other's changes, and neither can undo the other's" {
+  (first, second) = (open_tab("/"), open_tab("/"))
+  first.press_in("Move Pen display", "right")
+  second.press_in("Move Pen display", "up")
+  expect drawn_plate(first, 0) == point(1010, 590)
+  expect first.is_disabled("Undo") and second.is_enabled("Undo")
+}
+
+test "another tab's change ends a drag, and isn't overwritten by the drop" {
+  tab = open_tab("/")
+  drag(tab, (1000, 600), (1100, 600))
+  grab(tab, 1100, 600)
+  move_to(tab, 1200, 600)
+  tab.store(:local, "plan", tab.stored(:local, "plan")?.replace(`"x":450`, `"x":400`))
+  tab.pointer_up()
+  expect (drawn_plate(tab, 0), drawn_plate(tab, 1)) == (point(1100, 600), point(400, 330))
+}
+
+test "a saved plan that's damaged gives way to the example" {
+  tab = open_blank_tab()
+  tab.store(:local, "plan", `{"title":"Half a`)
+  tab.visit("/")
+  expect drawn_plate(tab, 0) == point(1000, 600)
+}
