@@ -7,6 +7,7 @@ import ./commands
 import ./coverage { Coverage }
 import ./editor
 import ./findings { Findings }
+import ./inspector { Inspector }
 import ./stage { Stage }
 import ./toolbar { Toolbar }
 
@@ -26,6 +27,7 @@ view Page() {
         if editor.selected is some(screen) { <Coverage screen={screen}/> }
       </div>
     </main>
+    <Inspector/>
     <tooltips.Tooltips/>
   </div>
 }

@@ -1,8 +1,9 @@
 // Typical equipment to start from, and the desk that a first visit shows.
 import ./arm { Arm }
 import ./desk { Desk }
-import ./plan { Panel, Plan }
+import ./plan { Name, Panel, Plan }
 import ./reach { Place }
+import ./scene
 
 pub data Preset { panel: Panel, arm: Arm }
 
@@ -27,6 +28,32 @@ const laptop_tray = Preset {
 }
 
 pub const presets: List<Preset> = [pen_display, color_monitor, portrait_monitor, laptop_tray]
+
+// Adds the screen as near to the middle as it can go while being least in the way.
+pub fn Preset.add_to(self, edit plan: Plan) {
+  panel = Panel { ..@panel, name: unused_name(plan, @panel.name) }
+  var trials = List<Plan>()
+  for tenth in [5, 4, 6, 3, 7, 2, 8, 1, 9] {
+    for y in [380, 560] {
+      var trial = copy plan
+      trial.add_screen(panel, @arm, Place { x: plan.desk.width * tenth / 10, y })
+      trials.push(trial)
+    }
+  }
+
+  plan =
+    copy trials.min_by(it => scene.solve_all(it).sum(solved => solved.clashes.size)) else return
+}
+
+fn unused_name(plan: Plan, wanted: Name) -> Name {
+  var name = wanted, number = 1
+  while plan.screens.any(screen => screen.panel.name == name) {
+    number += 1
+    name = "{wanted} {number}"
+  }
+
+  name
+}
 
 pub fn empty_plan() -> Plan {
   Plan("New desk", Desk { width: 1600, depth: 800, wall_gap: 100 })

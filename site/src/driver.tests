@@ -51,3 +51,8 @@ pub fn drag(tab: BrowserTab, from: (Int, Int), to: (Int, Int)) {
   move_to(tab, to.0, to.1)
   tab.pointer_up()
 }
+
+pub fn enter(tab: BrowserTab, field: Str, text: Str) {
+  tab.type(field, text)
+  tab.press("enter")
+}

@@ -1,0 +1,87 @@
+import test_tabs { css, open_tab, role }
+import ./driver { drag, drawn_lengths, drawn_plate, drawn_post, enter, findings, number, open_plan }
+import ./fixtures { at, plan_with }
+import ./geometry { point }
+
+with test_tabs
+
+test "moving the desk toward the wall catches an elbow" {
+  var plan = plan_with([at(1000, 150)])
+  plan.set_clamp(0, :back, 640)
+  tab = open_plan(plan)
+  enter(tab, "Gap to wall mm", "216")
+  expect findings(tab) == []
+  enter(tab, "Gap to wall mm", "214")
+  expect findings(tab) == ["Drawing: A’s arm hits the wall."]
+  expect tab.attribute(css(".clash"), "transform") == "translate(820 -215)"
+}
+
+test "each length that's entered is drawn" {
+  tab = open_tab("/")
+  tab.click(role(:tab, "Color monitor"))
+  entries = [
+    ("Upper link mm", "310"), ("Forearm mm", "270"), ("Head mm", "60"), ("Width mm", "500"),
+  ]
+  for (field, text) in entries { enter(tab, field, text) }
+  expect (drawn_lengths(tab, 0), drawn_lengths(tab, 1))
+    == ([300.0, 340.0, 90.0], [310.0, 270.0, 60.0])
+  expect number(tab, "#stage .tone-1 .case", "width") == 500.0
+  enter(tab, "Desk width mm", "1200")
+  enter(tab, "Desk depth mm", "700")
+  expect number(tab, "#stage .desk", "height") == 700.0 and drawn_post(tab, 0) == point(1150, 50)
+}
+
+test "an overloaded arm is flagged in the list, on the plan, in its fields and on every tab" {
+  tab = open_tab("/")
+  expect tab.texts(css(".load")) == ["1.80 kg to spare"]
+  enter(tab, "Weight kg", "9.25")
+  expect findings(tab) == ["Pen display weighs 9.25 kg, which overloads its 9.00 kg arm."]
+  expect tab.texts(css(".load")) == ["Overloaded by 0.25 kg"]
+  expect tab.texts(css(".overloaded text")) == ["Pen display: too heavy"]
+  expect tab.texts(css(".arrangements small")) == ["1 problem", "1 problem", "1 problem"]
+  enter(tab, "Weight limit kg", "9.25")
+  expect findings(tab) == [] and tab.count(css(".overloaded")) == 0
+}
+
+test "an entry that makes no sense changes nothing" {
+  tab = open_tab("/")
+  (field, text) =
+    each(("Forearm mm", "0"), ("Forearm mm", ""), ("Weight kg", "heavy"), ("Screen name", " "))
+  enter(tab, field, text)
+  tab.focus("Desk width mm")
+  expect tab.is_disabled("Undo")
+  expect [tab.value("Forearm mm"), tab.value("Weight kg"), tab.value("Screen name")]
+    == ["340", "7.20", "Pen display"]
+}
+
+test "an entry that's left unfinished goes to its own screen when another is picked up" {
+  tab = open_tab("/")
+  tab.type("Forearm mm", "400")
+  drag(tab, (450, 350), (460, 350))
+  expect (drawn_lengths(tab, 0)[1], drawn_lengths(tab, 1)[1]) == (400.0, 300.0)
+  expect tab.value("Forearm mm") == "300" and drawn_plate(tab, 1) == point(460, 330)
+}
+
+test "a typed clamp position goes to the nearest mark on the desk" {
+  tab = open_tab("/")
+  enter(tab, "From the left mm", "1234")
+  expect tab.value("From the left mm") == "1230"
+  tab.type("Clamped to", "Right edge")
+  expect tab.value("From the back mm") == "750" and drawn_post(tab, 0) == point(1750, 750)
+}
+
+test "screens come and go with their arms, from none to four" {
+  tab = open_tab("/")
+  tab.click("Remove Pen display")
+  expect drawn_plate(tab, 0) == point(450, 330)
+  tab.click("Remove Color monitor")
+  expect tab.count(css("#stage .links")) == 0 and tab.has_text(css("aside"), "no screens yet")
+  for _ in 0..4 {
+    tab.click("Add screen")
+    tab.click(role(:menuitem, "Portrait monitor"))
+  }
+
+  expect tab.is_disabled("Add screen") and tab.value("Screen name") == "Portrait monitor 4"
+  expect [".display", ".links", ".foot"].all(part => tab.count(css("#stage {part}")) == 4)
+  expect findings(tab) == []
+}

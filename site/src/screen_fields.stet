@@ -1,0 +1,132 @@
+// The fields for one screen, its arm and its clamp, which hold in every arrangement.
+import ./arm { Arm }
+import ./desk { Clamp, Edge }
+import ./editor
+import ./measure { Measure }
+import ./plan { Panel }
+
+pub view ScreenFields(screen: Size) {
+  chosen = editor.plan.screens.get(screen) else return
+
+  <PanelFields screen={screen} panel={chosen.panel}/>
+  <h3>"Its arm"</h3>
+  <ArmFields screen={screen} arm={chosen.arm}>
+    <ClampFields screen={screen} clamp={chosen.clamp}/>
+  </ArmFields>
+  <Load screen={screen} panel={chosen.panel} arm={chosen.arm}/>
+}
+
+view PanelFields(screen: Size, panel: Panel) {
+  fn set(changed: Panel) { editor.change(it => it.set_panel(screen, changed)) }
+
+  <div class="naming">
+    <input
+      aria-label="Screen name"
+      value={panel.name}
+      on.change={set(Panel { ..panel, name: value })}
+    />
+    <button
+      class="ghost"
+      aria-label="Remove {panel.name}"
+      on.click={editor.change(it => it.remove_screen(screen))}
+    >
+      "Remove"
+    </button>
+  </div>
+  <div class="fields">
+    <Measure label="Width">
+      <input type="number" value={panel.width} on.change={set(Panel { ..panel, width: value })}/>
+    </Measure>
+    <Measure label="Height">
+      <input type="number" value={panel.height} on.change={set(Panel { ..panel, height: value })}/>
+    </Measure>
+    <Measure label="Weight" unit="kg">
+      <input
+        type="number"
+        step="0.01"
+        value={panel.weight}
+        on.change={set(Panel { ..panel, weight: value })}
+      />
+    </Measure>
+  </div>
+}
+
+view ArmFields(screen: Size, arm: Arm, children: view()) {
+  fn set(changed: Arm) { editor.change(it => it.set_arm(screen, changed)) }
+
+  <div class="fields">
+    <Measure label="Upper link">
+      <input type="number" value={arm.upper} on.change={set(Arm { ..arm, upper: value })}/>
+    </Measure>
+    <Measure label="Forearm">
+      <input type="number" value={arm.forearm} on.change={set(Arm { ..arm, forearm: value })}/>
+    </Measure>
+    <Measure label="Head">
+      <input type="number" value={arm.head} on.change={set(Arm { ..arm, head: value })}/>
+    </Measure>
+    <Measure label="Swing limit" unit="±°">
+      <input
+        type="number"
+        value={arm.swing_limit}
+        on.change={set(Arm { ..arm, swing_limit: value })}
+      />
+    </Measure>
+    <Measure label="Elbow limit" unit="±°">
+      <input
+        type="number"
+        value={arm.elbow_limit}
+        on.change={set(Arm { ..arm, elbow_limit: value })}
+      />
+    </Measure>
+    <Measure label="Swivel limit" unit="±°">
+      <input
+        type="number"
+        value={arm.swivel_limit}
+        on.change={set(Arm { ..arm, swivel_limit: value })}
+      />
+    </Measure>
+    children()
+    <Measure label="Weight limit" unit="kg">
+      <input
+        type="number"
+        step="0.01"
+        value={arm.weight_limit}
+        on.change={set(Arm { ..arm, weight_limit: value })}
+      />
+    </Measure>
+  </div>
+}
+
+view ClampFields(screen: Size, clamp: Clamp) {
+  <label>
+    "Clamped to"
+    <select
+      value={clamp.edge}
+      on.change={editor.change(it => it.set_clamp(screen, value, clamp.offset))}
+    >
+      for edge in Edge.all { <option value={edge.name}>{edge.label}</option> }
+    </select>
+  </label>
+  <Measure label="From {clamp.edge.measured_from}">
+    <input
+      type="number"
+      step="10"
+      value={clamp.offset}
+      on.change={editor.change(it => it.set_clamp(screen, clamp.edge, value))}
+    />
+  </Measure>
+}
+
+view Load(screen: Size, panel: Panel, arm: Arm) {
+  is_overloaded = editor.found_problems.has(:overloaded(screen))
+  percent = min(100 * panel.weight.units / arm.weight_limit.units, 100)
+
+  <p class="load tone-{screen}" class.danger={is_overloaded}>
+    <span class="track"><span style.width="{percent}%"></span></span>
+    if is_overloaded {
+      <strong>"Overloaded by {panel.weight - arm.weight_limit} kg"</strong>
+    } else {
+      "{arm.weight_limit - panel.weight} kg to spare"
+    }
+  </p>
+}
