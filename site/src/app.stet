@@ -1,6 +1,7 @@
 // A planner for monitor arms. This file lays out the page's parts.
 import widgets/shortcuts
 import widgets/tabs
+import widgets/toasts
 import widgets/tooltips
 import ./arrangements { ArrangementTabs }
 import ./commands
@@ -28,6 +29,7 @@ view Page() {
       </div>
     </main>
     <Inspector/>
+    <toasts.ToastList/>
     <tooltips.Tooltips/>
   </div>
 }

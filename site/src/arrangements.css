@@ -27,3 +27,4 @@
 /* Its size is fixed, so that the stage below never moves during a drag. */
 .thumbnail { display: flex; width: 4.75rem; height: 2.75rem; border-radius: 0.35rem; overflow: hidden; background: var(--paper); }
 .words { display: grid; min-width: 4.5rem; text-align: start; line-height: 1.3; }
+.arrangements > :global(button) { flex: none; }

@@ -1,7 +1,11 @@
 // The row of arrangements, each with a small drawing and a count of its problems.
+import icons { Icon }
+import widgets/dialog
+import widgets/menus
 import widgets/tabs
 import ./editor
 import ./figures { Miniature }
+import ./plan { max_arrangements }
 
 pub view ArrangementTabs() {
   <div class="arrangements">
@@ -14,6 +18,7 @@ pub view ArrangementTabs() {
     >
       view label(index) { <Summary index={index}/> }
     </tabs.Tabs>
+    <ArrangementButtons/>
   </div>
 }
 
@@ -30,4 +35,56 @@ view Summary(index: Size) {
       <small class="danger">{count.with_noun("problem")}</small>
     }
   </span>
+}
+
+view ArrangementButtons() {
+  var is_renaming = false
+  live count = editor.plan.arrangements.size
+
+  <button
+    class="icon"
+    aria-label="Add an arrangement"
+    data-tip="Add an arrangement, starting from this one"
+    disabled={@count == max_arrangements}
+    on.click={add_arrangement()}
+  >
+    <Icon name={icons.plus}/>
+  </button>
+  <menus.Menu class="ghost icon" aria-label="Rename or delete this arrangement">
+    view label() { <Icon name={icons.ellipsis}/> }
+    <menus.MenuItem on.click={@is_renaming = true}>"Rename…"</menus.MenuItem>
+    <menus.MenuItem
+      disabled={@count == 1}
+      on.click={editor.change(it => it.remove_arrangement(editor.arrangement))}
+    >
+      "Delete"
+    </menus.MenuItem>
+  </menus.Menu>
+  if @is_renaming {
+    <RenameDialog index={editor.arrangement} on.close={@is_renaming = false}/>
+  }
+}
+
+fn add_arrangement() {
+  editor.change(it => it.copy_arrangement(editor.arrangement))
+  editor.show_arrangement(Size(editor.plan.arrangements.size - 1))
+}
+
+view RenameDialog(index: Size, on.close) {
+  var name = editor.plan.arrangements[index].name
+
+  fn rename() {
+    editor.change(it => it.rename_arrangement(index, @name))
+    on.close()
+  }
+
+  <dialog.Dialog aria-label="Rename the arrangement" on.close={on.close()}>
+    <form on.submit={rename()}>
+      <label>"Arrangement name" <input autofocus required value={edit @name}/></label>
+      <footer>
+        <button type="button" on.click={on.close()}>"Cancel"</button>
+        <button class="primary">"Rename"</button>
+      </footer>
+    </form>
+  </dialog.Dialog>
 }

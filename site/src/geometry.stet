@@ -28,6 +28,8 @@ pub fn wrapped(angle: Int) -> Angle {
 
 pub fn to_degrees(angle: Int) -> F64 { F64(angle) / F64(degree) }
 
+pub fn in_degrees(angle: Angle) -> Text { "{to_degrees(angle).round().to_int_clamped()}°" }
+
 pub fn from_radians(radians: F64) -> Angle {
   (radians.to_degrees() * F64(degree)).round().to_int_clamped(-half_turn, half_turn)
 }

@@ -6,6 +6,7 @@ import ./catalog { Preset }
 import ./desk { Desk }
 import ./editor
 import ./measure { Measure }
+import ./place_fields { PlaceFields }
 import ./plan { max_screens }
 import ./screen_fields { ScreenFields }
 
@@ -18,6 +19,7 @@ pub view Inspector() {
         <ScreenTabs selected={screen}/>
         <tabs.Panel id="screens" class="screen-panel">
           <ScreenFields key={screen} screen={screen}/>
+          <PlaceFields key="{editor.arrangement} {screen}" screen={screen}/>
         </tabs.Panel>
       } else {
         <p class="empty">"This desk has no screens yet. Add one, and it comes with its own arm."</p>

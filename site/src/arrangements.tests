@@ -1,0 +1,55 @@
+import test_tabs { BrowserTab, css, open_tab, wait }
+import ./driver { arrangement_tab, drawn_plate, enter, open_plan }
+import ./fixtures { plan_with }
+import ./geometry { point }
+
+with test_tabs
+
+fn names(tab: BrowserTab) -> List<Text> { tab.texts(css(".arrangements strong")) }
+
+fn choose(tab: BrowserTab, item: Str) {
+  tab.click("Rename or delete this arrangement")
+  tab.click(item)
+}
+
+test "a new arrangement starts from the one that's shown, and counts until it's deleted" {
+  tab = open_tab("/")
+  tab.click(arrangement_tab("Judging color"))
+  tab.click("Add an arrangement")
+  expect tab.value("Across mm") == "1560"
+  enter(tab, "Across mm", "100")
+  expect tab.is_visible("No position serves every arrangement")
+  choose(tab, "Delete")
+  expect names(tab) == ["Drawing", "Judging color", "Side by side"]
+  expect tab.is_visible("Back edge 1180–1440 mm")
+  expect drawn_plate(tab, 0) == point(1260, 440)
+}
+
+test "a name changes only when it's confirmed, and can't be blank" {
+  tab = open_tab("/")
+  choose(tab, "Rename…")
+  enter(tab, "Arrangement name", "  ")
+  tab.type("Arrangement name", "Inking")
+  tab.click("Cancel")
+  expect names(tab)[0] == "Drawing"
+  choose(tab, "Rename…")
+  enter(tab, "Arrangement name", "Sculpting")
+  expect names(tab) == ["Sculpting", "Judging color", "Side by side"]
+}
+
+test "a desk has from one to six arrangements" {
+  tab = open_plan(plan_with([]))
+  tab.click("Rename or delete this arrangement")
+  expect tab.is_disabled("Delete")
+  tab.press("escape")
+  for _ in 0..5 { tab.click("Add an arrangement") }
+  expect tab.is_disabled("Add an arrangement") and names(tab).size == 6
+}
+
+test "a problem leads to the arrangement that has it" {
+  tab = open_tab("/")
+  tab.click(arrangement_tab("Side by side"))
+  enter(tab, "From the left mm", "1450")
+  tab.click("Drawing:")
+  expect tab.is_visible("Its place in Drawing")
+}

@@ -1,0 +1,46 @@
+import test_tabs { BrowserTab, css }
+import ./driver { drag, drawn_link, drawn_plate, enter, findings, number, open_plan }
+import ./fixtures { at, plan_with }
+import ./geometry { point }
+
+with test_tabs
+
+fn readings(tab: BrowserTab) -> List<Text> { tab.texts(css(".readings dd")) }
+
+// The post, the elbow and the wrist make two triangles of 180, 240 and 300 mm.
+test "the joints' angles are read out, and a flipped elbow stays flipped as the screen moves" {
+  tab = open_plan(plan_with([at(1000, 510)]))
+  expect readings(tab) == ["-53°", "106°", "-53°", "420 mm"]
+  tab.click("Flip the elbow")
+  expect readings(tab) == ["53°", "-106°", "53°", "420 mm"]
+  expect drawn_link(tab, 0, 0).1.distance(point(760, 230)) < 0.1
+  drag(tab, (1000, 510), (1000, 630))
+  expect readings(tab) == ["37°", "-74°", "37°", "300 mm"]
+}
+
+test "an elbow that can't flip says why" {
+  var plan = plan_with([at(1000, 150)])
+  plan.set_clamp(0, :back, 640)
+  tab = open_plan(plan)
+  tab.click("Flip the elbow")
+  expect tab.has_text(css(".toast"), "Bent the other way") and tab.is_disabled("Undo")
+}
+
+test "a joint stops at the limit that's entered" {
+  tab = open_plan(plan_with([at(1000, 510)]))
+  (field, joint) = each(("Swing limit ±°", 0), ("Elbow limit ±°", 1), ("Swivel limit ±°", 2))
+  enter(tab, field, "40")
+  expect readings(tab)[joint].replace("-", "") == "40°"
+  expect findings(tab)[0].starts_with("Drawing: A is out of its arm’s reach")
+}
+
+test "a place can be typed, and turned to the artist" {
+  tab = open_plan(plan_with([at(1200, 510)]))
+  for (field, text) in [("Across mm", "1400"), ("Forward mm", "530"), ("Tilt back °", "90")] {
+    enter(tab, field, text)
+  }
+
+  tab.click("Face the artist")
+  expect tab.value("Turn °") == "45" and drawn_plate(tab, 0) == point(1400, 530)
+  expect number(tab, "#stage .case", "height") == 300.0
+}
