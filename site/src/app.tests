@@ -1,5 +1,5 @@
 import test_tabs { css, open_tab, wait }
-import ./driver { arrangement_tab, drawn_lengths, drawn_plate, drawn_post, findings, number }
+import ./driver { arrangement_tab, drawn_lengths, drawn_plate, drawn_post, enter, findings, number }
 import ./geometry { point }
 
 with test_tabs
@@ -25,4 +25,23 @@ test "each arrangement has its own places, and the same clamps" {
   wait(1s)
   expect (drawn_post(tab, 0), drawn_plate(tab, 0)) == (point(1330, 50), point(1560, 520))
   expect (drawn_post(tab, 1), drawn_plate(tab, 1)) == (point(620, 50), point(900, 380))
+}
+
+test "placing the clamps mends a bad position, in one step that can be undone" {
+  tab = open_tab("/")
+  enter(tab, "From the left mm", "100")
+  expect findings(tab).size >= 3
+  tab.click("Place the clamps")
+  expect findings(tab) == [] and drawn_post(tab, 0) == point(1310, 50)
+  tab.click("Place the clamps")
+  tab.click("Undo")
+  expect (drawn_post(tab, 0), drawn_post(tab, 1)) == (point(100, 50), point(620, 50))
+}
+
+test "a screen that no clamp can serve is named, and nothing moves" {
+  tab = open_tab("/")
+  enter(tab, "Forearm mm", "100")
+  tab.click("Place the clamps")
+  expect tab.has_text(css(".toast"), "No position serves Pen display in every arrangement.")
+  expect (drawn_post(tab, 0), drawn_post(tab, 1)) == (point(1330, 50), point(620, 50))
 }

@@ -1,9 +1,9 @@
 // A rig is one screen on its arm in one pose, with the room that each part takes up.
-import ./arm { Linkage }
+import ./arm { Linkage, Post }
 import ./desk { Desk }
-import ./geometry { Point, direction }
+import ./geometry { Point, degree, direction }
 import ./plan { Panel, Screen }
-import ./reach { Place, Tilt, holds }
+import ./reach { Place, Tilt, can_reach, holds }
 import ./shape { Shape }
 
 pub const link_radius = 25.0
@@ -26,12 +26,19 @@ pub fn Rig.new(linkage: Linkage, panel: Panel, tilt: Tilt, is_in_place: Bool = t
     linkage,
     is_in_place,
     links: shape.thick_line(joints, link_radius),
-    footprint: footprint(linkage, panel, tilt),
-    self_contact: without_head.contact(footprint(linkage, panel, 0)),
+    footprint: footprint(panel, linkage.plate, linkage.facing(), tilt),
+    self_contact: without_head.contact(footprint(panel, linkage.plate, linkage.facing(), 0)),
   }
 }
 
-// The ways for an arm to hold its screen in a place, or else the one that comes closest.
+// The ways for a screen's arm to hold it in a place, from any post.
+pub fn in_place(screen: Screen, post: Post, place: Place) -> List<Rig> {
+  claim result.is_empty() or can_reach(screen.arm, post, place)
+
+  reach.solutions(screen.arm, post, place).map(it => Rig(it, screen.panel, place.tilt))
+}
+
+// The ways to hold it from its own clamp, or else the one that comes closest.
 pub fn choices(desk: Desk, screen: Screen, place: Place) -> List<Rig> {
   claim not result.is_empty()
   claim every rig in result { is_mount_of(rig.linkage, desk, screen) }
@@ -40,8 +47,8 @@ pub fn choices(desk: Desk, screen: Screen, place: Place) -> List<Rig> {
   }
 
   post = desk.post(screen.clamp)
-  linkages = reach.solutions(screen.arm, post, place)
-  if not linkages.is_empty() { return linkages.map(it => Rig(it, screen.panel, place.tilt)) }
+  rigs = in_place(screen, post, place)
+  if not rigs.is_empty() { return rigs }
 
   // Even a miss by a hair counts, so that a scene and a survey agree on what's in reach.
   [Rig(reach.closest(screen.arm, post, place), screen.panel, place.tilt, is_in_place: false)]
@@ -58,12 +65,16 @@ pub fn extent(panel: Panel, tilt: F64) -> (F64, F64) {
   (overhang, overhang + panel_thickness * tilt.to_radians().cos())
 }
 
+pub fn wanted_footprint(panel: Panel, place: Place) -> Shape {
+  footprint(panel, place.point(), place.turn * degree, place.tilt)
+}
+
 // Half a millimeter comes off each side, so that two screens can be set edge to edge.
-fn footprint(linkage: Linkage, panel: Panel, tilt: Tilt) -> Shape {
+fn footprint(panel: Panel, plate: Point, facing: Int, tilt: Tilt) -> Shape {
   (behind, ahead) = extent(panel, F64(tilt))
-  forward = direction(linkage.facing())
+  forward = direction(facing)
   right = Point { x: forward.y, y: -forward.x } * (F64(panel.width) / 2.0 - 0.5)
-  back = linkage.plate - forward * (behind - 0.5)
-  front = linkage.plate + forward * (ahead - 0.5)
+  back = plate - forward * (behind - 0.5)
+  front = plate + forward * (ahead - 0.5)
   shape.polygon([back - right, back + right, front + right, front - right])
 }

@@ -1,7 +1,7 @@
 // Tries one screen's clamp at every mark on the desk's edges, with the other clamps where they are.
 import ./desk { Clamp, Desk, Edge, mark_spacing }
-import ./plan { Plan, Screen }
-import ./reach { Place, can_reach }
+import ./plan { Plan }
+import ./reach { can_reach }
 import ./rig { Rig }
 import ./scene
 
@@ -86,19 +86,11 @@ fn try_marks(plan: Plan, screen: Size, arrangement: Size, marks: [Clamp]) -> Lis
       and (result[i].verdict == :out_of_reach or reaches_in(arrangement, plan, screen, marks[i]))
   }
 
-  Screen { panel, arm, .. } = plan.screens[screen]
-  place = plan.arrangements[arrangement].places[screen]
+  place = plan.place(arrangement, screen)
   var choices = scene.all_choices(plan, arrangement), trials = List<Trial>()
   for clamp in marks {
-    linkages = reach.solutions(arm, plan.desk.post(clamp), place)
-    choices[screen] = linkages.map(linkage => Rig(linkage, panel, place.tilt))
-    verdict = if linkages.is_empty() {
-      Verdict.out_of_reach
-    } else {
-      judge(plan.desk, choices, screen)
-    }
-
-    trials.push(Trial { clamp, verdict })
+    choices[screen] = rig.in_place(plan.screens[screen], plan.desk.post(clamp), place)
+    trials.push(Trial { clamp, verdict: judge(plan.desk, choices, screen) })
   }
 
   trials
@@ -106,6 +98,7 @@ fn try_marks(plan: Plan, screen: Size, arrangement: Size, marks: [Clamp]) -> Lis
 
 // This solves the scene just as the page would with the clamp there, so the two always agree.
 fn judge(desk: Desk, choices: [List<Rig>], screen: Size) -> Verdict {
+  if choices[screen].is_empty() { return :out_of_reach }
   clashes = scene.untangle(desk, choices).clashes
   if clashes.any(clash => clash.involves_mount(screen)) { :blocked } else { :works }
 }

@@ -1,6 +1,8 @@
 // The bar along the top of the page.
 import icons { Icon }
+import widgets/toasts
 import ./editor
+import ./placer
 
 pub view Toolbar() {
   <header>
@@ -23,5 +25,27 @@ pub view Toolbar() {
     >
       <Icon name={icons.redo_2}/>
     </button>
+    <button class="primary" disabled={editor.plan.screens.is_empty()} on.click={place_clamps()}>
+      <Icon name={icons.wand_sparkles}/>"Place the clamps"
+    </button>
   </header>
+}
+
+fn place_clamps() {
+  match placer.place_clamps(editor.plan) {
+    :placed(plan) => {
+      editor.replace_plan(plan)
+      toasts.show("Each clamp now serves every arrangement.", kind: :success)
+    }
+    :stranded(screen) => {
+      editor.select_screen(screen)
+      name = editor.plan.screens[screen].panel.name
+      advice = "Try moving it, or a different arm."
+      toasts.show("No position serves {name} in every arrangement. {advice}", kind: :warning)
+    }
+    :crowded => {
+      advice = "Try moving the screens apart."
+      toasts.show("No positions were found that keep the arms apart. {advice}", kind: :warning)
+    }
+  }
 }

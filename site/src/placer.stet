@@ -1,0 +1,119 @@
+// Searches for positions for all the clamps at once. A survey can't do that, since it moves one
+// clamp and takes the others as they are.
+import ./desk { Clamp, Desk, Edge, mark_spacing }
+import ./plan { Plan }
+import ./reach
+import ./rig { Rig }
+import ./scene { Scene }
+import ./clash { Clash }
+import ./shape { Shape }
+
+// A screen is `stranded` if no position would serve it even with the other arms gone. The desk is
+// `crowded` if each screen has positions, but none were found that go together.
+pub type Outcome = placed(Plan) | stranded(screen: Size) | crowded
+
+// The search gives up after testing this many sets of clamps, so that the page never hangs.
+const search_budget = 40_000
+
+// A position for one clamp, with the rigs that it allows in each arrangement.
+data Candidate { clamp: Clamp, rigs: Frozen<List<List<Rig>>> }
+
+pub fn place_clamps(plan: Plan) -> Outcome {
+  claim if result is :placed(placed) { all_mounts_work(scene.solve_all(placed)) }
+
+  options = List.filled_by(plan.screens.size, screen => candidates(plan, screen))
+  if options.find_where(it => it.is_empty()) is some(screen) { return :stranded(screen) }
+
+  var budget = search_budget
+  chosen = search(plan.desk, [], options, edit budget) else return :crowded
+  var moved = copy plan
+  for screen, it in chosen { moved.set_clamp(screen, it.clamp.edge, it.clamp.offset) }
+  if all_mounts_work(scene.solve_all(moved)) { :placed(moved) } else { :crowded }
+}
+
+fn all_mounts_work(scenes: [Scene]) -> Bool {
+  scenes.all(it => it.rigs.all(rig => rig.is_in_place) and mounts_are_clear(it.clashes))
+}
+
+// No clamp's position can stop a screen from hitting the wall or another screen.
+fn mounts_are_clear(clashes: [Clash]) -> Bool {
+  clashes.all(it => it.parts is :screen_and_wall(_) | :screens(_, _))
+}
+
+// The positions from which the arm reaches every place without hitting the wall or any screen.
+fn candidates(plan: Plan, screen: Size) -> List<Candidate> {
+  count = plan.arrangements.size
+  obstacles = List.filled_by(count, index => other_footprints(plan, index, screen))
+  plan.desk.marks().filter_map(clamp => {
+    rigs = List.filled_by(count, index => clear_rigs(plan, index, screen, clamp, obstacles[index]))
+    if rigs.any(it => it.is_empty()) { none } else { Candidate { clamp, rigs: Frozen.of(rigs) } }
+  })
+}
+
+fn other_footprints(plan: Plan, arrangement: Size, screen: Size) -> List<Shape> {
+  var footprints = List<Shape>()
+  for other, place in plan.arrangements[arrangement].places {
+    if other != screen {
+      footprints.push(rig.wanted_footprint(plan.screens[other].panel, place))
+    }
+  }
+
+  footprints
+}
+
+fn clear_rigs(
+  plan: Plan,
+  arrangement: Size,
+  screen: Size,
+  clamp: Clamp,
+  obstacles: [Shape],
+) -> List<Rig> {
+  rigs = rig.in_place(plan.screens[screen], plan.desk.post(clamp), plan.place(arrangement, screen))
+  rigs.filter(it => {
+    mounts_are_clear(clash.alone(plan.desk, screen, it))
+      and obstacles.all(obstacle => it.links.contact(obstacle) is none)
+  })
+}
+
+// Chooses the next screen's clamp, strikes out the later options that it rules out, and goes on.
+fn search(
+  desk: Desk,
+  chosen: List<Candidate>,
+  options: [List<Candidate>],
+  edit budget: Int,
+) -> List<Candidate>? {
+  next = options.first() else return chosen
+  for candidate in best_first(next) {
+    if budget <= 0 { break }
+    so_far = chosen + [candidate]
+    later = options[1..].map(them => them.filter(it => go_together(desk, so_far + [it])))
+    budget -= options[1..].sum(them => them.size)
+    if later.any(them => them.is_empty()) { continue }
+    if search(desk, so_far, later, edit budget) is some(found) { return found }
+  }
+
+  none
+}
+
+fn go_together(desk: Desk, chosen: [Candidate]) -> Bool {
+  chosen[0].rigs.size.all_below(arrangement => {
+    mounts_are_clear(scene.untangle(desk, chosen.map(it => it.rigs[arrangement])).clashes)
+  })
+}
+
+// The back edge comes first, and then the positions that leave most room for error.
+fn best_first(options: [Candidate]) -> List<Candidate> {
+  marks = Set.of(options.map(it => (it.clamp.edge, Int(it.clamp.offset))))
+  options.sorted_by(it => (it.clamp.edge != :back, -leeway(it.clamp, marks)))
+}
+
+// How far a clamp can slide both ways without leaving these marks.
+fn leeway(clamp: Clamp, marks: Set<(Edge, Int)>) -> Int {
+  var slide = 0
+  while marks.has((clamp.edge, clamp.offset - slide))
+      and marks.has((clamp.edge, clamp.offset + slide)) {
+    slide += mark_spacing
+  }
+
+  slide - mark_spacing
+}

@@ -1,0 +1,60 @@
+import ./arm { Arm }
+import ./fixtures { at, plan_with, test_arm }
+import ./plan { Panel }
+import ./problems
+import ./survey { Survey }
+
+fn placed(plan: Plan) -> Plan {
+  :placed(found) = place_clamps(plan) else panic("no positions were found")
+  found
+}
+
+test "a lone clamp goes to the middle of the stretch that serves both arrangements" {
+  var plan = plan_with([at(800, 510)])
+  plan.copy_arrangement(0)
+  plan.set_place(1, 0, at(1200, 630))
+  found = placed(plan)
+  plan.set_clamp(0, :back, (840 + 1280) / 2)
+  expect found == plan
+}
+
+test "two clamps that are each in the other's way are both moved" {
+  var plan = plan_with([at(750, 500), at(1250, 500)])
+  plan.set_clamp(0, :back, 1100)
+  plan.set_clamp(1, :back, 900)
+  found = placed(plan)
+  expect problems.find(found, scene.solve_all(found)) == []
+}
+
+expect place_clamps(plan_with([at(400, 500), at(1000, 790)])) == :stranded(1)
+
+test "two rigid arms that need the same bit of edge leave the desk crowded" {
+  var plan = plan_with([at(100, 750), reach.Place { x: 750, y: 100, turn: -90 }])
+  for screen in 0..2 {
+    plan.set_arm(screen, Arm { ..test_arm, swing_limit: 0, elbow_limit: 0, swivel_limit: 0 })
+  }
+
+  expect place_clamps(plan) == :crowded
+}
+
+type Across = Int where 500 <= it <= 1100
+type Forward = Int where 250 <= it <= 650
+
+test "the search succeeds if moving one clamp would, and the survey recommends what it finds" (
+  spots: [(Across, Forward); 4],
+) {
+  var plan = plan_with([at(spots[0].0, spots[0].1), at(spots[1].0 + 400, spots[1].1)], wall_gap: 60)
+  plan.copy_arrangement(0)
+  plan.set_place(1, 0, at(spots[2].0, spots[2].1))
+  plan.set_place(1, 1, at(spots[3].0 + 400, spots[3].1))
+  if place_clamps(plan) is :placed(found) {
+    for index, screen in found.screens {
+      expect Survey(found, index).recommended().any(stretch => stretch.has(screen.clamp))
+    }
+  } else {
+    for stretch in Survey(plan, 0).recommended() {
+      plan.set_clamp(0, stretch.edge, stretch.middle())
+      expect not all_mounts_work(scene.solve_all(plan))
+    }
+  }
+}
