@@ -1,7 +1,7 @@
 // A monitor arm is three rigid links in a chain. The upper link swings on the clamp's post, the
 // forearm bends at the elbow, and the head swivels at the wrist and ends in the screen's plate.
 import json { Json }
-import ./geometry { Angle, Point, are_apart_by, degree, point, wrapped }
+import ./geometry { Angle, Point, are_apart_by, degree, half_turn, point, wrapped }
 
 pub type LinkLength = Int where 50 <= it <= 800, "Enter 50 to 800 mm."
 pub type HeadLength = Int where 40 <= it <= 250, "Enter 40 to 250 mm."
@@ -78,4 +78,17 @@ fn stopped_at(angle: Angle, limit: JointLimit) -> Angle {
 // The way that the screen faces.
 pub fn Linkage.facing(self) -> Angle {
   wrapped(@post.heading + @pose.swing + @pose.elbow + @pose.swivel)
+}
+
+// Turns every joint the same share of the way to another pose.
+pub fn Linkage.bent_toward(self, pose: Pose, share: F64) -> Linkage {
+  Linkage(@arm, @post, Pose {
+    swing: blend(@pose.swing, pose.swing, share),
+    elbow: blend(@pose.elbow, pose.elbow, share),
+    swivel: blend(@pose.swivel, pose.swivel, share),
+  })
+}
+
+fn blend(from: Angle, to: Angle, share: F64) -> Angle {
+  (F64(from) + F64(to - from) * share).round().to_int_clamped(-half_turn, half_turn)
 }

@@ -5,6 +5,7 @@ import widgets/menus
 import widgets/tabs
 import ./editor
 import ./figures { Miniature }
+import ./motion
 import ./plan { max_arrangements }
 
 pub view ArrangementTabs() {
@@ -14,7 +15,7 @@ pub view ArrangementTabs() {
       aria-label="Arrangements"
       items={List.filled_by(editor.plan.arrangements.size, index => Size(index))}
       selected={editor.arrangement}
-      on.select={editor.show_arrangement(value)}
+      on.select={motion.glide_to(value)}
     >
       view label(index) { <Summary index={index}/> }
     </tabs.Tabs>

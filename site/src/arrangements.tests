@@ -15,6 +15,7 @@ fn choose(tab: BrowserTab, item: Str) {
 test "a new arrangement starts from the one that's shown, and counts until it's deleted" {
   tab = open_tab("/")
   tab.click(arrangement_tab("Judging color"))
+  wait(1s)
   tab.click("Add an arrangement")
   expect tab.value("Across mm") == "1560"
   enter(tab, "Across mm", "100")

@@ -1,6 +1,7 @@
 // The list of the plan's problems.
 import icons { Icon }
 import ./editor
+import ./motion
 import ./problems { Problem }
 
 pub view Findings() {
@@ -29,7 +30,7 @@ pub view Findings() {
 view Finding(problem: Problem) {
   <li>
     if problem.arrangement() is some(index) {
-      <button class="link" on.click={editor.show_arrangement(index)}>
+      <button class="link" on.click={motion.glide_to(index)}>
         "{editor.plan.arrangements[index].name}:"
       </button>
       " "

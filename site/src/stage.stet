@@ -5,12 +5,13 @@ import ./editor
 import ./figures
 import ./frame { wall_thickness }
 import ./geometry { Point }
+import ./motion
 import ./pieces
+import ./scene { Scene }
 import ./survey { Stretch }
 
 pub view Stage() {
   (plan, frame) = (editor.plan, editor.view_frame)
-  scene = editor.scenes[editor.arrangement]
 
   <svg
     id="stage"
@@ -34,15 +35,23 @@ pub view Stage() {
         }
       </g>
     }
-    for index, rig in scene.rigs key index { <pieces.Mount screen={index} linkage={rig.linkage}/> }
-    for index, rig in scene.rigs key index {
-      tilt = F64(plan.place(editor.arrangement, index).tilt)
-      if not rig.is_in_place { <pieces.Ghost screen={index} plate={rig.linkage.plate}/> }
-      <pieces.Monitor screen={index} linkage={rig.linkage} tilt={tilt}/>
+    for index, stance in motion.stances key index {
+      <pieces.Mount screen={index} linkage={stance.linkage}/>
     }
-    if editor.selected is some(screen) { <pieces.TurnHandle screen={screen}/> }
-    for index, clash in scene.clashes key index { <ClashMark at={clash.at}/> }
+    for index, stance in motion.stances key index {
+      <pieces.Monitor screen={index} linkage={stance.linkage} tilt={stance.tilt}/>
+    }
+    if not motion.is_gliding { <Overlay scene={editor.scenes[editor.arrangement]}/> }
   </svg>
+}
+
+// What's drawn over the arms once they've come to rest.
+view Overlay(scene: Scene) {
+  for index, rig in scene.rigs key index {
+    if not rig.is_in_place { <pieces.Ghost screen={index} plate={rig.linkage.plate}/> }
+  }
+  if editor.selected is some(screen) { <pieces.TurnHandle screen={screen}/> }
+  for index, clash in scene.clashes key index { <ClashMark at={clash.at}/> }
 }
 
 view Captions(desk: Desk) {
