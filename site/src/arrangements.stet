@@ -25,7 +25,7 @@ pub view ArrangementTabs() {
 
 view Summary(index: Size) {
   scene = editor.scenes.get(index) else return
-  count = editor.found_problems.count(problem => (problem.arrangement() else index) == index)
+  count = editor.found_problems.count(problem => problem.affects(index))
 
   <span class="thumbnail"><Miniature plan={editor.plan} arrangement={index} scene={scene}/></span>
   <span class="words">

@@ -49,6 +49,10 @@ pub fn Problem.arrangement(self) -> Size? {
   }
 }
 
+pub fn Problem.affects(self, arrangement: Size) -> Bool {
+  @arrangement() is none or @arrangement() == arrangement
+}
+
 pub fn Problem.describe(self, plan: Plan, scenes: [Scene]) -> Text {
   match self {
     :overloaded(screen) => {

@@ -3,8 +3,11 @@ import icons { Icon }
 import widgets/toasts
 import ./editor
 import ./placer
+import ./sheet { FittingSheet }
 
 pub view Toolbar() {
+  var shows_sheet = false
+
   <header>
     <h1><Icon name={icons.monitor_cog}/>"Elbow Room"</h1>
     <button
@@ -25,10 +28,16 @@ pub view Toolbar() {
     >
       <Icon name={icons.redo_2}/>
     </button>
+    <button on.click={@shows_sheet = true}>
+      <Icon name={icons.clipboard_list}/>"Fitting sheet"
+    </button>
     <button class="primary" disabled={editor.plan.screens.is_empty()} on.click={place_clamps()}>
       <Icon name={icons.wand_sparkles}/>"Place the clamps"
     </button>
   </header>
+  if @shows_sheet {
+    <FittingSheet plan={editor.plan} on.close={@shows_sheet = false}/>
+  }
 }
 
 fn place_clamps() {
