@@ -45,3 +45,11 @@ test "a screen that no clamp can serve is named, and nothing moves" {
   expect tab.has_text(css(".toast"), "No position serves Pen display in every arrangement.")
   expect (drawn_post(tab, 0), drawn_post(tab, 1)) == (point(1330, 50), point(620, 50))
 }
+
+test "the help lists the keys" {
+  tab = open_tab("/")
+  tab.click("How it works")
+  expect tab.is_visible("Cancel a drag")
+  tab.press("escape")
+  expect not tab.is_visible("Cancel a drag")
+}

@@ -23,6 +23,9 @@ pub view Findings() {
       <p class="muted">
         "In every arrangement, each arm carries its screen, reaches it, and clears the wall and its neighbors."
       </p>
+      <p>
+        "Drag a screen, and its arm follows. The solid bands by the desk’s edge show where each clamp works."
+      </p>
     }
   </section>
 }

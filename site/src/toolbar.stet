@@ -1,15 +1,19 @@
 // The bar along the top of the page.
 import icons { Icon }
 import widgets/toasts
+import ./desk_files { DeskFiles }
 import ./editor
+import ./help { Help }
 import ./placer
 import ./sheet { FittingSheet }
 
 pub view Toolbar() {
   var shows_sheet = false
+  var shows_help = false
 
   <header>
     <h1><Icon name={icons.monitor_cog}/>"Elbow Room"</h1>
+    <DeskFiles/>
     <button
       class="ghost icon end"
       aria-label="Undo"
@@ -28,6 +32,14 @@ pub view Toolbar() {
     >
       <Icon name={icons.redo_2}/>
     </button>
+    <button
+      class="ghost icon"
+      aria-label="How it works"
+      data-tip="How it works"
+      on.click={@shows_help = true}
+    >
+      <Icon name={icons.info}/>
+    </button>
     <button on.click={@shows_sheet = true}>
       <Icon name={icons.clipboard_list}/>"Fitting sheet"
     </button>
@@ -35,6 +47,7 @@ pub view Toolbar() {
       <Icon name={icons.wand_sparkles}/>"Place the clamps"
     </button>
   </header>
+  if @shows_help { <Help on.close={@shows_help = false}/> }
   if @shows_sheet {
     <FittingSheet plan={editor.plan} on.close={@shows_sheet = false}/>
   }

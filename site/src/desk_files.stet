@@ -1,0 +1,56 @@
+// Names the open desk, and swaps it for another. The browser keeps one desk, and files keep the
+// rest.
+import browser
+import icons { Icon }
+import json
+import uploads
+import widgets/menus
+import widgets/toasts
+import ./catalog
+import ./editor
+import ./plan { Plan }
+
+pub view DeskFiles() {
+  <input
+    class="title"
+    aria-label="Desk name"
+    value={editor.plan.title}
+    on.change={editor.change(it => it.set_title(value))}
+  />
+  <menus.Menu class="ghost">
+    view label() { <Icon name={icons.file_plus}/>"New" }
+    <menus.MenuItem on.click={switch_to(catalog.empty_plan())}>"Empty desk"</menus.MenuItem>
+    <menus.MenuItem on.click={switch_to(catalog.example_plan())}>"Example desk"</menus.MenuItem>
+  </menus.Menu>
+  <uploads.FileButton
+    class="ghost"
+    accept=".json"
+    multiple={false}
+    on.files={for file in value { open(file) }}
+  >
+    <Icon name={icons.folder_open}/>"Open"
+  </uploads.FileButton>
+  <button class="ghost" on.click={download(editor.plan)}>
+    <Icon name={icons.download}/>"Download"
+  </button>
+}
+
+fn switch_to(plan: Plan) {
+  if plan == editor.plan { return toasts.show("That desk is already open.") }
+  toasts.show("Opened {plan.title}. Undo goes back to {editor.plan.title}.")
+  editor.replace_plan(plan)
+}
+
+fn download(plan: Plan) {
+  Files.download(File([json.encode(plan)], "{plan.title}.json"))
+}
+
+action open(file: File) {
+  queue if running
+
+  if await Files.read_text(file) is some(text) and json.try_decode<Plan>(text) is some(plan) {
+    switch_to(plan)
+  } else {
+    toasts.show("That file isn’t a desk that this page can read.", kind: :error)
+  }
+}

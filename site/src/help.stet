@@ -1,0 +1,30 @@
+// Explains the drawing, the measurements and the keys.
+import widgets/dialog
+import widgets/shortcuts
+import ./commands
+
+pub view Help(on.close) {
+  <dialog.Dialog aria-label="How it works" on.close={on.close()}>
+    <h2>"How it works"</h2>
+    <ol>
+      <li>"Enter the desk, its gap to the wall, and each screen with its arm."</li>
+      <li>"In each arrangement, drag the screens to where the artist wants them."</li>
+      <li>"Drag each clamp onto the solid band of its color, or press “Place the clamps”."</li>
+    </ol>
+    <h3>"Measuring an arm"</h3>
+    <p>
+      "The upper link swings on the clamp’s post, the forearm bends at the elbow, and the head "
+      "swivels at the wrist. Measure from pivot to pivot, and the head to the back of the screen. "
+      "A limit is how far a joint turns to either side of straight."
+    </p>
+    <h3>"What’s checked"</h3>
+    <p>
+      "Two things that overlap from above count as hitting, even if one could pass over the other. "
+      "Each arrangement is checked at rest, and the moves between them aren’t."
+    </p>
+    <h3>"Keys"</h3>
+    <p>"The arrows move the screen or clamp that has the focus by 10 mm, or by 50 with Shift."</p>
+    <shortcuts.Sheet commands={commands.all}/>
+    <footer><button on.click={on.close()}>"Close"</button></footer>
+  </dialog.Dialog>
+}
