@@ -55,11 +55,20 @@ fn Segment.side_of(self, point: Point) -> F64 {
 
 // Two segments that don't cross are closest at an end of one of them.
 fn Segment.contact(self, other: Segment, gap: F64) -> Point? {
+  if are_separated(@from.x, @to.x, other.from.x, other.to.x, gap) { return none }
+  if are_separated(@from.y, @to.y, other.from.y, other.to.y, gap) { return none }
+
   @crossing(other)
     else @near(other.from, gap)
     else @near(other.to, gap)
     else other.near(@from, gap)
     else other.near(@to, gap)
+}
+
+// Whether more than `gap` lies between the span from a to b and the one from c to d. A survey tests
+// thousands of segments at each move of a drag, and this rules most of them out cheaply.
+fn are_separated(a: F64, b: F64, c: F64, d: F64, gap: F64) -> Bool {
+  max(a, b) + gap < min(c, d) or max(c, d) + gap < min(a, b)
 }
 
 // The margin keeps rounding from making a crossing out of two segments on one line.
