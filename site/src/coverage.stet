@@ -5,7 +5,7 @@ import ./editor
 import ./survey { Stretch }
 
 pub view Coverage(screen: Size) {
-  survey = editor.surveys.get(screen) else return
+  some(some(survey)) = editor.surveys.get(screen) else return
   (desk, chosen) = (editor.plan.desk, editor.plan.screens[screen])
 
   <section class="coverage tone-{screen}">

@@ -1,5 +1,5 @@
 import test_tabs { BrowserTab, css, open_tab }
-import ./driver { drag, drawn_post, findings, number }
+import ./driver { drag, drawn_post, findings, grab, move_to, number }
 import ./geometry { point }
 
 with test_tabs
@@ -38,4 +38,13 @@ test "nothing is recommended when two arrangements are too far apart" {
   expect recommended(tab) == []
   expect tab.count(css("#stage .lane.tone-0 .verdict-works")) == 0
   expect tab.is_visible("No position serves every arrangement")
+}
+
+test "a screen's band follows it during a drag, and the others come back at the drop" {
+  tab = open_tab("/")
+  grab(tab, 1000, 600)
+  move_to(tab, 1050, 600)
+  expect recommended(tab) == ["Back edge 1180–1490 mm"] and tab.count(css(".lane")) == 1
+  tab.pointer_up()
+  expect tab.count(css(".lane")) == 2
 }

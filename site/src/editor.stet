@@ -27,7 +27,12 @@ pub live selected = Size.of(min(@chosen_screen, Int(@plan.screens.size) - 1))
 pub live view_frame = Frame(@saved.value)
 pub live scenes = scene.solve_all(@plan)
 pub live found_problems = problems.find(@plan, @scenes)
-pub live surveys = List.filled_by(@plan.screens.size, screen => Survey(@plan, screen))
+pub live surveys = List.filled_by(@plan.screens.size, screen => survey_of(screen))
+
+// Surveys are most of a move's work, so during a drag only the screen that's held has one.
+fn survey_of(screen: Size) -> Survey? {
+  if @selected == screen or @plan == @saved.value { Survey(@plan, screen) } else { none }
+}
 
 pub fn show_arrangement(index: Size) {
   @draft = none

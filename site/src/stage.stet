@@ -26,7 +26,8 @@ pub view Stage() {
   >
     <figures.Room desk={plan.desk} frame={frame}/>
     <Captions desk={plan.desk}/>
-    for index, survey in editor.surveys key index {
+    for index, known in editor.surveys key index {
+      survey = known else continue
       <g class="lane tone-{index}">
         for number, stretch in survey.overall key number {
           if stretch.verdict != :out_of_reach {
