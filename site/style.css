@@ -17,7 +17,7 @@
 .tone-2 { --tone: light-dark(#a86400, #f0b04a); }
 .tone-3 { --tone: light-dark(#1a6fd1, #6ab2ff); }
 
-h2 { margin: 0; font-size: 0.95rem; }
+section h2 { margin: 0; font-size: 0.95rem; }
 h3 { margin: 0.8rem 0 0; font-size: 0.875rem; }
 h2, h3, li { overflow-wrap: anywhere; }
 

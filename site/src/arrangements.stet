@@ -9,7 +9,7 @@ import ./motion
 import ./plan { max_arrangements }
 
 pub view ArrangementTabs() {
-  <div class="arrangements">
+  <div class="arrangements" class.many={editor.plan.arrangements.size > 4}>
     <tabs.Tabs
       id="arrangements"
       aria-label="Arrangements"

@@ -19,7 +19,7 @@ line { stroke: var(--foreground); stroke-width: 2; vector-effect: non-scaling-st
 .verdict-out_of_reach { --swatch: var(--muted); }
 
 .edges { grid-column: 2; display: flex; text-align: center; }
-.edges span { flex-basis: 0; }
+.edges span { flex-basis: 0; min-width: 0; white-space: nowrap; }
 
 .legend { display: flex; flex-wrap: wrap; gap: 0 1rem; margin: 0.2rem 0 0; font-size: 0.8rem; }
 .legend span { display: flex; align-items: center; gap: 0.35rem; }

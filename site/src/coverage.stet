@@ -10,7 +10,7 @@ pub view Coverage(screen: Size) {
 
   <section class="coverage tone-{screen}">
     <header>
-      <h2>"Clamp {chosen.panel.name} at"</h2>
+      <h2>"Where to clamp {chosen.panel.name}"</h2>
       <Recommendations screen={screen} stretches={survey.recommended()}/>
     </header>
     <div class="strips">

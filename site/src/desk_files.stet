@@ -18,7 +18,7 @@ pub view DeskFiles() {
     on.change={editor.change(it => it.set_title(value))}
   />
   <menus.Menu class="ghost">
-    view label() { <Icon name={icons.file_plus}/>"New" }
+    view label() { <Icon name={icons.file_plus}/><span>"New"</span> }
     <menus.MenuItem on.click={switch_to(catalog.empty_plan())}>"Empty desk"</menus.MenuItem>
     <menus.MenuItem on.click={switch_to(catalog.example_plan())}>"Example desk"</menus.MenuItem>
   </menus.Menu>
@@ -28,10 +28,10 @@ pub view DeskFiles() {
     multiple={false}
     on.files={for file in value { open(file) }}
   >
-    <Icon name={icons.folder_open}/>"Open"
+    <Icon name={icons.folder_open}/><span>"Open"</span>
   </uploads.FileButton>
   <button class="ghost" on.click={download(editor.plan)}>
-    <Icon name={icons.download}/>"Download"
+    <Icon name={icons.download}/><span>"Download"</span>
   </button>
 }
 

@@ -86,6 +86,8 @@ test "the arrow keys move a screen or a clamp" {
   tab.press_in("Move Color monitor", "down")
   tab.press("shift+left")
   expect drawn_plate(tab, 1) == point(400, 340)
+  tab.press("]")
+  expect tab.value("Turn °") == "-20"
   tab.press_in("Move Color monitor’s clamp", "right")
   expect drawn_post(tab, 1) == point(630, 50)
 }

@@ -1,6 +1,7 @@
 // The plan that's open, what's selected in it, and all that's worked out from it.
 import storage
 import extra/undo
+import widgets/toasts
 import ./catalog
 import ./frame { Frame }
 import ./plan { Plan }
@@ -92,4 +93,14 @@ pub fn with_screen_at(screen: Size, take place: Place) -> Plan {
 pub fn move_screen(screen: Size, place: Place) {
   preview(with_screen_at(screen, place))
   keep_draft()
+}
+
+task report_damage {
+  run while @saved.is_unreadable
+
+  toasts.show(
+    "The saved desk couldn’t be read, so this is the example.",
+    kind: :error,
+    duration: 0s,
+  )
 }

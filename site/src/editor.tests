@@ -58,5 +58,6 @@ test "a saved plan that's damaged gives way to the example" {
   tab = open_blank_tab()
   tab.store(:local, "plan", `{"title":"Half a`)
   tab.visit("/")
+  expect tab.has_text(css(".toast"), "couldn’t be read")
   expect drawn_plate(tab, 0) == point(1000, 600)
 }

@@ -9,4 +9,4 @@
 .joint { fill: var(--paper); stroke: var(--tone); stroke-width: 6; }
 .display { opacity: 0.86; }
 .case { fill: light-dark(#232833, #0b0d12); stroke: var(--outline, var(--tone)); stroke-width: 5; }
-.glass { fill: color-mix(in oklab, var(--tone) 62%, light-dark(white, #333)); }
+.glass { fill: color-mix(in oklab, var(--tone) 62%, light-dark(white, #ccc)); }

@@ -17,7 +17,7 @@ pub view Findings() {
     </h2>
     if count > 0 {
       <ul>
-        for index, problem in editor.found_problems key index { <Finding problem={problem}/> }
+        for index, problem in most_pressing_first() key index { <Finding problem={problem}/> }
       </ul>
     } else if not editor.plan.screens.is_empty() {
       <p class="muted">
@@ -28,6 +28,11 @@ pub view Findings() {
       </p>
     }
   </section>
+}
+
+// Overloads come first, and then the problems of the arrangement that's shown.
+fn most_pressing_first() -> List<Problem> {
+  editor.found_problems.sorted_by(problem => not problem.affects(editor.arrangement))
 }
 
 view Finding(problem: Problem) {

@@ -5,10 +5,20 @@
 .inert { pointer-events: none; }
 .margin { fill: transparent; }
 
-text { fill: var(--foreground); font-weight: 600; text-anchor: middle; dominant-baseline: central; }
-text.on-glass { fill: #0b0d12; }
+text {
+  fill: var(--foreground);
+  stroke: var(--desk);
+  stroke-width: 8;
+  stroke-linejoin: round;
+  paint-order: stroke;
+  font-weight: 600;
+  text-anchor: middle;
+  dominant-baseline: central;
+}
+
+text.on-glass { fill: #0b0d12; stroke: none; }
 .overloaded { --outline: #e0262f; }
-.overloaded text { fill: var(--destructive); stroke: var(--paper); stroke-width: 9; stroke-linejoin: round; paint-order: stroke; }
+.overloaded text { fill: var(--destructive); stroke: var(--paper); }
 
 .wanted { fill: #e0262f18; stroke: #e0262f; stroke-width: 5; stroke-dasharray: 16 12; }
 

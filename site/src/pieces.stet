@@ -18,6 +18,7 @@ pub view Mount(screen: Size, linkage: Linkage) {
       aria-label="Move {name}’s clamp"
       on.pointerdown={pick_up(event, screen, :clamp)}
       on.pointermove={}
+      on.focus={editor.select_screen(screen)}
       on.keydown={dragging.nudge_clamp(event, screen)}
     >
       <figures.Foot linkage={linkage}/>
@@ -40,6 +41,7 @@ pub view Monitor(screen: Size, linkage: Linkage, tilt: F64) {
     aria-label="Move {panel.name}"
     on.pointerdown={pick_up(event, screen, :screen)}
     on.pointermove={}
+    on.focus={editor.select_screen(screen)}
     on.keydown={dragging.nudge_screen(event, screen)}
   >
     <figures.Display panel={panel} at={linkage.plate} facing={linkage.facing()} tilt={tilt}/>
@@ -79,11 +81,12 @@ pub view TurnHandle(screen: Size) {
   panel = editor.plan.screens.get(screen)?.panel else return
   place = editor.plan.place(editor.arrangement, screen)
   (_, ahead) = rig.extent(panel, F64(place.tilt))
-  at = place.point() + direction(place.turn * degree) * (ahead + 85.0)
+  in_front = place.point() + direction(place.turn * degree) * (ahead + 85.0)
+  (x, y) = editor.view_frame.confine(in_front)
 
   <g
     class="piece turn-handle tone-{screen}"
-    transform="translate({at.x} {at.y}) rotate({place.turn})"
+    transform="translate({x} {y}) rotate({place.turn})"
     on.pointerdown={pick_up(event, screen, :turn_handle)}
     on.pointermove={}
   >

@@ -12,7 +12,7 @@ pub view Toolbar() {
   var shows_help = false
 
   <header>
-    <h1><Icon name={icons.monitor_cog}/>"Elbow Room"</h1>
+    <h1><Icon name={icons.monitor_cog}/><span>"Elbow Room"</span></h1>
     <DeskFiles/>
     <button
       class="ghost icon end"
