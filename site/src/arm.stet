@@ -2,13 +2,14 @@
 // forearm bends at the elbow, and the head swivels at the wrist and ends in the screen's plate.
 import json { Json }
 import ./geometry { Angle, Point, are_apart_by, degree, half_turn, point, wrapped }
+import ./spans
 
-pub type LinkLength = Int where 50 <= it <= 800, "Enter 50 to 800 mm."
-pub type HeadLength = Int where 40 <= it <= 250, "Enter 40 to 250 mm."
-pub type JointLimit = Int where 0 <= it <= 180, "Enter 0 to 180 degrees."
+pub type LinkLength = Int where spans.link_length.low <= it <= spans.link_length.high
+pub type HeadLength = Int where spans.head_length.low <= it <= spans.head_length.high
+pub type JointLimit = Int where spans.joint_limit.low <= it <= spans.joint_limit.high
 pub type Kilograms = Decimal(2)
-pub type Weight = Kilograms where 0.01 <= it <= 99.99, "Enter 0.01 to 99.99 kg."
-pub type Coordinate = Int where -5000 <= it <= 5000, "Enter -5000 to 5000 mm."
+pub type Weight = Kilograms where 0.01 <= it <= 99.99
+pub type Coordinate = Int where spans.coordinate.low <= it <= spans.coordinate.high
 
 // Each joint's limit is how many degrees it turns to either side of straight.
 pub data Arm is Json {

@@ -2,10 +2,11 @@
 import json { Json }
 import ./arm { Post }
 import ./geometry { Point, degree, point }
+import ./spans
 
-pub type DeskWidth = Int where 600 <= it <= 3000, "Enter 600 to 3000 mm."
-pub type DeskDepth = Int where 400 <= it <= 1500, "Enter 400 to 1500 mm."
-pub type WallGap = Int where 0 <= it <= 1000, "Enter 0 to 1000 mm."
+pub type DeskWidth = Int where spans.desk_width.low <= it <= spans.desk_width.high
+pub type DeskDepth = Int where spans.desk_depth.low <= it <= spans.desk_depth.high
+pub type WallGap = Int where spans.wall_gap.low <= it <= spans.wall_gap.high
 
 pub data Desk is Json { width: DeskWidth, depth: DeskDepth, wall_gap: WallGap }
 
@@ -22,7 +23,7 @@ pub const mark_spacing = 10
 // A clamp's foot is round, and stands wholly on the desk with the post at its center.
 pub const foot_radius = 50
 
-pub type Offset = Int where 0 <= it <= 3000, "Enter 0 to 3000 mm."
+pub type Offset = Int where spans.offset.low <= it <= spans.offset.high
 pub data Clamp is Json { edge: Edge, offset: Offset }
 
 pub fn Desk.length_of(self, edge: Edge) -> Int {

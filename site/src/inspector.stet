@@ -9,6 +9,7 @@ import ./measure { Measure }
 import ./place_fields { PlaceFields }
 import ./plan { max_screens }
 import ./screen_fields { ScreenFields }
+import ./spans
 
 pub view Inspector() {
   <aside aria-label="Measurements">
@@ -34,19 +35,24 @@ view DeskFields(desk: Desk) {
   <section>
     <h2>"Desk"</h2>
     <div class="fields">
-      <Measure label="Desk width">
-        <input type="number" value={desk.width} on.change={set(Desk { ..desk, width: value })}/>
-      </Measure>
-      <Measure label="Desk depth">
-        <input type="number" value={desk.depth} on.change={set(Desk { ..desk, depth: value })}/>
-      </Measure>
-      <Measure label="Gap to wall">
-        <input
-          type="number"
-          value={desk.wall_gap}
-          on.change={set(Desk { ..desk, wall_gap: value })}
-        />
-      </Measure>
+      <Measure
+        label="Desk width"
+        span={spans.desk_width}
+        number={desk.width}
+        on.change={set(Desk { ..desk, width: value })}
+      />
+      <Measure
+        label="Desk depth"
+        span={spans.desk_depth}
+        number={desk.depth}
+        on.change={set(Desk { ..desk, depth: value })}
+      />
+      <Measure
+        label="Gap to wall"
+        span={spans.wall_gap}
+        number={desk.wall_gap}
+        on.change={set(Desk { ..desk, wall_gap: value })}
+      />
     </div>
   </section>
 }

@@ -54,6 +54,16 @@ test "an entry that makes no sense changes nothing" {
     == ["340", "7.20", "Pen display"]
 }
 
+test "a number that's out of range is told its range" {
+  tab = open_tab("/")
+  (field, text, advice) = each(
+    ("Desk width mm", "180", "“Desk width” has to be from 600 to 3000."),
+    ("Weight limit kg", "0", "“Weight limit” has to be over 0 and under 100 kg."),
+  )
+  enter(tab, field, text)
+  expect tab.has_text(css(".toast"), advice) and tab.is_disabled("Undo")
+}
+
 test "an entry that's left unfinished goes to its own screen when another is picked up" {
   tab = open_tab("/")
   tab.type("Forearm mm", "400")

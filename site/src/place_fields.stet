@@ -6,6 +6,7 @@ import ./editor
 import ./geometry { in_degrees }
 import ./measure { Measure }
 import ./reach { Bend, Place, bend_of }
+import ./spans
 
 pub view PlaceFields(screen: Size) {
   rig = editor.scenes[editor.arrangement].rigs.get(screen) else return
@@ -29,18 +30,30 @@ pub view PlaceFields(screen: Size) {
 
 view Position(place: Place, on.move: Place) {
   <div class="fields position">
-    <Measure label="Across">
-      <input type="number" value={place.x} on.change={on.move(Place { ..place, x: value })}/>
-    </Measure>
-    <Measure label="Forward">
-      <input type="number" value={place.y} on.change={on.move(Place { ..place, y: value })}/>
-    </Measure>
-    <Measure label="Turn" unit="°">
-      <input type="number" value={place.turn} on.change={on.move(Place { ..place, turn: value })}/>
-    </Measure>
-    <Measure label="Tilt back" unit="°">
-      <input type="number" value={place.tilt} on.change={on.move(Place { ..place, tilt: value })}/>
-    </Measure>
+    <Measure
+      label="Across"
+      span={spans.coordinate}
+      number={place.x}
+      on.change={on.move(Place { ..place, x: value })}
+    />
+    <Measure
+      label="Forward"
+      span={spans.coordinate}
+      number={place.y}
+      on.change={on.move(Place { ..place, y: value })}
+    />
+    <Measure
+      label="Turn"
+      span={spans.turn}
+      number={place.turn}
+      on.change={on.move(Place { ..place, turn: value })}
+    />
+    <Measure
+      label="Tilt back"
+      span={spans.tilt}
+      number={place.tilt}
+      on.change={on.move(Place { ..place, tilt: value })}
+    />
   </div>
 }
 

@@ -3,13 +3,14 @@ import json { Json }
 import ./arm { Arm, Weight }
 import ./desk { Clamp, Desk, Edge }
 import ./reach { Place }
+import ./spans
 
 // The solver tries both sides for every elbow, so each screen doubles its work.
 pub const max_screens = 4
 pub const max_arrangements = 6
 
-pub type Name = Text where not it.is_blank() and it.size <= 80, "Enter a short name."
-pub type PanelSize = Int where 100 <= it <= 1500, "Enter 100 to 1500 mm."
+pub type Name = Text where not it.is_blank() and it.size <= 80
+pub type PanelSize = Int where spans.panel_size.low <= it <= spans.panel_size.high
 
 pub data Panel is Json { name: Name, width: PanelSize, height: PanelSize, weight: Weight }
 

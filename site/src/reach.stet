@@ -2,9 +2,10 @@
 import json { Json }
 import ./arm { Arm, Coordinate, Linkage, Pose, Post }
 import ./geometry { Angle, Point, degree, from_radians, half_turn, point, to_degrees, wrapped }
+import ./spans
 
-pub type Turn = Int where -90 <= it <= 90, "Enter -90 to 90 degrees."
-pub type Tilt = Int where 0 <= it <= 90, "Enter 0 to 90 degrees."
+pub type Turn = Int where spans.turn.low <= it <= spans.turn.high
+pub type Tilt = Int where spans.tilt.low <= it <= spans.tilt.high
 
 // Most places can be reached with the elbow bent either way.
 pub type Bend = clockwise | counterclockwise

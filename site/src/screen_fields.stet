@@ -1,9 +1,10 @@
 // The fields for one screen, its arm and its clamp, which hold in every arrangement.
 import ./arm { Arm }
-import ./desk { Clamp, Edge }
+import ./desk { Clamp, Edge, mark_spacing }
 import ./editor
-import ./measure { Measure }
+import ./measure { Measure, WeightField }
 import ./plan { Panel }
+import ./spans
 
 pub view ScreenFields(screen: Size) {
   chosen = editor.plan.screens.get(screen) else return
@@ -34,20 +35,23 @@ view PanelFields(screen: Size, panel: Panel) {
     </button>
   </div>
   <div class="fields">
-    <Measure label="Width">
-      <input type="number" value={panel.width} on.change={set(Panel { ..panel, width: value })}/>
-    </Measure>
-    <Measure label="Height">
-      <input type="number" value={panel.height} on.change={set(Panel { ..panel, height: value })}/>
-    </Measure>
-    <Measure label="Weight" unit="kg">
-      <input
-        type="number"
-        step="0.01"
-        value={panel.weight}
-        on.change={set(Panel { ..panel, weight: value })}
-      />
-    </Measure>
+    <Measure
+      label="Width"
+      span={spans.panel_size}
+      number={panel.width}
+      on.change={set(Panel { ..panel, width: value })}
+    />
+    <Measure
+      label="Height"
+      span={spans.panel_size}
+      number={panel.height}
+      on.change={set(Panel { ..panel, height: value })}
+    />
+    <WeightField
+      label="Weight"
+      weight={panel.weight}
+      on.change={set(Panel { ..panel, weight: value })}
+    />
   </div>
 }
 
@@ -55,45 +59,48 @@ view ArmFields(screen: Size, arm: Arm, children: view()) {
   fn set(changed: Arm) { editor.change(it => it.set_arm(screen, changed)) }
 
   <div class="fields">
-    <Measure label="Upper link">
-      <input type="number" value={arm.upper} on.change={set(Arm { ..arm, upper: value })}/>
-    </Measure>
-    <Measure label="Forearm">
-      <input type="number" value={arm.forearm} on.change={set(Arm { ..arm, forearm: value })}/>
-    </Measure>
-    <Measure label="Head">
-      <input type="number" value={arm.head} on.change={set(Arm { ..arm, head: value })}/>
-    </Measure>
-    <Measure label="Swing limit" unit="±°">
-      <input
-        type="number"
-        value={arm.swing_limit}
-        on.change={set(Arm { ..arm, swing_limit: value })}
-      />
-    </Measure>
-    <Measure label="Elbow limit" unit="±°">
-      <input
-        type="number"
-        value={arm.elbow_limit}
-        on.change={set(Arm { ..arm, elbow_limit: value })}
-      />
-    </Measure>
-    <Measure label="Swivel limit" unit="±°">
-      <input
-        type="number"
-        value={arm.swivel_limit}
-        on.change={set(Arm { ..arm, swivel_limit: value })}
-      />
-    </Measure>
+    <Measure
+      label="Upper link"
+      span={spans.link_length}
+      number={arm.upper}
+      on.change={set(Arm { ..arm, upper: value })}
+    />
+    <Measure
+      label="Forearm"
+      span={spans.link_length}
+      number={arm.forearm}
+      on.change={set(Arm { ..arm, forearm: value })}
+    />
+    <Measure
+      label="Head"
+      span={spans.head_length}
+      number={arm.head}
+      on.change={set(Arm { ..arm, head: value })}
+    />
+    <Measure
+      label="Swing limit"
+      span={spans.joint_limit}
+      number={arm.swing_limit}
+      on.change={set(Arm { ..arm, swing_limit: value })}
+    />
+    <Measure
+      label="Elbow limit"
+      span={spans.joint_limit}
+      number={arm.elbow_limit}
+      on.change={set(Arm { ..arm, elbow_limit: value })}
+    />
+    <Measure
+      label="Swivel limit"
+      span={spans.joint_limit}
+      number={arm.swivel_limit}
+      on.change={set(Arm { ..arm, swivel_limit: value })}
+    />
     children()
-    <Measure label="Weight limit" unit="kg">
-      <input
-        type="number"
-        step="0.01"
-        value={arm.weight_limit}
-        on.change={set(Arm { ..arm, weight_limit: value })}
-      />
-    </Measure>
+    <WeightField
+      label="Weight limit"
+      weight={arm.weight_limit}
+      on.change={set(Arm { ..arm, weight_limit: value })}
+    />
   </div>
 }
 
@@ -107,14 +114,13 @@ view ClampFields(screen: Size, clamp: Clamp) {
       for edge in Edge.all { <option value={edge.name}>{edge.label}</option> }
     </select>
   </label>
-  <Measure label="From {clamp.edge.measured_from}">
-    <input
-      type="number"
-      step="10"
-      value={clamp.offset}
-      on.change={editor.change(it => it.set_clamp(screen, clamp.edge, value))}
-    />
-  </Measure>
+  <Measure
+    label="From {clamp.edge.measured_from}"
+    span={spans.offset}
+    step={mark_spacing}
+    number={clamp.offset}
+    on.change={editor.change(it => it.set_clamp(screen, clamp.edge, value))}
+  />
 }
 
 view Load(screen: Size, panel: Panel, arm: Arm) {
