@@ -80,13 +80,13 @@ pub fn keep_draft() {
 }
 
 // A screen that's moved keeps its elbow on the side where it is now, as a real arm would.
-pub fn with_screen_at(screen: Size, take place: Place) -> Plan {
+pub fn with_screen_at(screen: Size, place: Place) -> Plan {
   var moved = @plan
   if place == moved.place(@arrangement, screen) { return moved }
 
   rig = @scenes[@arrangement].rigs[screen]
-  if rig.is_in_place { place.bend = bend_of(rig.linkage) }
-  moved.set_place(@arrangement, screen, place)
+  bend = if rig.is_in_place { bend_of(rig.linkage) } else { place.bend }
+  moved.set_place(@arrangement, screen, Place { ..place, bend })
   moved
 }
 

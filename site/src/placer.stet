@@ -1,11 +1,11 @@
 // Searches for positions for all the clamps at once. A survey can't do that, since it moves one
 // clamp and takes the others as they are.
+import ./clash { Clash }
 import ./desk { Clamp, Desk, Edge, mark_spacing }
 import ./plan { Plan }
 import ./reach
 import ./rig { Rig }
 import ./scene { Scene }
-import ./clash { Clash }
 import ./shape { Shape }
 
 // A screen is `stranded` if no position would serve it even with the other arms gone. The desk is
@@ -85,8 +85,8 @@ fn search(
   next = options.first() else return chosen
   for candidate in best_first(next) {
     if budget <= 0 { break }
-    so_far = chosen + [candidate]
-    later = options[1..].map(them => them.filter(it => go_together(desk, so_far + [it])))
+    so_far = (copy chosen) + [candidate]
+    later = options[1..].map(them => them.filter(it => go_together(desk, (copy so_far) + [it])))
     budget -= options[1..].sum(them => them.size)
     if later.any(them => them.is_empty()) { continue }
     if search(desk, so_far, later, edit budget) is some(found) { return found }

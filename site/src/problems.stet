@@ -18,6 +18,11 @@ pub fn find(plan: Plan, scenes: [Scene]) -> List<Problem> {
     result.has(:overloaded(index)) == (screen.panel.weight > screen.arm.weight_limit)
   }
 
+  // A plan never gets the all clear while a screen is out of its place or something clashes.
+  claim if result.is_empty() {
+    every scene in scenes { is_clear(scene) }
+  }
+
   var found = List<Problem>()
   for index, screen in plan.screens {
     if screen.panel.weight > screen.arm.weight_limit { found.push(:overloaded(index)) }
@@ -26,8 +31,15 @@ pub fn find(plan: Plan, scenes: [Scene]) -> List<Problem> {
   found + in_scenes(scenes)
 }
 
+spec fn is_clear(scene: Scene) -> Bool {
+  scene.clashes.is_empty() and every rig in scene.rigs { rig.is_in_place }
+}
+
 fn in_scenes(scenes: [Scene]) -> List<Problem> {
   claim every problem in result { problem is not :overloaded(_) }
+  claim if result.is_empty() {
+    every scene in scenes { is_clear(scene) }
+  }
 
   var found = List<Problem>()
   for arrangement, scene in scenes {

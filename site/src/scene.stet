@@ -2,6 +2,7 @@
 import ./clash { Clash }
 import ./desk { Desk }
 import ./plan { Plan }
+import ./reach { holds }
 import ./rig { Rig, is_mount_of }
 
 pub data Scene { rigs: List<Rig>, clashes: List<Clash> }
@@ -11,6 +12,12 @@ pub fn solve(plan: Plan, arrangement: Size) -> Scene {
   claim result.rigs.size == plan.screens.size
   claim every screen in 0..plan.screens.size {
     is_mount_of(result.rigs[screen].linkage, plan.desk, plan.screens[screen])
+  }
+
+  // A screen that's said to be in its place really is.
+  claim every screen in 0..plan.screens.size {
+    solved = result.rigs[screen]
+    if solved.is_in_place { holds(solved.linkage, plan.place(arrangement, screen)) }
   }
 
   choices = all_choices(plan, arrangement)
