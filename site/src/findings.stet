@@ -19,7 +19,9 @@ pub view Findings() {
       <ul>
         for index, problem in most_pressing_first() key index { <Finding problem={problem}/> }
       </ul>
-    } else if not editor.plan.screens.is_empty() {
+    } else if editor.plan.screens.is_empty() {
+      <p>"Enter the desk’s size and its gap to the wall, and then add a screen."</p>
+    } else {
       <p class="muted">
         "In every arrangement, each arm carries its screen, reaches it, and clears the wall and its neighbors."
       </p>

@@ -12,6 +12,7 @@ h1 { display: flex; align-items: center; gap: 0.5rem; margin: 0 0.5rem 0 0.25rem
 
 @media (width < 600px) {
   header { gap: 0.4rem 0.15rem; padding-inline: 0.4rem; }
+  header > button:not(.icon) { flex: 1; padding-inline: 0.4rem; }
   h1 { margin: 0; }
   h1 span { font-size: 0; }
 }
