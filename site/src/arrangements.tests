@@ -1,5 +1,5 @@
 import test_tabs { BrowserTab, css, open_tab, wait }
-import ./driver { arrangement_tab, drawn_plate, enter, open_plan }
+import ./driver { arrangement_tab, drawn_plate, enter, number, open_plan }
 import ./fixtures { plan_with }
 import ./geometry { point }
 
@@ -53,4 +53,13 @@ test "a problem leads to the arrangement that has it" {
   enter(tab, "From the left mm", "1450")
   tab.click("Drawing:")
   expect tab.is_visible("Its place in Drawing")
+}
+
+test "each thumbnail shows its own arrangement" {
+  tab = open_tab("/")
+  plates = [1, 2, 3].map(nth => {
+    number(tab, ".arrangements [role=tab]:nth-of-type({nth}) .tone-0 line:nth-of-type(5)", "x2")
+  })
+
+  expect plates.map(x => x.round()) == [1000.0, 1560.0, 1260.0]
 }

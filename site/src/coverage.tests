@@ -1,6 +1,8 @@
 import test_tabs { BrowserTab, css, open_tab }
-import ./driver { drag, drawn_post, findings, grab, move_to, number }
+import ./driver { drag, drawn_post, findings, grab, move_to, number, open_plan }
+import ./fixtures { at, plan_with }
 import ./geometry { point }
+import ./reach { Place }
 
 with test_tabs
 
@@ -47,4 +49,27 @@ test "a screen's band follows it during a drag, and the others come back at the 
   expect recommended(tab) == ["Back edge 1180–1490 mm"] and tab.count(css(".lane")) == 1
   tab.pointer_up()
   expect tab.count(css(".lane")) == 2
+}
+
+// The wrist is 480 mm in from the posts, so it's reached from 360 mm to either side of 200.
+test "a side edge's stretch is drawn beside that edge, and in its part of the strips" {
+  (x, turn, words, band_x, strip_x) = each(
+    (630, -90, "Left edge 50–560 mm", -24, 235),
+    (1370, 90, "Right edge 50–560 mm", 2024, 2845),
+  )
+  tab = open_plan(plan_with([Place { x, y: 200, turn }]))
+  expect recommended(tab).has(words)
+  expect tab.count(css(".lane .verdict-works[x1='{band_x}'][x2='{band_x}'][y1='50'][y2='560']"))
+    == 1
+  expect tab.count(css(".coverage .verdict-works[x='{strip_x}'][width='520']")) == 2
+}
+
+test "each arrangement's strip shows what would serve it alone" {
+  var plan = plan_with([at(800, 510)])
+  plan.copy_arrangement(0)
+  plan.set_place(1, 0, at(1200, 630))
+  tab = open_plan(plan)
+  widths =
+    [1, 2, 3].map(row => number(tab, ".strips svg:nth-of-type({row}) .verdict-works", "width"))
+  expect widths == [970.0, 730.0, 450.0]
 }

@@ -43,4 +43,15 @@ test "a place can be typed, and turned to the artist" {
   tab.click("Face the artist")
   expect tab.value("Turn °") == "45" and drawn_plate(tab, 0) == point(1400, 530)
   expect number(tab, "#stage .case", "height") == 300.0
+  expect tab.attribute(css("#stage .display"), "transform")?.ends_with("rotate(45)") == true
+  enter(tab, "Height mm", "250")
+  expect number(tab, "#stage .case", "height") == 250.0
+}
+
+test "an elbow that was forced to one side doesn't spring back when it's free again" {
+  var plan = plan_with([at(1000, 150)])
+  plan.set_clamp(0, :back, 1360)
+  tab = open_plan(plan)
+  drag(tab, (1000, 150), (1360, 510))
+  expect readings(tab)[1] == "-106°"
 }
