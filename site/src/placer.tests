@@ -58,3 +58,14 @@ test "the search succeeds if moving one clamp would, and the survey recommends w
     }
   }
 }
+
+test "with any equipment at all, a lone screen is placed just when its survey recommends a spot" (
+  desk: Desk,
+  panel: Panel,
+  arm: Arm,
+  place: reach.Place,
+) {
+  var plan = Plan("Odd desk", desk)
+  plan.add_screen(panel, arm, place)
+  expect (place_clamps(plan) is :placed(_)) != Survey(plan, 0).recommended().is_empty()
+}
