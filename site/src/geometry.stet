@@ -12,6 +12,8 @@ pub fn Point.squared_distance(self, other: Point) -> F64 {
 
 pub fn Point.distance(self, other: Point) -> F64 { @squared_distance(other).sqrt() }
 
+pub fn Point.dot(self, other: Point) -> F64 { @x * other.x + @y * other.y }
+
 // An angle is a whole number of hundredths of a degree, so that a joint's limit is exact. A heading
 // is an angle clockwise from straight toward the artist.
 pub const degree = 100
@@ -36,6 +38,11 @@ pub fn from_radians(radians: F64) -> Angle {
 
 pub fn Point.heading_to(self, other: Point) -> Angle {
   from_radians((@x - other.x).atan2(other.y - @y))
+}
+
+// The turn that makes this step point the way that another does.
+pub fn Point.angle_to(self, other: Point) -> Angle {
+  from_radians((@x * other.y - @y * other.x).atan2(@dot(other)))
 }
 
 // A step of one millimeter along a heading.

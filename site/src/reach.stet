@@ -1,7 +1,9 @@
 // Solves an arm's joints for the place where its screen is wanted.
 import json { Json }
 import ./arm { Arm, Coordinate, Linkage, Pose, Post }
-import ./geometry { Angle, Point, degree, from_radians, half_turn, point, to_degrees, wrapped }
+import ./geometry {
+  Angle, Point, degree, direction, from_radians, half_turn, point, to_degrees, wrapped,
+}
 import ./spans
 
 pub type Turn = Int where spans.turn.low <= it <= spans.turn.high
@@ -49,31 +51,88 @@ pub fn solutions(arm: Arm, post: Post, place: Place) -> List<Linkage> {
   claim result.is_empty() or can_reach(arm, post, place)
 
   var found = List<Linkage>()
-  for pose in proposed_poses(arm, post, place) {
-    linkage = Linkage(arm, post, pose)
-    if holds(linkage, place) { found.push(linkage) }
+  wrist = wanted_wrist(arm, place)
+  if post.point().distance(wrist) > F64(arm.upper + arm.forearm + 1) { return found }
+
+  own_side = if place.bend == :clockwise { 1 } else { -1 }
+  for side in [own_side, -own_side] {
+    goal = Goal { arm, post, place, wrist, side }
+    linkage = goal.best_of([goal.free_pose()]) else goal.best_of(goal.stopped_poses()) else continue
+    found.push(linkage)
   }
 
   found
 }
 
-// The place fixes the wrist, and the law of cosines then gives the elbow. Limits are ignored here.
-fn proposed_poses(arm: Arm, post: Post, place: Place) -> List<Pose> {
-  shoulder = post.point()
-  wrist = wanted_wrist(arm, place)
-  (upper, forearm, span) = (F64(arm.upper), F64(arm.forearm), shoulder.distance(wrist))
-  if span > upper + forearm + 1.0 { return [] }
+// The place fixes where the wrist has to be. `side` is the sign of the elbow's angle.
+data Goal { arm: Arm, post: Post, place: Place, wrist: Point, side: Int }
 
+// Of the poses that hold the screen in its place, this is the closest.
+fn Goal.best_of(self, poses: [Pose]) -> Linkage? {
+  claim if result is some(found) {
+    found.arm == @arm
+      and found.post == @post
+      and holds(found, @place)
+      and can_reach(@arm, @post, @place)
+  }
+
+  var best: Linkage? = none
+  for pose in poses {
+    linkage = Linkage(@arm, @post, pose)
+    if best is some(other) and miss(other, @place) <= miss(linkage, @place) { continue }
+    if holds(linkage, @place) { best = linkage }
+  }
+
+  best
+}
+
+// The closest pose if the swing and the swivel had no limits. The law of cosines gives the elbow,
+// and the bent arm then swings to point at the wrist's place.
+fn Goal.free_pose(self) -> Pose {
+  shoulder = @post.point()
+  (upper, forearm, span) = (F64(@arm.upper), F64(@arm.forearm), shoulder.distance(@wrist))
   cosine = (span * span - upper * upper - forearm * forearm) / (2.0 * upper * forearm)
-  side = if place.bend == :clockwise { 1.0 } else { -1.0 }
-  bend = side * cosine.clamp(-1.0, 1.0).acos()
-  elbow = from_radians(bend)
-  toward_wrist = shoulder.heading_to(wrist) - post.heading
-  lean = from_radians((forearm * bend.sin()).atan2(upper + forearm * bend.cos()))
-  [
-    facing_pose(post, place, toward_wrist - lean, elbow),
-    facing_pose(post, place, toward_wrist + lean, -elbow),
-  ]
+  elbow = @nearest_elbow(@side * from_radians(cosine.clamp(-1.0, 1.0).acos()))
+  unswung = Point { y: upper } + direction(elbow) * forearm
+  facing_pose(@post, @place, unswung.angle_to(@wrist - shoulder) - @post.heading, elbow)
+}
+
+// If the free pose passes a limit, the closest that doesn't has the swing or the swivel at a stop.
+// That fixes one link's heading, and the other link points as near to its place as it can.
+fn Goal.stopped_poses(self) -> List<Pose> {
+  shoulder = @post.point()
+  swings = [-@arm.swing_limit * degree, @arm.swing_limit * degree]
+  var poses = List<Pose>()
+  for swing in swings {
+    upper = @post.heading + swing
+    elbow = shoulder.along(upper, @arm.upper)
+    if not could_span(@arm.forearm, elbow, @wrist) { continue }
+    poses.push(facing_pose(@post, @place, swing, @nearest_elbow(elbow.heading_to(@wrist) - upper)))
+  }
+
+  for swivel in [-@arm.swivel_limit * degree, @arm.swivel_limit * degree] {
+    forearm = @place.turn * degree - swivel
+    elbow = @wrist.along(forearm + half_turn, @arm.forearm)
+    if not could_span(@arm.upper, shoulder, elbow) { continue }
+    for swing in [shoulder.heading_to(elbow) - @post.heading, swings[0], swings[1]] {
+      bend = @nearest_elbow(forearm - @post.heading - swing)
+      poses.push(facing_pose(@post, @place, forearm - @post.heading - bend, bend))
+    }
+  }
+
+  poses
+}
+
+fn could_span(length: Int, from: Point, to: Point) -> Bool {
+  (from.distance(to) - F64(length)).abs() <= 1.001
+}
+
+// The nearest angle that's on this side and within the limit. It's wrapped about a right angle, so
+// that one just past fully folded isn't taken for straight.
+fn Goal.nearest_elbow(self, wanted: Int) -> Angle {
+  right_angle = 90 * degree
+  bend = wrapped(@side * wanted - right_angle) + right_angle
+  @side * bend.clamp(0, @arm.elbow_limit * degree)
 }
 
 fn wanted_wrist(arm: Arm, place: Place) -> Point {
@@ -81,9 +140,9 @@ fn wanted_wrist(arm: Arm, place: Place) -> Point {
 }
 
 // Completes a pose with the swivel that turns the screen as the place asks.
-fn facing_pose(post: Post, place: Place, swing: Int, elbow: Int) -> Pose {
+fn facing_pose(post: Post, place: Place, swing: Int, elbow: Angle) -> Pose {
   swivel = wrapped(place.turn * degree - post.heading - swing - elbow)
-  Pose { swing: wrapped(swing), elbow: wrapped(elbow), swivel }
+  Pose { swing: wrapped(swing), elbow, swivel }
 }
 
 // For a place that's out of reach, this finds a pose that comes close. It tries a coarse grid of
@@ -103,7 +162,8 @@ fn best_near(arm: Arm, post: Post, place: Place, start: Pose, step: Int, steps: 
   var best = start, least_miss = F64.infinity()
   for swing in -steps..=steps {
     for elbow in -steps..=steps {
-      wanted = facing_pose(post, place, start.swing + swing * step, start.elbow + elbow * step)
+      bend = wrapped(start.elbow + elbow * step)
+      wanted = facing_pose(post, place, start.swing + swing * step, bend)
       linkage = Linkage(arm, post, wanted)
       missed_by = miss(linkage, place)
       if missed_by < least_miss { (best, least_miss) = (linkage.pose, missed_by) }

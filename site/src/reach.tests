@@ -1,3 +1,5 @@
+import random { Rng }
+
 const plain_arm = Arm { upper: 300, forearm: 400, weight_limit: 9.00 }
 const origin = Post { x: 0, y: 0 }
 
@@ -55,4 +57,79 @@ test "the solver finds a pose again from where it put the screen" (
 test "the closest pose is no worse than a straight arm" (arm: Arm, post: Post, place: Place) {
   straight = Linkage(arm, post, facing_pose(post, place, 0, 0))
   expect miss(closest(arm, post, place), place) <= miss(straight, place)
+}
+
+const back_post = Post { x: 1000, y: 50 }
+
+// The exact pose swings 53.13°. From 53°, the wrist's place is 399.3 mm from the elbow.
+test "a place is in reach if the swing's stop leaves the arm 0.7 mm from it" {
+  place = Place { x: 1000, y: 630 }
+  found = solutions(Arm { ..plain_arm, swing_limit: 53 }, back_post, place)
+  expect found.map(it => Int(it.pose.swing)) == [-53 * degree, 53 * degree]
+  expect found.map(it => it.plate.distance(place.point()).round_to(1)) == [0.7, 0.7]
+}
+
+test "an arm that's folded back onto its post takes a swing that its limit allows" {
+  arm = Arm {
+    ..plain_arm,
+    forearm: 300,
+    head: 100,
+    swing_limit: 45,
+    elbow_limit: 180,
+    swivel_limit: each(180, 135),
+  }
+
+  place = Place { x: 1000, y: 150 }
+  expect solutions(arm, back_post, place).any(it => it.plate.distance(place.point()) < 1e-6)
+  expect solutions(Arm { ..arm, swivel_limit: 134 }, back_post, place).is_empty()
+}
+
+// Half of these are at an end of the range, where the solver is likeliest to be wrong.
+fn often_extreme(edit rng: Rng, low: Int, high: Int) -> Int {
+  [low, high, rng.between(low, high), rng.between(low, high)][rng.below(4)]
+}
+
+fn odd_arm(edit rng: Rng) -> Arm {
+  upper = often_extreme(edit rng, 50, 800)
+  Arm {
+    upper,
+    forearm: if rng.chance(0.3) { upper } else { often_extreme(edit rng, 50, 800) },
+    head: often_extreme(edit rng, 40, 250),
+    swing_limit: often_extreme(edit rng, 0, 180),
+    elbow_limit: often_extreme(edit rng, 0, 180),
+    swivel_limit: often_extreme(edit rng, 0, 180),
+    weight_limit: 9.00,
+  }
+}
+
+// One joint gives way, so that the screen is turned by a whole number of degrees.
+fn odd_pose(edit rng: Rng, arm: Arm) -> Pose {
+  var angles = List<Int>()
+  for limit in [arm.swing_limit, arm.elbow_limit, arm.swivel_limit] {
+    angle = if rng.chance(0.1) { 0 } else { often_extreme(edit rng, -limit, limit) * degree }
+    angles.push(angle + if rng.chance(0.5) { 0 } else { rng.between(-50, 50) })
+  }
+
+  spare = angles.sum() % degree
+  angles[rng.below(3)] -= spare
+  Pose { swing: wrapped(angles[0]), elbow: wrapped(angles[1]), swivel: wrapped(angles[2]) }
+}
+
+// Angles are whole hundredths of a degree, so the last hundredth of a millimeter can go either way.
+test "if any pose comes within 0.99 mm of a place, one is found with the same bend" (seed: u32) {
+  var rng = random.new(seed)
+  for _ in 0..200 {
+    arm = odd_arm(edit rng)
+    post = Post { ..back_post, heading: rng.between(-1, 1) * 90 * degree }
+    posed = Linkage(arm, post, odd_pose(edit rng, arm))
+    turn = Turn.of(posed.facing() / degree) else continue
+    if turn * degree != posed.facing() { continue }
+
+    (left, back) = (Int(posed.plate.x.floor()), Int(posed.plate.y.floor()))
+    for (x, y) in [(left, back), (left + 1, back), (left, back + 1), (left + 1, back + 1)] {
+      if posed.plate.distance(point(x, y)) > 0.99 { continue }
+      found = solutions(arm, post, Place { x, y, turn })
+      expect found.any(it => it.pose.elbow * posed.pose.elbow >= 0)
+    }
+  }
 }

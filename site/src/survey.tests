@@ -30,7 +30,7 @@ test "the marks near another clamp are blocked" {
   expect beside == Stretch { edge: :back, from: 1130, to: 1280, verdict: :blocked }
 }
 
-test "a place that a swing limit puts barely out of reach is out of reach in the scene too" {
+test "the survey and the scene agree on a place that a swing limit leaves barely in reach" {
   var plan = plan_with([at(300, 150), at(300, 150)], wall_gap: 60)
   plan.set_arm(0, Arm { ..test_arm, swing_limit: 97 })
   check_verdicts(plan)
