@@ -57,7 +57,7 @@ pub fn direction(heading: Int) -> Point {
   step
 }
 
-fn Point.is_unit(self) -> Bool { @is_within(1.0) and (@x * @x + @y * @y - 1.0).abs() <= 1e-12 }
+pub fn Point.is_unit(self) -> Bool { @is_within(1.0) and (@x * @x + @y * @y - 1.0).abs() <= 1e-12 }
 
 pub fn Point.is_within(self, bound: F64) -> Bool { @x.abs() <= bound and @y.abs() <= bound }
 

@@ -1,8 +1,32 @@
 // The room that a thing takes up on the plan, and where two things touch.
 import ./geometry { Point }
 
+part proofs/shape
+
+// Things that are this close count as touching, which leaves room for rounding.
+const margin = 1e-3
+
 // All that's within `radius` of a path. A solid shape also has what its path encloses.
-pub type Shape { path: List<Point>, radius: F64, is_solid: Bool, low: Point, high: Point }
+pub type Shape {
+  pub readonly path: List<Point>,
+  pub readonly radius: F64,
+  is_solid: Bool,
+  low: Point,
+  high: Point,
+}
+  claim @path.size >= 2 and 0.0 <= @radius <= 50.0
+  claim every corner in @path { corner.is_within(10_000.0) }
+  // The box from `low` to `high` holds the whole shape, and the shape touches its back.
+  claim every corner in @path { is_boxed(corner, @radius, @low, @high) }
+  claim @low.is_within(10_050.0) and @high.is_within(10_050.0)
+  claim any corner in @path { @low.y == corner.y - @radius }
+
+spec fn is_boxed(center: Point, radius: F64, low: Point, high: Point) -> Bool {
+  low.x <= center.x - radius
+    and low.y <= center.y - radius
+    and center.x + radius <= high.x
+    and center.y + radius <= high.y
+}
 
 pub fn thick_line(path: List<Point>, radius: F64) -> Shape { bounded(path, radius, false) }
 
@@ -10,8 +34,16 @@ pub fn thick_line(path: List<Point>, radius: F64) -> Shape { bounded(path, radiu
 pub fn polygon(corners: List<Point>) -> Shape { bounded(corners + [corners[0]], 0.0, true) }
 
 fn bounded(take path: List<Point>, radius: F64, is_solid: Bool) -> Shape {
-  var low = path[0], high = path[0]
-  for corner in path {
+  require path.size >= 2, 0.0 <= radius <= 50.0
+  require every corner in path { corner.is_within(10_000.0) }
+  claim identical(result.path, old path) and identical(result.radius, radius)
+
+  var low = path[0] - radius, high = path[0] + radius
+  for done, corner in path {
+    invariant low.is_within(10_050.0) and high.is_within(10_050.0)
+    invariant every earlier in path[..done] { is_boxed(earlier, radius, low, high) }
+    invariant any rear in path { low.y == rear.y - radius }
+
     low = Point { x: min(low.x, corner.x - radius), y: min(low.y, corner.y - radius) }
     high = Point { x: max(high.x, corner.x + radius), y: max(high.y, corner.y + radius) }
   }
@@ -21,18 +53,67 @@ fn bounded(take path: List<Point>, radius: F64, is_solid: Bool) -> Shape {
 
 // The point that's closest to the wall, or farthest into it.
 pub fn Shape.rearmost(self) -> Point {
-  corner = @path.min_by(it => it.y) else panic("a shape has a path")
-  Point { x: corner.x, y: @low.y }
+  claim every corner in @path { result.y <= corner.y - @radius }
+  claim any corner in @path { result.y == corner.y - @radius }
+
+  rear = @path.min_by(it => it.y) else panic("a shape has a path")
+  Point { x: rear.x, y: @low.y }
+}
+
+// Every point along one path is more than `gap` from every point along the other.
+pub spec fn paths_are_apart(one: [Point], other: [Point], gap: F64) -> Bool {
+  every i in 1..one.size {
+    every j in 1..other.size {
+      are_apart(
+        Segment { from: one[i - 1], to: one[i] },
+        Segment { from: other[j - 1], to: other[j] },
+        gap,
+      )
+    }
+  }
+}
+
+type Share = F64 where 0.0 <= it <= 1.0
+
+spec fn are_apart(one: Segment, other: Segment, gap: F64) -> Bool {
+  opaque
+
+  every here: Share {
+    every there: Share {
+      point_on(one, here).squared_distance(point_on(other, there)) > gap * gap
+    }
+  }
+}
+
+spec fn point_on(segment: Segment, share: Share) -> Point {
+  segment.from + (segment.to - segment.from) * share
 }
 
 // A point where the two shapes touch, if they do.
 pub fn Shape.contact(self, other: Shape) -> Point? {
-  if @high.x < other.low.x or other.high.x < @low.x { return none }
-  if @high.y < other.low.y or other.high.y < @low.y { return none }
+  claim if result is none { paths_are_apart(@path, other.path, @radius + other.radius) }
 
+  if @box_misses(other) {
+    proof boxes_keep_apart(self, other)
+    return none
+  }
+
+  gap = @radius + other.radius
   for i in 1..@path.size {
+    invariant every a in 1..i {
+      every b in 1..other.path.size { are_apart(@segment(a), other.segment(b), gap) }
+    }
+
+    segment = @segment(i)
+    if segment.box_misses(other.diagonal(), @radius + margin) {
+      proof box_keeps_segment_away(segment, @radius, other)
+      continue
+    }
+
     for j in 1..other.path.size {
-      if @segment(i).contact(other.segment(j), @radius + other.radius) is some(at) { return at }
+      invariant every b in 1..j { are_apart(segment, other.segment(b), gap) }
+
+      if segment.contact(other.segment(j), gap) is some(at) { return at }
     }
   }
 
@@ -40,6 +121,14 @@ pub fn Shape.contact(self, other: Shape) -> Point? {
   if other.encloses(@path[0]) { @path[0] } else { none }
 }
 
+fn Shape.box_misses(self, other: Shape) -> Bool {
+  @high.x + margin < other.low.x
+    or other.high.x + margin < @low.x
+    or @high.y + margin < other.low.y
+    or other.high.y + margin < @low.y
+}
+
+fn Shape.diagonal(self) -> Segment { Segment { from: @low, to: @high } }
 fn Shape.segment(self, end: Int) -> Segment { Segment { from: @path[end - 1], to: @path[end] } }
 
 fn Shape.encloses(self, point: Point) -> Bool {
@@ -53,20 +142,46 @@ fn Segment.side_of(self, point: Point) -> F64 {
   (@to.x - @from.x) * (point.y - @from.y) - (@to.y - @from.y) * (point.x - @from.x)
 }
 
-// Two segments that don't cross are closest at an end of one of them.
-fn Segment.contact(self, other: Segment, gap: F64) -> Point? {
-  if are_separated(@from.x, @to.x, other.from.x, other.to.x, gap) { return none }
-  if are_separated(@from.y, @to.y, other.from.y, other.to.y, gap) { return none }
-
-  @crossing(other)
-    else @near(other.from, gap)
-    else @near(other.to, gap)
-    else other.near(@from, gap)
-    else other.near(@to, gap)
+spec fn is_on_plan(segment: Segment) -> Bool {
+  segment.from.is_within(10_000.0) and segment.to.is_within(10_000.0)
 }
 
-// Whether more than `gap` lies between the span from a to b and the one from c to d. A survey tests
-// thousands of segments at each move of a drag, and this rules most of them out cheaply.
+// Two segments count as touching unless a clear lane is found between them. So a slip in looking
+// for the lane could raise a false alarm, but couldn't hide a clash.
+fn Segment.contact(self, other: Segment, gap: F64) -> Point? {
+  proved require is_on_plan(self) and is_on_plan(other) and 0.0 <= gap <= 100.0
+  claim if result is none { are_apart(self, other, gap) }
+
+  if @box_misses(other, gap + margin) {
+    proof square_lane_keeps_apart(self, other, gap + margin, gap)
+    return none
+  }
+
+  if @crossing(other) is some(at) { return at }
+  (here, there) = @closest_points(other)
+  across = (there - here) / here.distance(there)
+  if @has_lane_to(other, across, gap + margin) {
+    proof lane_keeps_apart(self, other, across, gap + margin, gap)
+    return none
+  }
+
+  (here + there) / 2.0
+}
+
+// Whether all of the other segment is more than `width` beyond all of this one, going `across`.
+fn Segment.has_lane_to(self, other: Segment, across: Point, width: F64) -> Bool {
+  near_side = max(@from.dot(across), @to.dot(across))
+  far_side = min(other.from.dot(across), other.to.dot(across))
+  across.is_unit() and near_side + width < far_side
+}
+
+// A survey tests thousands of segments at each move of a drag, and this rules most out cheaply.
+fn Segment.box_misses(self, other: Segment, gap: F64) -> Bool {
+  are_separated(@from.x, @to.x, other.from.x, other.to.x, gap)
+    or are_separated(@from.y, @to.y, other.from.y, other.to.y, gap)
+}
+
+// Whether more than `gap` lies between the span from a to b and the one from c to d.
 fn are_separated(a: F64, b: F64, c: F64, d: F64, gap: F64) -> Bool {
   max(a, b) + gap < min(c, d) or max(c, d) + gap < min(a, b)
 }
@@ -78,10 +193,20 @@ fn Segment.crossing(self, other: Segment) -> Point? {
   @from + (@to - @from) * (before / (before - after))
 }
 
-// If `point` is within `gap` of the segment, this is halfway between the two.
-fn Segment.near(self, point: Point, gap: F64) -> Point? {
-  run = @to - @from
-  share = ((point.x - @from.x) * run.x + (point.y - @from.y) * run.y) / @to.squared_distance(@from)
-  nearest = @from + run * share.clamp(0.0, 1.0)
-  if nearest.distance(point) <= gap + 1e-3 { (nearest + point) / 2.0 } else { none }
+// Two segments that don't cross are closest at an end of one of them.
+fn Segment.closest_points(self, other: Segment) -> (Point, Point) {
+  shorter(
+    shorter((@nearest(other.from), other.from), (@nearest(other.to), other.to)),
+    shorter((@from, other.nearest(@from)), (@to, other.nearest(@to))),
+  )
+}
+
+fn shorter(one: (Point, Point), other: (Point, Point)) -> (Point, Point) {
+  if one.0.squared_distance(one.1) <= other.0.squared_distance(other.1) { one } else { other }
+}
+
+fn Segment.nearest(self, point: Point) -> Point {
+  (x, y) = (@to.x - @from.x, @to.y - @from.y)
+  share = (((point.x - @from.x) * x + (point.y - @from.y) * y) / (x * x + y * y)).clamp(0.0, 1.0)
+  Point { x: @from.x + x * share, y: @from.y + y * share }
 }

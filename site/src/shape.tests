@@ -27,3 +27,14 @@ test "two squares touch just when they meet both across and down" {
   do_meet = -side <= x <= 3 and -side <= y <= 3
   expect (square(0, 0, 3).contact(square(x, y, side)) is not none) == do_meet
 }
+
+test "lines that are parallel, or on one line, touch at just their width" {
+  (x, y, touches) =
+    each((30, 40, true), (42, 56, true), (45, 60, false), (16, -12, true), (17, -12, false))
+  expect (line(0, 0, 30, 40).contact(line(x, y, x + 30, y + 40)) is not none) == touches
+}
+
+test "long lines that cross at a shallow angle touch where they cross" {
+  thin = thick_line([point(0, 0), point(1400, 1)], 0.0)
+  expect thin.contact(thick_line([point(0, 1), point(1400, 0)], 0.0)) == Point { x: 700.0, y: 0.5 }
+}
