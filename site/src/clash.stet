@@ -1,7 +1,9 @@
 // What a rig can run into. The plan has no heights, so any two things that overlap on it clash.
+import ./clearance
 import ./desk { Desk, foot_radius }
 import ./geometry { Point }
 import ./rig { Rig }
+import ./shape
 
 // Each number is a screen's position in the plan.
 pub type Parts =
@@ -23,8 +25,39 @@ pub fn Clash.involves_mount(self, screen: Size) -> Bool {
   }
 }
 
+spec fn flags(clashes: [Clash], parts: Parts) -> Bool {
+  any clash in clashes { clash.parts == parts }
+}
+
+pub spec fn includes(all: [Clash], part: [Clash]) -> Bool {
+  every parts: Parts {
+    if flags(part, parts) { flags(all, parts) }
+  }
+}
+
+// Each part of this rig is clear of the wall, or else is flagged.
+pub spec fn covers_rig(clashes: [Clash], desk: Desk, screen: Size, rig: Rig) -> Bool {
+  (flags(clashes, :arm_and_wall(screen)) or clearance.arm_clears_wall(rig.linkage, desk))
+    and (flags(clashes, :screen_and_wall(screen)) or clearance.screen_clears_wall(rig, desk))
+    and (flags(clashes, :arm_and_screen(screen, screen)) or rig.self_contact is none)
+}
+
+// Each part of one rig is clear of each part of the other, or else the two are flagged.
+pub spec fn covers_pair(clashes: [Clash], first: Size, one: Rig, second: Size, other: Rig) -> Bool {
+  (arm, other_arm) = (one.linkage, other.linkage)
+  (flags(clashes, :clamps(first, second)) or clearance.foot_clears_foot(arm, other_arm))
+    and (flags(clashes, :arms(first, second)) or clearance.arm_clears_arm(arm, other_arm))
+    and (flags(clashes, :arm_and_screen(first, second)) or clearance.arm_clears_outline(arm, other))
+    and (flags(clashes, :arm_and_screen(second, first))
+      or clearance.arm_clears_outline(other_arm, one))
+    and (flags(clashes, :screens(first, second)) or clearance.outline_clears_outline(one, other))
+}
+
 // The clashes that a rig would have alone on the desk.
 pub fn alone(desk: Desk, screen: Size, rig: Rig) -> List<Clash> {
+  claim covers_rig(result, desk, screen, rig)
+  claim if clearance.arm_clears_wall(rig.linkage, desk) { not flags(result, :arm_and_wall(screen)) }
+
   var found = List<Clash>()
   note(edit found, :arm_and_wall(screen), in_wall(desk, rig.links.rearmost()))
   note(edit found, :screen_and_wall(screen), in_wall(desk, rig.footprint.rearmost()))
@@ -33,6 +66,13 @@ pub fn alone(desk: Desk, screen: Size, rig: Rig) -> List<Clash> {
 }
 
 pub fn between(first: Size, one: Rig, second: Size, other: Rig) -> List<Clash> {
+  claim covers_pair(result, first, one, second, other)
+
+  proof shape.gap_is(one.links, other.links, 50.0)
+  proof shape.gap_is(one.links, other.footprint, 25.0)
+  proof shape.gap_is(other.links, one.footprint, 25.0)
+  proof shape.gap_is(one.footprint, other.footprint, 0.0)
+
   var found = List<Clash>()
   note(
     edit found,
@@ -47,6 +87,11 @@ pub fn between(first: Size, one: Rig, second: Size, other: Rig) -> List<Clash> {
 }
 
 fn note(edit found: List<Clash>, parts: Parts, contact: Point?) {
+  claim every any_parts: Parts {
+    flags(found, any_parts)
+      == (flags(old found, any_parts) or (any_parts == parts and contact is not none))
+  }
+
   if contact is some(at) { found.push(Clash { parts, at }) }
 }
 
@@ -55,5 +100,5 @@ fn in_wall(desk: Desk, point: Point) -> Point? {
 }
 
 fn feet_contact(one: Point, other: Point) -> Point? {
-  if one.distance(other) < F64(2 * foot_radius) { (one + other) / 2.0 } else { none }
+  if one.distance(other) >= F64(2 * foot_radius) { none } else { (one + other) / 2.0 }
 }

@@ -1,5 +1,6 @@
 // A rig is one screen on its arm in one pose, with the room that each part takes up.
 import ./arm { Linkage, Post }
+import ./clearance
 import ./desk { Desk }
 import ./geometry { Point, degree, direction }
 import ./plan { Panel, Screen }
@@ -9,15 +10,20 @@ import ./shape { Shape }
 pub const link_radius = 25.0
 const panel_thickness = 40.0
 
-pub data Rig {
-  linkage: Linkage,
-  is_in_place: Bool,
-  links: Shape,
-  footprint: Shape,
-  self_contact: Point?,
+pub type Rig {
+  pub readonly linkage: Linkage,
+  pub readonly is_in_place: Bool,
+  pub readonly links: Shape,
+  pub readonly footprint: Shape,
+  pub readonly self_contact: Point?,
 }
+  // The shape that's tested for clashes is the whole arm, in the pose that's drawn.
+  claim identical(@links.path[..], clearance.joints(@linkage)) and @links.radius == 25.0
+  claim @footprint.radius == 0.0
 
 pub fn Rig.new(linkage: Linkage, panel: Panel, tilt: Tilt, is_in_place: Bool = true) -> Rig {
+  claim identical(result.linkage, linkage) and result.is_in_place == is_in_place
+
   joints: List<Point> = [linkage.shoulder, linkage.elbow, linkage.wrist, linkage.plate]
 
   // A tilted screen leans over its own arm, which can only meet it at the height of the plate.

@@ -1,11 +1,18 @@
 // A scene is an arrangement with all its arms solved together.
-import ./clash { Clash }
+import ./clash { Clash, covers_pair, covers_rig }
 import ./desk { Desk }
 import ./plan { Plan }
 import ./reach { holds }
 import ./rig { Rig, is_mount_of }
 
 pub data Scene { rigs: List<Rig>, clashes: List<Clash> }
+
+pub spec fn Scene.misses_no_clash(self, desk: Desk) -> Bool {
+  every screen, one in @rigs {
+    covers_rig(@clashes, desk, screen, one)
+      and every earlier in 0..screen { covers_pair(@clashes, earlier, @rigs[earlier], screen, one) }
+  }
+}
 
 pub fn solve(plan: Plan, arrangement: Size) -> Scene {
   // Each screen has exactly one mount, which is its own arm on its own clamp.
@@ -19,6 +26,9 @@ pub fn solve(plan: Plan, arrangement: Size) -> Scene {
     solved = result.rigs[screen]
     if solved.is_in_place { holds(solved.linkage, plan.place(arrangement, screen)) }
   }
+
+  // Whatever isn't clear of the wall or of a neighbor is among the clashes.
+  claim result.misses_no_clash(plan.desk)
 
   choices = all_choices(plan, arrangement)
   best = untangle(plan.desk, choices)
@@ -42,15 +52,45 @@ pub fn all_choices(plan: Plan, arrangement: Size) -> List<List<Rig>> {
 // Which of its choices each screen takes, and the clashes that come of that.
 pub data Combination { picks: List<Size> = [], clashes: List<Clash> = [] }
 
+// The clashes are those of the rigs that are picked, and not of some others that were tried.
+spec fn Combination.misses_no_clash(self, desk: Desk, choices: [List<Rig>]) -> Bool {
+  @picks.size <= choices.size
+    and (every screen, pick in @picks { pick < choices[screen].size })
+    and every screen, pick in @picks {
+      covers_rig(@clashes, desk, screen, choices[screen][pick]) and every earlier in 0..screen {
+        covers_pair(
+          @clashes,
+          earlier,
+          choices[earlier][@picks[earlier]],
+          screen,
+          choices[screen][pick],
+        )
+      }
+    }
+}
+
 // Finds the combination with the fewest clashes, so that an elbow swings to its other side to miss
 // the wall or to make way for a neighbor.
 pub fn untangle(desk: Desk, choices: [List<Rig>]) -> Combination {
+  claim result.picks.size == choices.size and result.misses_no_clash(desk, choices)
+
   var best: Combination? = none
   complete(desk, choices, Combination {}, edit best)
   best else panic("every screen has a choice")
 }
 
+spec fn is_whole(best: Combination?, desk: Desk, choices: [List<Rig>]) -> Bool {
+  if best is some(found) {
+    found.picks.size == choices.size and found.misses_no_clash(desk, choices)
+  } else {
+    true
+  }
+}
+
 fn complete(desk: Desk, choices: [List<Rig>], so_far: Combination, edit best: Combination?) {
+  proved require so_far.misses_no_clash(desk, choices) and is_whole(best, desk, choices)
+  claim is_whole(best, desk, choices)
+
   if best is some(found) and found.clashes.size <= so_far.clashes.size { return }
   screen = so_far.picks.size
   if screen == choices.size {
@@ -58,12 +98,31 @@ fn complete(desk: Desk, choices: [List<Rig>], so_far: Combination, edit best: Co
     return
   }
 
-  for pick, choice in choices[screen] {
-    var clashes = so_far.clashes + clash.alone(desk, screen, choice)
-    for earlier, its_pick in so_far.picks {
-      clashes.append(clash.between(earlier, choices[earlier][its_pick], screen, choice))
+  for pick in 0..choices[screen].size {
+    complete(desk, choices, so_far.extended(desk, choices, pick), edit best)
+  }
+}
+
+// Gives the next screen one of its choices.
+fn Combination.extended(self, desk: Desk, choices: [List<Rig>], pick: Size) -> Combination {
+  proved require @misses_no_clash(desk, choices)
+  claim result.misses_no_clash(desk, choices)
+
+  screen = @picks.size
+  choice = choices[screen][pick]
+  var clashes = @clashes + clash.alone(desk, screen, choice)
+  for earlier, its_pick in @picks {
+    invariant clash.includes(clashes, @clashes) and covers_rig(clashes, desk, screen, choice)
+    invariant every done in 0..earlier {
+      covers_pair(clashes, done, choices[done][@picks[done]], screen, choice)
     }
 
-    complete(desk, choices, Combination { picks: (copy so_far.picks) + [pick], clashes }, edit best)
+    spec before = clashes
+    more = clash.between(earlier, choices[earlier][its_pick], screen, choice)
+    spec added = more
+    clashes.append(more)
+    prove clash.includes(clashes, before) and clash.includes(clashes, added)
   }
+
+  Combination { picks: (copy @picks) + [pick], clashes }
 }

@@ -62,6 +62,8 @@ pub fn Shape.rearmost(self) -> Point {
 
 // Every point along one path is more than `gap` from every point along the other.
 pub spec fn paths_are_apart(one: [Point], other: [Point], gap: F64) -> Bool {
+  opaque
+
   every i in 1..one.size {
     every j in 1..other.size {
       are_apart(

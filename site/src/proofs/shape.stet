@@ -1,6 +1,22 @@
 // Why a lane between two segments keeps all their points apart, in spite of rounding.
 part of shape
 
+// Puts a number in place of the sum of two radii.
+pub proof fn gap_is(one: Shape, other: Shape, gap: F64) {
+  require one.radius + other.radius == gap
+  claim if paths_are_apart(one.path, other.path, one.radius + other.radius) {
+    paths_are_apart(one.path, other.path, gap)
+  }
+
+  sum = one.radius + other.radius
+  prove gap * gap <= sum * sum
+  prove every first: Segment {
+    every second: Segment {
+      if are_apart(first, second, sum) { are_apart(first, second, gap) }
+    }
+  }
+}
+
 proof fn boxes_keep_apart(one: Shape, other: Shape) {
   require one.box_misses(other)
   claim paths_are_apart(one.path, other.path, one.radius + other.radius)

@@ -1,0 +1,37 @@
+// What it means for things to be clear of each other, for the claims to use. The figures are those
+// in README.md, and are written out here so that a slip in the code's own can't change them.
+import ./arm { Linkage }
+import ./desk { Desk }
+import ./geometry { Point }
+import ./rig { Rig }
+import ./shape { paths_are_apart }
+
+// Links are 50 mm wide and straight, so an arm is clear of the wall if each of its joints is.
+pub spec fn arm_clears_wall(linkage: Linkage, desk: Desk) -> Bool {
+  every joint in joints(linkage) { joint.y - 25.0 >= -F64(desk.wall_gap) }
+}
+
+pub spec fn screen_clears_wall(rig: Rig, desk: Desk) -> Bool {
+  every corner in rig.footprint.path { corner.y >= -F64(desk.wall_gap) }
+}
+
+pub spec fn arm_clears_arm(one: Linkage, other: Linkage) -> Bool {
+  paths_are_apart(joints(one), joints(other), 50.0)
+}
+
+pub spec fn arm_clears_outline(linkage: Linkage, other: Rig) -> Bool {
+  paths_are_apart(joints(linkage), other.footprint.path, 25.0)
+}
+
+pub spec fn outline_clears_outline(one: Rig, other: Rig) -> Bool {
+  paths_are_apart(one.footprint.path, other.footprint.path, 0.0)
+}
+
+// A clamp's foot is 100 mm across.
+pub spec fn foot_clears_foot(one: Linkage, other: Linkage) -> Bool {
+  one.shoulder.distance(other.shoulder) >= 100.0
+}
+
+pub spec fn joints(linkage: Linkage) -> [Point] {
+  [linkage.shoulder, linkage.elbow, linkage.wrist, linkage.plate]
+}
