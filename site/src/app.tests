@@ -1,5 +1,8 @@
 import test_tabs { css, open_tab, wait }
-import ./driver { arrangement_tab, drawn_lengths, drawn_plate, drawn_post, enter, findings, number }
+import ./driver {
+  arrangement_tab, drawn_lengths, drawn_plate, drawn_post, enter, findings, number, open_plan,
+}
+import ./fixtures { at, plan_with }
 import ./geometry { point }
 
 with test_tabs
@@ -60,6 +63,17 @@ test "the problems of the arrangement that's shown come first" {
   expect findings(tab)[0].starts_with("Drawing:")
   tab.click(arrangement_tab("Judging color"))
   expect findings(tab)[0].starts_with("Judging color:")
+}
+
+// The elbow can only bend backward from this clamp, and then needs 215 mm behind the desk.
+test "an elbow in the wall takes away the all clear, whichever arrangement has it" {
+  var plan = plan_with([at(640, 510)], wall_gap: 200)
+  for _ in 0..5 { plan.copy_arrangement(0) }
+  faulty = each(0, 3, 5)
+  plan.set_place(faulty, 0, at(1000, 150))
+  tab = open_plan(plan)
+  expect findings(tab) == ["{plan.arrangements[faulty].name}: A’s arm hits the wall."]
+  expect not tab.is_visible("No problems")
 }
 
 test "six arrangements fit a phone and a laptop" {

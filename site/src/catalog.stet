@@ -41,8 +41,8 @@ pub fn Preset.add_to(self, edit plan: Plan) {
     }
   }
 
-  plan =
-    copy trials.min_by(it => scene.solve_all(it).sum(solved => solved.clashes.size)) else return
+  plan = copy trials.min_by(it => scene.solve_all(it).scenes.sum(solved => solved.clashes.size))
+    else return
 }
 
 fn unused_name(plan: Plan, wanted: Name) -> Name {

@@ -6,6 +6,29 @@ import ./geometry { Point }
 import ./rig { Rig }
 import ./shape { paths_are_apart }
 
+// This screen's arm and clamp are clear of the wall, and of every other arm, clamp and screen.
+pub spec fn mount_is_clear(desk: Desk, rigs: [Rig], screen: Int) -> Bool {
+  require 0 <= screen < rigs.size
+
+  arm_clears_wall(rigs[screen].linkage, desk)
+    and rigs[screen].self_contact is none
+    and every neighbor in 0..rigs.size {
+      (first, second) = (rigs[min(screen, neighbor)].linkage, rigs[max(screen, neighbor)].linkage)
+      if neighbor != screen {
+        arm_clears_arm(first, second)
+          and foot_clears_foot(first, second)
+          and arm_clears_outline(rigs[screen].linkage, rigs[neighbor])
+      }
+    }
+}
+
+pub spec fn screens_are_clear(desk: Desk, rigs: [Rig]) -> Bool {
+  every screen, one in rigs {
+    screen_clears_wall(one, desk)
+      and every earlier in 0..screen { outline_clears_outline(rigs[earlier], one) }
+  }
+}
+
 // Links are 50 mm wide and straight, so an arm is clear of the wall if each of its joints is.
 pub spec fn arm_clears_wall(linkage: Linkage, desk: Desk) -> Bool {
   every joint in joints(linkage) { joint.y - 25.0 >= -F64(desk.wall_gap) }

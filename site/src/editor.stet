@@ -26,8 +26,9 @@ pub live arrangement = Size(min(@chosen_arrangement, @plan.arrangements.size - 1
 pub live selected = Size.of(min(@chosen_screen, Int(@plan.screens.size) - 1))
 
 pub live view_frame = Frame(@saved.value)
-pub live scenes = scene.solve_all(@plan)
-pub live found_problems = problems.find(@plan, @scenes)
+live solved = scene.solve_all(@plan)
+pub live scenes = @solved.scenes
+pub live found_problems = problems.find(@solved)
 pub live surveys = List.filled_by(@plan.screens.size, screen => survey_of(screen))
 
 // Surveys are most of a move's work, so during a drag only the screen that's held has one.

@@ -5,7 +5,7 @@ import ./desk { Clamp, Desk, Edge, mark_spacing }
 import ./plan { Plan }
 import ./reach
 import ./rig { Rig }
-import ./scene { Scene }
+import ./scene { Solved }
 import ./shape { Shape }
 
 // A screen is `stranded` if no position would serve it even with the other arms gone. The desk is
@@ -31,8 +31,8 @@ pub fn place_clamps(plan: Plan) -> Outcome {
   if all_mounts_work(scene.solve_all(moved)) { :placed(moved) } else { :crowded }
 }
 
-fn all_mounts_work(scenes: [Scene]) -> Bool {
-  scenes.all(it => it.rigs.all(rig => rig.is_in_place) and mounts_are_clear(it.clashes))
+fn all_mounts_work(solved: Solved) -> Bool {
+  solved.scenes.all(it => it.rigs.size.all_below(screen => it.mount_works(screen)))
 }
 
 // No clamp's position can stop a screen from hitting the wall or another screen.

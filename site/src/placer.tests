@@ -23,7 +23,7 @@ test "two clamps that are each in the other's way are both moved" {
   plan.set_clamp(0, :back, 1100)
   plan.set_clamp(1, :back, 900)
   found = placed(plan)
-  expect problems.find(found, scene.solve_all(found)) == []
+  expect problems.find(scene.solve_all(found)) == []
 }
 
 expect place_clamps(plan_with([at(400, 500), at(1000, 790)])) == :stranded(1)

@@ -3,53 +3,62 @@ import ./arm { Linkage }
 import ./clash { Parts }
 import ./plan { Plan }
 import ./reach
-import ./scene { Scene }
+import ./scene { Scene, Solved, unflagged_screens_are_clear, working_mounts_serve }
 
 pub type Problem =
   | overloaded(screen: Size)
   | out_of_reach(arrangement: Size, screen: Size)
   | clash(arrangement: Size, parts: Parts)
 
-// `scenes` has the solved scene for each of the plan's arrangements.
-pub fn find(plan: Plan, scenes: [Scene]) -> List<Problem> {
+pub fn find(solved: Solved) -> List<Problem> {
   // An overloaded arm is always flagged, whatever else is wrong, and no other arm is.
-  claim every index in 0..plan.screens.size {
-    screen = plan.screens[index]
+  claim every index, screen in solved.plan.screens {
     result.has(:overloaded(index)) == (screen.panel.weight > screen.arm.weight_limit)
   }
 
-  // A plan never gets the all clear while a screen is out of its place or something clashes.
-  claim if result.is_empty() {
-    every scene in scenes { is_clear(scene) }
-  }
+  // Every miss and every clash is listed, under the arrangement that has it.
+  claim every arrangement, scene in solved.scenes { lists_all(result, arrangement, scene) }
+
+  // "No problems" means that in every saved arrangement, each screen is held in its place, and
+  // nothing hits the wall or a neighbor.
+  claim if result.is_empty() { solved.serves_every_screen() and solved.screens_are_clear() }
 
   var found = List<Problem>()
-  for index, screen in plan.screens {
+  for index, screen in solved.plan.screens {
     if screen.panel.weight > screen.arm.weight_limit { found.push(:overloaded(index)) }
   }
 
-  found + in_scenes(scenes)
+  proof working_mounts_serve(solved)
+  proof unflagged_screens_are_clear(solved)
+  found + in_scenes(solved.scenes)
 }
 
-spec fn is_clear(scene: Scene) -> Bool {
-  scene.clashes.is_empty() and every rig in scene.rigs { rig.is_in_place }
+spec fn lists_all(problems: [Problem], arrangement: Size, scene: Scene) -> Bool {
+  (every clash in scene.clashes { problems.has(:clash(arrangement, clash.parts)) })
+    and every screen, rig in scene.rigs {
+      rig.is_in_place or problems.has(:out_of_reach(arrangement, screen))
+    }
 }
 
 fn in_scenes(scenes: [Scene]) -> List<Problem> {
   claim every problem in result { problem is not :overloaded(_) }
-  claim if result.is_empty() {
-    every scene in scenes { is_clear(scene) }
-  }
+  claim every arrangement, scene in scenes { lists_all(result, arrangement, scene) }
 
   var found = List<Problem>()
-  for arrangement, scene in scenes {
-    for screen, rig in scene.rigs {
-      if not rig.is_in_place { found.push(:out_of_reach(arrangement, screen)) }
-    }
+  for arrangement, scene in scenes { found.append(in_scene(arrangement, scene)) }
+  found
+}
 
-    for clash in scene.clashes { found.push(:clash(arrangement, clash.parts)) }
+fn in_scene(arrangement: Size, scene: Scene) -> List<Problem> {
+  claim every problem in result { problem is not :overloaded(_) }
+  claim lists_all(result, arrangement, scene)
+
+  var found = List<Problem>()
+  for screen, rig in scene.rigs {
+    if not rig.is_in_place { found.push(:out_of_reach(arrangement, screen)) }
   }
 
+  for clash in scene.clashes { found.push(:clash(arrangement, clash.parts)) }
   found
 }
 

@@ -3,8 +3,8 @@ import ./catalog
 import ./fixtures { at, plan_with, test_arm }
 
 fn sentences(plan: Plan) -> List<Text> {
-  scenes = scene.solve_all(plan)
-  find(plan, scenes).map(problem => problem.describe(plan, scenes))
+  solved = scene.solve_all(plan)
+  find(solved).map(problem => problem.describe(plan, solved.scenes))
 }
 
 expect sentences(catalog.example_plan()) == []
@@ -21,7 +21,7 @@ test "a miss is measured, in the arrangement that has it" {
   var plan = plan_with([at(500, 500), at(1500, 500)])
   plan.copy_arrangement(0)
   plan.set_place(1, 1, at(1500, 870))
-  expect find(plan, scene.solve_all(plan)) == [:out_of_reach(1, 1)]
+  expect find(scene.solve_all(plan)) == [:out_of_reach(1, 1)]
   expect sentences(plan) == ["B is out of its arm’s reach, by 120 mm."]
 }
 

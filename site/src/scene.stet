@@ -1,34 +1,74 @@
 // A scene is an arrangement with all its arms solved together.
 import ./clash { Clash, covers_pair, covers_rig }
+import ./clearance
 import ./desk { Desk }
 import ./plan { Plan }
 import ./reach { holds }
 import ./rig { Rig, is_mount_of }
 
+part proofs/scene
+
 pub data Scene { rigs: List<Rig>, clashes: List<Clash> }
 
-pub spec fn Scene.misses_no_clash(self, desk: Desk) -> Bool {
+spec fn Scene.solves(self, plan: Plan, arrangement: Int) -> Bool {
+  require 0 <= arrangement < plan.arrangements.size
+
+  places = plan.arrangements[arrangement].places
+  @rigs.size == plan.screens.size
+    // Each screen has exactly one mount, which is its own arm on its own clamp.
+    and (every screen, one in @rigs { is_mount_of(one.linkage, plan.desk, plan.screens[screen]) })
+    // A screen that's said to be in its place really is.
+    and (every screen, one in @rigs { not one.is_in_place or holds(one.linkage, places[screen]) })
+    and @misses_no_clash(plan.desk)
+}
+
+// Whatever isn't clear of the wall or of a neighbor is among the clashes.
+spec fn Scene.misses_no_clash(self, desk: Desk) -> Bool {
   every screen, one in @rigs {
     covers_rig(@clashes, desk, screen, one)
       and every earlier in 0..screen { covers_pair(@clashes, earlier, @rigs[earlier], screen, one) }
   }
 }
 
+// This screen's own arm holds it in its place from its own clamp, and runs into nothing.
+pub spec fn Scene.serves(self, plan: Plan, arrangement: Int, screen: Int) -> Bool {
+  require 0 <= arrangement < plan.arrangements.size, 0 <= screen < plan.screens.size
+
+  @rigs.size == plan.screens.size
+    and is_mount_of(@rigs[screen].linkage, plan.desk, plan.screens[screen])
+    and holds(@rigs[screen].linkage, plan.arrangements[arrangement].places[screen])
+    and clearance.mount_is_clear(plan.desk, @rigs, screen)
+}
+
+// A plan with a scene for each of its arrangements. Keeping the two together means that nothing can
+// be judged by another plan's scenes, or by only some of its own.
+pub type Solved { pub readonly plan: Plan, pub readonly scenes: List<Scene> }
+  claim @scenes.size == @plan.arrangements.size
+  claim every arrangement, scene in @scenes { scene.solves(@plan, arrangement) }
+
+pub spec fn Solved.serves_every_screen(self) -> Bool {
+  every arrangement in 0..@plan.arrangements.size {
+    every screen in 0..@plan.screens.size {
+      @scenes[arrangement].serves(@plan, arrangement, screen)
+    }
+  }
+}
+
+pub spec fn Solved.screens_are_clear(self) -> Bool {
+  every scene in @scenes { clearance.screens_are_clear(@plan.desk, scene.rigs) }
+}
+
+pub fn solve_all(plan: Plan) -> Solved {
+  claim identical(result.plan, plan)
+  claim every arrangement, scene in result.scenes { identical(scene, solve(plan, arrangement)) }
+
+  scenes = List.filled_by(plan.arrangements.size, arrangement => solve(plan, arrangement))
+  Solved { plan: copy plan, scenes }
+}
+
 pub fn solve(plan: Plan, arrangement: Size) -> Scene {
-  // Each screen has exactly one mount, which is its own arm on its own clamp.
-  claim result.rigs.size == plan.screens.size
-  claim every screen in 0..plan.screens.size {
-    is_mount_of(result.rigs[screen].linkage, plan.desk, plan.screens[screen])
-  }
-
-  // A screen that's said to be in its place really is.
-  claim every screen in 0..plan.screens.size {
-    solved = result.rigs[screen]
-    if solved.is_in_place { holds(solved.linkage, plan.place(arrangement, screen)) }
-  }
-
-  // Whatever isn't clear of the wall or of a neighbor is among the clashes.
-  claim result.misses_no_clash(plan.desk)
+  require arrangement < plan.arrangements.size
+  claim result.solves(plan, arrangement)
 
   choices = all_choices(plan, arrangement)
   best = untangle(plan.desk, choices)
@@ -36,8 +76,9 @@ pub fn solve(plan: Plan, arrangement: Size) -> Scene {
   Scene { rigs, clashes: best.clashes }
 }
 
-pub fn solve_all(plan: Plan) -> List<Scene> {
-  List.filled_by(plan.arrangements.size, arrangement => solve(plan, arrangement))
+// Whether the screen is in its place, with no clash that its arm or clamp is part of.
+pub fn Scene.mount_works(self, screen: Size) -> Bool {
+  @rigs[screen].is_in_place and not @clashes.any(it => it.involves_mount(screen))
 }
 
 // For each screen, the rigs that could hold it in this arrangement.

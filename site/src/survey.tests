@@ -55,7 +55,7 @@ fn check_verdicts(take plan: Plan) {
   for stretch in Survey(plan, 0).overall {
     for offset in [stretch.from, (stretch.from + stretch.to) / 2, stretch.to] {
       plan.set_clamp(0, stretch.edge, offset)
-      scenes = scene.solve_all(plan)
+      scenes = scene.solve_all(plan).scenes
       reaches = scenes.all(it => it.rigs[0].is_in_place)
 
       is_clear = scenes.all(it => not it.clashes.any(clash => clash.involves_mount(0)))
