@@ -3,7 +3,6 @@
 import ./clash { Clash }
 import ./desk { Clamp, Desk, Edge, mark_spacing }
 import ./plan { Plan }
-import ./reach
 import ./rig { Rig }
 import ./scene { Solved }
 import ./shape { Shape }
@@ -19,7 +18,16 @@ const search_budget = 40_000
 data Candidate { clamp: Clamp, rigs: Frozen<List<List<Rig>>> }
 
 pub fn place_clamps(plan: Plan) -> Outcome {
-  claim if result is :placed(placed) { all_mounts_work(scene.solve_all(placed)) }
+  // It moves the clamps, and leaves all else as the technician entered it.
+  claim if result is :placed(placed) { placed.differs_only_in_clamps(plan) }
+
+  // From there, each arm holds its screen in every arrangement and runs into nothing.
+  claim if result is :placed(placed) {
+    solved = scene.solve_all(placed)
+    all_mounts_work(solved) and solved.serves_every_screen()
+  }
+
+  claim if result is :stranded(screen) { screen < plan.screens.size }
 
   options = List.filled_by(plan.screens.size, screen => candidates(plan, screen))
   if options.find_where(it => it.is_empty()) is some(screen) { return :stranded(screen) }
@@ -27,11 +35,19 @@ pub fn place_clamps(plan: Plan) -> Outcome {
   var budget = search_budget
   chosen = search(plan.desk, [], options, edit budget) else return :crowded
   var moved = copy plan
-  for screen, it in chosen { moved.set_clamp(screen, it.clamp.edge, it.clamp.offset) }
+  for screen, it in chosen {
+    invariant moved.differs_only_in_clamps(plan)
+
+    moved.set_clamp(screen, it.clamp.edge, it.clamp.offset)
+  }
+
   if all_mounts_work(scene.solve_all(moved)) { :placed(moved) } else { :crowded }
 }
 
 fn all_mounts_work(solved: Solved) -> Bool {
+  claim if result { solved.serves_every_screen() }
+
+  proof scene.working_mounts_serve(solved)
   solved.scenes.all(it => it.rigs.size.all_below(screen => it.mount_works(screen)))
 }
 

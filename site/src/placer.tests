@@ -2,6 +2,7 @@ import ./arm { Arm }
 import ./fixtures { at, plan_with, test_arm }
 import ./plan { Panel }
 import ./problems
+import ./reach
 import ./survey { Survey }
 
 fn placed(plan: Plan) -> Plan {

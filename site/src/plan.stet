@@ -40,6 +40,16 @@ pub fn Plan.place(self, arrangement: Size, screen: Size) -> Place {
   @arrangements[arrangement].places[screen]
 }
 
+pub spec fn Plan.differs_only_in_clamps(self, other: Plan) -> Bool {
+  @title == other.title
+    and @desk == other.desk
+    and identical(@arrangements, other.arrangements)
+    and @screens.size == other.screens.size
+    and every index, screen in @screens {
+      identical(screen, Screen { ..other.screens[index], clamp: screen.clamp })
+    }
+}
+
 pub fn Plan.set_title(edit self, title: Name) { @title = title }
 
 // A clamp that a smaller desk leaves hanging slides back along its edge.
@@ -64,6 +74,11 @@ pub fn Plan.set_panel(edit self, screen: Size, panel: Panel) { @screens[screen].
 pub fn Plan.set_arm(edit self, screen: Size, arm: Arm) { @screens[screen].arm = arm }
 
 pub fn Plan.set_clamp(edit self, screen: Size, edge: Edge, offset: Int) {
+  claim @differs_only_in_clamps(old self)
+  claim every index, it in @screens {
+    it.clamp == if index == screen { @desk.mark(edge, offset) } else { (old @screens)[index].clamp }
+  }
+
   @screens[screen].clamp = @desk.mark(edge, offset)
 }
 
