@@ -38,6 +38,9 @@ pub fn Desk.takes(self, clamp: Clamp) -> Bool {
 // The nearest mark to an offset along an edge.
 pub fn Desk.mark(self, edge: Edge, offset: Int) -> Clamp {
   claim @takes(result) and result.edge == edge
+  claim every clamp: Clamp {
+    if @takes(clamp) and clamp.edge == edge and clamp.offset == offset { result == clamp }
+  }
 
   last = (@length_of(edge) - foot_radius) / mark_spacing
   nearest = (offset + mark_spacing / 2) / mark_spacing
@@ -46,11 +49,23 @@ pub fn Desk.mark(self, edge: Edge, offset: Int) -> Clamp {
 
 // Every mark, an edge at a time, in order of offset.
 pub fn Desk.marks(self) -> List<Clamp> {
-  var marks = List<Clamp>()
-  for edge in Edge.all {
-    for offset in foot_radius..=@length_of(edge) - foot_radius by mark_spacing {
-      marks.push(Clamp { edge, offset })
+  claim every clamp: Clamp { result.has(clamp) == @takes(clamp) }
+
+  @marks_on(:left) + @marks_on(:back) + @marks_on(:right)
+}
+
+fn Desk.marks_on(self, edge: Edge) -> List<Clamp> {
+  claim every clamp: Clamp { result.has(clamp) == (clamp.edge == edge and @takes(clamp)) }
+
+  var marks = List<Clamp>(), offset = foot_radius
+  while offset <= @length_of(edge) - foot_radius {
+    invariant offset % mark_spacing == 0 and offset >= foot_radius
+    invariant every clamp: Clamp {
+      marks.has(clamp) == (clamp.edge == edge and @takes(clamp) and clamp.offset < offset)
     }
+
+    marks.push(Clamp { edge, offset })
+    offset += mark_spacing
   }
 
   marks

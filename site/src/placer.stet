@@ -2,7 +2,7 @@
 // clamp and takes the others as they are.
 import ./clash { Clash }
 import ./desk { Clamp, Desk, Edge, mark_spacing }
-import ./plan { Plan }
+import ./plan { Plan, Screen }
 import ./rig { Rig }
 import ./scene { Solved }
 import ./shape { Shape }
@@ -84,7 +84,8 @@ fn clear_rigs(
   clamp: Clamp,
   obstacles: [Shape],
 ) -> List<Rig> {
-  rigs = rig.in_place(plan.screens[screen], plan.desk.post(clamp), plan.place(arrangement, screen))
+  Screen { panel, arm, .. } = plan.screens[screen]
+  rigs = rig.in_place(panel, arm, plan.desk.post(clamp), plan.place(arrangement, screen))
   rigs.filter(it => {
     mounts_are_clear(clash.alone(plan.desk, screen, it))
       and obstacles.all(obstacle => it.links.contact(obstacle) is none)

@@ -82,6 +82,20 @@ pub fn Plan.set_clamp(edit self, screen: Size, edge: Edge, offset: Int) {
   @screens[screen].clamp = @desk.mark(edge, offset)
 }
 
+// The plan as it would be with one clamp on another mark.
+pub fn Plan.with_clamp(self, screen: Size, clamp: Clamp) -> Plan {
+  claim result.differs_only_in_clamps(self)
+  claim if @desk.takes(clamp) {
+    every index, it in result.screens {
+      it.clamp == if index == screen { clamp } else { @screens[index].clamp }
+    }
+  }
+
+  var moved = copy self
+  moved.set_clamp(screen, clamp.edge, clamp.offset)
+  moved
+}
+
 pub fn Plan.set_place(edit self, arrangement: Size, screen: Size, place: Place) {
   @arrangements[arrangement].places[screen] = place
 }

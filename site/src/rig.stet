@@ -1,5 +1,5 @@
 // A rig is one screen on its arm in one pose, with the room that each part takes up.
-import ./arm { Linkage, Post }
+import ./arm { Arm, Linkage, Post }
 import ./clearance
 import ./desk { Desk }
 import ./geometry { Point, degree, direction }
@@ -38,10 +38,16 @@ pub fn Rig.new(linkage: Linkage, panel: Panel, tilt: Tilt, is_in_place: Bool = t
 }
 
 // The ways for a screen's arm to hold it in a place, from any post.
-pub fn in_place(screen: Screen, post: Post, place: Place) -> List<Rig> {
-  claim result.is_empty() or can_reach(screen.arm, post, place)
+pub fn in_place(panel: Panel, arm: Arm, post: Post, place: Place) -> List<Rig> {
+  claim result.is_empty() or can_reach(arm, post, place)
+  claim every rig in result {
+    rig.is_in_place
+      and rig.linkage.arm == arm
+      and rig.linkage.post == post
+      and holds(rig.linkage, place)
+  }
 
-  reach.solutions(screen.arm, post, place).map(it => Rig(it, screen.panel, place.tilt))
+  reach.solutions(arm, post, place).map(it => Rig(it, panel, place.tilt))
 }
 
 // The ways to hold it from its own clamp, or else the one that comes closest.
@@ -52,8 +58,12 @@ pub fn choices(desk: Desk, screen: Screen, place: Place) -> List<Rig> {
     if rig.is_in_place { holds(rig.linkage, place) }
   }
 
+  spec reaching = in_place(screen.panel, screen.arm, desk.post(screen.clamp), place)
+  claim every rig in result { rig.is_in_place == not reaching.is_empty() }
+  claim reaching.is_empty() or identical(result, reaching)
+
   post = desk.post(screen.clamp)
-  rigs = in_place(screen, post, place)
+  rigs = in_place(screen.panel, screen.arm, post, place)
   if not rigs.is_empty() { return rigs }
 
   // Even a miss by a hair counts, so that a scene and a survey agree on what's in reach.

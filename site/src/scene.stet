@@ -70,6 +70,13 @@ pub fn solve(plan: Plan, arrangement: Size) -> Scene {
   require arrangement < plan.arrangements.size
   claim result.solves(plan, arrangement)
 
+  // A survey relies on these, to predict a scene without building it.
+  spec offered = all_choices(plan, arrangement)
+  claim identical(result.clashes, untangle(plan.desk, offered).clashes)
+  claim every screen, one in result.rigs {
+    any choice in offered[screen] { identical(choice, one) }
+  }
+
   choices = all_choices(plan, arrangement)
   best = untangle(plan.desk, choices)
   rigs = List.filled_by(choices.size, screen => choices[screen][best.picks[screen]])
@@ -83,6 +90,12 @@ pub fn Scene.mount_works(self, screen: Size) -> Bool {
 
 // For each screen, the rigs that could hold it in this arrangement.
 pub fn all_choices(plan: Plan, arrangement: Size) -> List<List<Rig>> {
+  require arrangement < plan.arrangements.size
+  claim result.size == plan.screens.size
+  claim every screen, place in plan.arrangements[arrangement].places {
+    identical(result[screen], rig.choices(plan.desk, plan.screens[screen], place))
+  }
+
   places = plan.arrangements[arrangement].places
   List.filled_by(
     places.size,

@@ -1,9 +1,11 @@
 // Tries one screen's clamp at every mark on the desk's edges, with the other clamps where they are.
 import ./desk { Clamp, Desk, Edge, mark_spacing }
-import ./plan { Plan }
+import ./plan { Plan, Screen }
 import ./reach { can_reach }
 import ./rig { Rig }
 import ./scene
+
+part proofs/survey
 
 // A clamp is `blocked` where its arm reaches but clashes with something.
 pub type Verdict = works | blocked | out_of_reach
@@ -36,6 +38,10 @@ pub data Survey { overall: List<Stretch>, by_arrangement: List<List<Stretch>> }
 
 pub fn Survey.recommended(self) -> List<Stretch> { @overall.filter(it => it.verdict == :works) }
 
+spec fn Survey.recommends(self, clamp: Clamp) -> Bool {
+  any stretch in @recommended() { stretch.has(clamp) }
+}
+
 pub fn Survey.new(plan: Plan, screen: Size) -> Survey {
   require screen < plan.screens.size
 
@@ -48,14 +54,27 @@ pub fn Survey.new(plan: Plan, screen: Size) -> Survey {
     }
   }
 
+  // It's on the desk, and from there the arm clears the wall and its neighbors in all of them.
+  claim every clamp: Clamp {
+    if result.recommends(clamp) {
+      plan.desk.takes(clamp) and serves_in_first(plan.arrangements.size, plan, screen, clamp)
+    }
+  }
+
+  // A mark is only left out if the page would find fault with the arm there.
+  claim every clamp: Clamp {
+    if plan.desk.takes(clamp) and not result.recommends(clamp) {
+      is_faulted_in_first(plan.arrangements.size, plan, screen, clamp)
+    }
+  }
+
   marks = plan.desk.marks()
   var overall = marks.map(clamp => Trial { clamp, verdict: :works })
   var by_arrangement = List<List<Stretch>>()
   for arrangement in 0..plan.arrangements.size {
     invariant overall.size == marks.size
     invariant every i in 0..marks.size {
-      overall[i].clamp == marks[i]
-        and (overall[i].verdict != :works or reaches_in_first(arrangement, plan, screen, marks[i]))
+      overall[i].clamp == marks[i] and sums_up_first(arrangement, plan, screen, overall[i])
     }
 
     trials = try_marks(plan, screen, arrangement, marks)
@@ -66,7 +85,18 @@ pub fn Survey.new(plan: Plan, screen: Size) -> Survey {
     by_arrangement.push(stretches(trials))
   }
 
-  Survey { overall: stretches(overall), by_arrangement }
+  survey = Survey { overall: stretches(overall), by_arrangement }
+  proof recommends_what_works(survey, overall)
+  survey
+}
+
+spec fn sums_up_first(count: Size, plan: Plan, screen: Size, trial: Trial) -> Bool {
+  if trial.verdict == :works {
+    reaches_in_first(count, plan, screen, trial.clamp)
+      and serves_in_first(count, plan, screen, trial.clamp)
+  } else {
+    is_faulted_in_first(count, plan, screen, trial.clamp)
+  }
 }
 
 spec fn reaches_in(arrangement: Int, plan: Plan, screen: Int, clamp: Clamp) -> Bool {
@@ -78,36 +108,108 @@ spec fn reaches_in_first(count: Int, plan: Plan, screen: Int, clamp: Clamp) -> B
   every arrangement in 0..count { reaches_in(arrangement, plan, screen, clamp) }
 }
 
+// This is about the very scene that the page would show once the clamp was dragged there.
+spec fn serves_in(arrangement: Size, plan: Plan, screen: Size, clamp: Clamp) -> Bool {
+  opaque
+
+  if plan.with_clamp(screen, clamp) returns moved {
+    if scene.solve(moved, arrangement) returns shown {
+      shown.mount_works(screen) and shown.serves(moved, arrangement, screen)
+    }
+  }
+}
+
+spec fn serves_in_first(count: Size, plan: Plan, screen: Size, clamp: Clamp) -> Bool {
+  every arrangement in 0..count { serves_in(arrangement, plan, screen, clamp) }
+}
+
+spec fn is_faulted_in(arrangement: Size, plan: Plan, screen: Size, clamp: Clamp) -> Bool {
+  opaque
+
+  if plan.with_clamp(screen, clamp) returns moved {
+    if scene.solve(moved, arrangement) returns shown { not shown.mount_works(screen) }
+  }
+}
+
+spec fn is_faulted_in_first(count: Size, plan: Plan, screen: Size, clamp: Clamp) -> Bool {
+  any arrangement in 0..count { is_faulted_in(arrangement, plan, screen, clamp) }
+}
+
+spec fn is_borne_out(
+  arrangement: Size,
+  plan: Plan,
+  screen: Size,
+  clamp: Clamp,
+  works: Bool,
+) -> Bool {
+  if works {
+    serves_in(arrangement, plan, screen, clamp)
+  } else {
+    is_faulted_in(arrangement, plan, screen, clamp)
+  }
+}
+
 fn try_marks(plan: Plan, screen: Size, arrangement: Size, marks: [Clamp]) -> List<Trial> {
   require screen < plan.screens.size, arrangement < plan.arrangements.size
+  proved require every mark in marks { plan.desk.takes(mark) }
   claim result.size == marks.size
   claim every i in 0..marks.size {
     result[i].clamp == marks[i]
       and (result[i].verdict == :out_of_reach or reaches_in(arrangement, plan, screen, marks[i]))
+      and is_borne_out(arrangement, plan, screen, marks[i], result[i].verdict == :works)
   }
 
-  place = plan.place(arrangement, screen)
   var choices = scene.all_choices(plan, arrangement), trials = List<Trial>()
   for clamp in marks {
-    choices[screen] = rig.in_place(plan.screens[screen], plan.desk.post(clamp), place)
-    trials.push(Trial { clamp, verdict: judge(plan.desk, choices, screen) })
+    invariant has_neighbors(choices, plan, screen, arrangement)
+
+    trials.push(Trial { clamp, verdict: judge(plan, screen, arrangement, clamp, edit choices) })
   }
 
   trials
 }
 
-// This solves the scene just as the page would with the clamp there, so the two always agree.
-fn judge(desk: Desk, choices: [List<Rig>], screen: Size) -> Verdict {
+// The other screens' choices don't depend on this clamp, so they're only worked out once.
+spec fn has_neighbors(choices: [List<Rig>], plan: Plan, screen: Size, arrangement: Size) -> Bool {
+  require arrangement < plan.arrangements.size
+
+  places = plan.arrangements[arrangement].places
+  choices.size == plan.screens.size and every other in 0..choices.size {
+    other == screen
+      or identical(choices[other], rig.choices(plan.desk, plan.screens[other], places[other]))
+  }
+}
+
+fn judge(
+  plan: Plan,
+  screen: Size,
+  arrangement: Size,
+  clamp: Clamp,
+  edit choices: List<List<Rig>>,
+) -> Verdict {
+  require screen < plan.screens.size, arrangement < plan.arrangements.size
+  proved require plan.desk.takes(clamp) and has_neighbors(choices, plan, screen, arrangement)
+  claim has_neighbors(choices, plan, screen, arrangement)
+  claim result == :out_of_reach or reaches_in(arrangement, plan, screen, clamp)
+  claim is_borne_out(arrangement, plan, screen, clamp, result == :works)
+
+  Screen { panel, arm, .. } = plan.screens[screen]
+  choices[screen] = rig.in_place(panel, arm, plan.desk.post(clamp), plan.place(arrangement, screen))
+  proof trial_matches_scene(plan, screen, arrangement, clamp, choices)
   if choices[screen].is_empty() { return :out_of_reach }
-  clashes = scene.untangle(desk, choices).clashes
+
+  clashes = scene.untangle(plan.desk, choices).clashes
   if clashes.any(clash => clash.involves_mount(screen)) { :blocked } else { :works }
 }
 
 fn stretches(trials: [Trial]) -> List<Stretch> {
   claim every stretch in result { was_tried(stretch, trials) }
+  claim every trial in trials { is_shown(trial, result) }
 
   var found = List<Stretch>()
-  for trial in trials {
+  for done, trial in trials {
+    invariant every earlier in trials[..done] { is_shown(earlier, found) }
+    invariant every stretch in found { stretch.from <= stretch.to }
     invariant every stretch in found {
       was_tried(stretch, trials) and (stretch.to - stretch.from) % mark_spacing == 0
     }
@@ -131,5 +233,11 @@ fn Stretch.runs_into(self, next: Trial) -> Bool {
 spec fn was_tried(stretch: Stretch, trials: [Trial]) -> Bool {
   every clamp: Clamp {
     if stretch.has(clamp) { trials.has(Trial { clamp, verdict: stretch.verdict }) }
+  }
+}
+
+spec fn is_shown(trial: Trial, found: [Stretch]) -> Bool {
+  any stretch in found {
+    stretch.has(trial.clamp) and stretch.verdict == trial.verdict
   }
 }

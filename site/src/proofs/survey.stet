@@ -1,0 +1,59 @@
+// Why a survey's verdict on a mark is what comes of really moving the clamp there.
+part of survey
+
+proof fn trial_matches_scene(
+  plan: Plan,
+  screen: Size,
+  arrangement: Size,
+  clamp: Clamp,
+  choices: List<List<Rig>>,
+) {
+  require screen < plan.screens.size, arrangement < plan.arrangements.size, plan.desk.takes(clamp)
+  require has_neighbors(choices, plan, screen, arrangement)
+  require identical(
+    choices[screen],
+    rig.in_place(
+      plan.screens[screen].panel,
+      plan.screens[screen].arm,
+      plan.desk.post(clamp),
+      plan.arrangements[arrangement].places[screen],
+    ),
+  )
+  claim if choices[screen].is_empty() { is_faulted_in(arrangement, plan, screen, clamp) }
+  claim if not choices[screen].is_empty() and scene.untangle(plan.desk, choices) returns best {
+    is_borne_out(
+      arrangement,
+      plan,
+      screen,
+      clamp,
+      not best.clashes.any(it => it.involves_mount(screen)),
+    )
+  }
+
+  if plan.with_clamp(screen, clamp) returns moved {
+    if scene.solve(moved, arrangement) returns shown {
+      offered = scene.all_choices(moved, arrangement)
+      scene.working_mount_serves(shown, moved, arrangement, screen)
+      prove identical(moved.screens[screen], Screen { ..plan.screens[screen], clamp })
+      prove shown.rigs[screen].is_in_place == not choices[screen].is_empty()
+      if not choices[screen].is_empty() {
+        prove identical(offered[screen], choices[screen])
+        prove every other in 0..choices.size {
+          other == screen or identical(moved.screens[other], plan.screens[other])
+        }
+
+        prove every other in 0..choices.size { identical(offered[other], choices[other]) }
+        prove identical(offered, choices)
+        prove identical(shown.clashes, scene.untangle(plan.desk, choices).clashes)
+      }
+    }
+  }
+}
+
+proof fn recommends_what_works(survey: Survey, trials: [Trial]) {
+  require every stretch in survey.overall { was_tried(stretch, trials) }
+  require every trial in trials { is_shown(trial, survey.overall) }
+  claim every clamp: Clamp {
+    survey.recommends(clamp) == trials.has(Trial { clamp, verdict: :works })
+  }
+}
