@@ -1,5 +1,8 @@
+import random
 import ./arm { Arm }
+import ./clash { Parts }
 import ./fixtures { at, plan_with, test_arm }
+import ./model { TooClose }
 
 fn works(found: [Stretch]) -> List<Text> {
   found.filter(it => it.verdict == :works).map(it => "{it.edge.name} {it.from}-{it.to}")
@@ -63,4 +66,49 @@ fn check_verdicts(take plan: Plan) {
       expect (stretch.verdict == :works) == (reaches and is_clear)
     }
   }
+}
+
+fn modeled_verdict(plan: Plan, arrangement: Size, screen: Size) -> Verdict {
+  clashes = model.layout(plan, arrangement)?.clashes else return :out_of_reach
+  var faults: List<Parts> = [:arm_and_wall(screen)]
+  for other in 0..plan.screens.size {
+    (first, second) = (min(screen, other), max(screen, other))
+    faults.extend([:arms(first, second), :clamps(first, second), :arm_and_screen(screen, other)])
+  }
+
+  if faults.any(fault => clashes.has(fault)) { :blocked } else { :works }
+}
+
+fn verdicts_at(found: [Stretch], edge: Edge, offset: Int) -> List<Verdict> {
+  found.filter(it => it.edge == edge and it.from <= offset <= it.to).map(it => it.verdict)
+}
+
+test "at every mark, the strips and the band have the plain model's verdict" {
+  var rng = random.new(2), seen = List<Verdict>(), skipped = 0
+  for round in 0..30 {
+    plan = model.crowded_plan(edit rng, screens: 2 + round % 2, arrangements: 1 + round % 3)
+    screen = rng.below(plan.screens.size)
+    survey = Survey(plan, screen)
+    for edge in Edge.all {
+      for offset in 50..=plan.desk.length_of(edge) - 50 by 10 {
+        moved = plan.with_clamp(screen, Clamp { edge, offset })
+        count = plan.arrangements.size
+        verdicts = List.filled_by(
+          count,
+          it => modeled_verdict(moved, it, screen),
+        ) catch TooClose(_) {
+          skipped += 1
+          continue
+        }
+
+        worst = [Verdict.out_of_reach, :blocked].first_where(it => verdicts.has(it)) else :works
+        expect survey.by_arrangement.flat_map(it => verdicts_at(it, edge, offset)) == verdicts
+        expect verdicts_at(survey.overall, edge, offset) == [worst]
+        seen.push(worst)
+      }
+    }
+  }
+
+  expect Verdict.all.all(verdict => seen.count(it => it == verdict) > 200)
+  expect skipped < seen.size / 6
 }

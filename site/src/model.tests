@@ -1,0 +1,201 @@
+// A slow, plain model of the arms and their clashes, written from README.md. It uses none of the
+// page's geometry, and other methods where it can, so that a slip there isn't repeated here.
+import random { Rng }
+import ./arm { Arm }
+import ./clash { Parts }
+import ./desk { Desk, Edge }
+import ./plan { Panel, Plan }
+import ./reach { Place }
+
+// The model gives no answer where rounding, or the millimeter that's allowed, could change it.
+pub data TooClose {}
+
+pub data Spot { x: F64, y: F64 }
+Spot is vector
+
+fn Spot.length(self) -> F64 { (@x * @x + @y * @y).sqrt() }
+fn Spot.sideways(self) -> Spot { Spot { x: @y, y: -@x } }
+fn Spot.along(self, axis: Spot) -> F64 { (@x * axis.x + @y * axis.y) / axis.length() }
+
+fn Spot.degrees_from(self, other: Spot) -> F64 {
+  (@along(other) / @length()).clamp(-1.0, 1.0).acos().to_degrees()
+}
+
+// A rectangle at any angle. A link's center line is one with no width.
+data Slab { center: Spot, forward: Spot, width: F64, depth: F64 }
+
+fn line(from: Spot, to: Spot) -> Slab {
+  Slab { center: (from + to) / 2.0, forward: to - from, width: 0.0, depth: (to - from).length() }
+}
+
+// This is negative inside the rectangle.
+fn Slab.distance_to(self, spot: Spot) -> F64 {
+  beside = (spot - @center).along(@forward.sideways()).abs() - @width / 2.0
+  beyond = (spot - @center).along(@forward).abs() - @depth / 2.0
+  if min(beside, beyond) > 0.0 { Spot { x: beside, y: beyond }.length() } else { max(beside, beyond) }
+}
+
+// The distance to a rectangle has just one dip along any straight edge, so a search can home in.
+fn Slab.distance_to_edges(self, other: Slab) -> F64 {
+  unit = other.forward / other.forward.length()
+  (ahead, aside) = (unit * (other.depth / 2.0), unit.sideways() * (other.width / 2.0))
+  var least = F64.infinity()
+  for (out, half) in [(ahead, aside), (-ahead, aside), (aside, ahead), (-aside, ahead)] {
+    var from = other.center + out - half, to = other.center + out + half
+    while (to - from).length() > 0.1 {
+      third = (to - from) / 3.0
+      if @distance_to(from + third) < @distance_to(to - third) { to -= third } else { from += third }
+    }
+
+    least = min(least, @distance_to(from))
+  }
+
+  least
+}
+
+fn least_distance(ones: [Slab], others: [Slab]) -> F64 {
+  var least = F64.infinity()
+  for one in ones {
+    for other in others {
+      least = min(least, min(one.distance_to_edges(other), other.distance_to_edges(one)))
+    }
+  }
+
+  least
+}
+
+fn Slab.least_y(self) -> F64 {
+  @center.y - (@depth * @forward.y.abs() + @width * @forward.x.abs()) / @forward.length() / 2.0
+}
+
+// One arm in one pose, with its screen.
+pub data Figure { post: Spot, elbow: Spot, links: [Slab; 3], tilted: Slab, upright: Slab }
+
+fn panel_at(panel: Panel, plate: Spot, forward: Spot, tilt: Int) -> Slab {
+  lean = F64(tilt).to_radians()
+  thickness = 40.0 * lean.cos()
+  depth = F64(panel.height) * lean.sin() + thickness
+  Slab { center: plate + forward * (thickness / 2.0), forward, width: F64(panel.width), depth }
+}
+
+// The elbow is where a circle round the post meets one round the wrist. The place's own bend comes
+// first.
+fn figures(plan: Plan, arrangement: Size, screen: Size) -> List<Figure> {
+  (mount, place) = (plan.screens[screen], plan.arrangements[arrangement].places[screen])
+  (arm, offset) = (mount.arm, F64(mount.clamp.offset))
+  (post, inward) = match mount.clamp.edge {
+    :left => (Spot { x: 50.0, y: offset }, Spot { x: 1.0, y: 0.0 })
+    :back => (Spot { x: offset, y: 50.0 }, Spot { x: 0.0, y: 1.0 })
+    :right => (Spot { x: F64(plan.desk.width - 50), y: offset }, Spot { x: -1.0, y: 0.0 })
+  }
+
+  turn = F64(place.turn).to_radians()
+  forward = Spot { x: -turn.sin(), y: turn.cos() }
+  plate = Spot { x: F64(place.x), y: F64(place.y) }
+  wrist = plate - forward * F64(arm.head)
+  (upper, forearm, span) = (F64(arm.upper), F64(arm.forearm), (wrist - post).length())
+  if is_short(min(upper + forearm - span, span - (upper - forearm).abs())) { return [] }
+
+  ahead = (upper * upper - forearm * forearm + span * span) / (2.0 * span)
+  aside = (upper * upper - ahead * ahead).sqrt()
+  var found = List<Figure>()
+  for side in if place.bend == :clockwise { [1.0, -1.0] } else { [-1.0, 1.0] } {
+    elbow = post + ((wrist - post) * ahead + (wrist - post).sideways() * (side * aside)) / span
+    spare_swing = F64(arm.swing_limit) - (elbow - post).degrees_from(inward)
+    spare_elbow = F64(arm.elbow_limit) - (wrist - elbow).degrees_from(elbow - post)
+    spare_swivel = F64(arm.swivel_limit) - forward.degrees_from(wrist - elbow)
+
+    // Turning any joint by a radian moves the wrist at least this far.
+    leverage = aside * span / (upper + forearm)
+    if is_short(min(spare_swing, min(spare_elbow, spare_swivel)).to_radians() * leverage) { continue }
+    found.push(Figure {
+      post,
+      elbow,
+      links: [line(post, elbow), line(elbow, wrist), line(wrist, plate)],
+      tilted: panel_at(mount.panel, plate, forward, place.tilt),
+      upright: panel_at(mount.panel, plate, forward, 0),
+    })
+  }
+
+  found
+}
+
+fn is_short(spare_millimeters: F64) -> Bool {
+  if spare_millimeters.abs() < 2.0 { fail TooClose {} }
+  spare_millimeters < 0.0
+}
+
+fn clashes_of(desk: Desk, posed: [Figure]) -> List<Parts> {
+  var spare = List<(Parts, F64)>()
+  for screen, one in posed {
+    rear = one.links.map(it => it.least_y()).min() else panic("an arm has links")
+    spare.push((:arm_and_wall(screen), rear - 25.0 + F64(desk.wall_gap)))
+    spare.push((:screen_and_wall(screen), one.tilted.least_y() + F64(desk.wall_gap)))
+    for neighbor, other in posed {
+      (links, panel) = if neighbor == screen { (one.links[..2], one.upright) } else { (one.links[..], other.tilted) }
+      spare.push((:arm_and_screen(screen, neighbor), least_distance(links, [panel]) - 25.0))
+      if neighbor <= screen { continue }
+      spare.push((:clamps(screen, neighbor), (one.post - other.post).length() - 100.0))
+      spare.push((:arms(screen, neighbor), least_distance(one.links, other.links) - 50.0))
+      spare.push((:screens(screen, neighbor), least_distance([one.tilted], [other.tilted])))
+    }
+  }
+
+  spare.filter(it => is_short(it.1)).map(it => it.0)
+}
+
+pub data Layout { figures: List<Figure>, clashes: List<Parts> }
+
+// Tries every side for every elbow, and takes the first with the fewest clashes. This is none if a
+// screen is out of reach.
+pub fn layout(plan: Plan, arrangement: Size) -> Layout? {
+  var combinations: List<List<Figure>> = [[]]
+  for screen in 0..plan.screens.size {
+    choices = figures(plan, arrangement, screen)
+    combinations = combinations.flat_map(so_far => choices.map(next => (copy so_far) + [next]))
+  }
+
+  layouts = combinations.map(it => Layout { figures: it, clashes: clashes_of(plan.desk, it) })
+  copy layouts.min_by(it => it.clashes.size)
+}
+
+// A small desk with unlike equipment on any edge, and each screen somewhere that its arm reaches.
+pub fn crowded_plan(edit rng: Rng, screens: Size, arrangements: Size) -> Plan {
+  (width, depth) = (rng.between(700, 1800), rng.between(500, 900))
+  var plan = Plan("Crowded desk", Desk { width, depth, wall_gap: rng.between(0, 200) })
+  for _ in 1..arrangements { plan.copy_arrangement(0) }
+  for screen in 0..screens {
+    arm = Arm {
+      upper: rng.between(150, 450),
+      forearm: rng.between(150, 450),
+      head: rng.between(40, 150),
+      swing_limit: rng.between(60, 180),
+      elbow_limit: rng.between(90, 180),
+      swivel_limit: rng.between(60, 180),
+      weight_limit: 8.00,
+    }
+
+    panel = Panel { name: "Screen", width: rng.between(100, 700), height: rng.between(100, 600), weight: 5.00 }
+    plan.add_screen(panel, arm, Place { x: 0, y: 0 })
+    edge = [Edge.left, :back, :back, :back, :right][rng.below(5)]
+    plan.set_clamp(screen, edge, rng.below(plan.desk.length_of(edge)))
+    for arrangement in 0..arrangements { move_into_reach(edit plan, arrangement, screen, edit rng) }
+  }
+
+  plan
+}
+
+fn move_into_reach(edit plan: Plan, arrangement: Size, screen: Size, edit rng: Rng) {
+  loop {
+    plan.set_place(arrangement, screen, Place {
+      x: rng.between(0, plan.desk.width),
+      y: rng.between(0, plan.desk.depth),
+      turn: rng.between(-90, 90),
+      tilt: if rng.chance(0.5) { 0 } else { rng.between(0, 90) },
+      bend: if rng.chance(0.5) { :clockwise } else { :counterclockwise },
+    })
+
+    found = figures(plan, arrangement, screen) catch TooClose(_) { continue }
+    if not found.is_empty() { return }
+  }
+}
