@@ -1,6 +1,7 @@
 import test_tabs { BrowserTab, css, open_tab }
-import ./driver { drag, drawn_post, findings, grab, move_to, number, open_plan }
-import ./fixtures { at, plan_with }
+import ./arm { Arm }
+import ./driver { drag, drawn_plate, drawn_post, findings, grab, move_to, number, open_plan }
+import ./fixtures { at, plan_with, test_arm }
 import ./geometry { point }
 import ./reach { Place }
 
@@ -72,4 +73,21 @@ test "each arrangement's strip shows what would serve it alone" {
   widths =
     [1, 2, 3].map(row => number(tab, ".strips svg:nth-of-type({row}) .verdict-works", "width"))
   expect widths == [970.0, 730.0, 450.0]
+}
+
+// The wrist is 500 mm ahead of the posts and the links span 700, which allows 490 to either side.
+test "a place that needs the swing at its stop gets the all clear, and leaves no hole in the band" {
+  var plan = plan_with([at(1000, 630)])
+  plan.set_arm(0, Arm { ..test_arm, forearm: 400, head: 80, swing_limit: 53, elbow_limit: 160 })
+  tab = open_plan(plan)
+  expect tab.is_visible("No problems") and recommended(tab) == ["Back edge 510–1490 mm"]
+}
+
+// The elbow is 212 mm to the side and 112 mm in front of the screen.
+test "an arm that's folded onto its post is in reach, and is faulted for where its elbow is" {
+  var plan = plan_with([at(1000, 150)])
+  plan.set_arm(0, Arm { ..test_arm, swing_limit: 45, swivel_limit: 180 })
+  tab = open_plan(plan)
+  expect (drawn_plate(tab, 0), findings(tab))
+    == (point(1000, 150), ["Drawing: A’s arm hits its own screen."])
 }

@@ -1,5 +1,7 @@
+import random
 import ./arm { Arm }
 import ./fixtures { at, plan_with, test_arm }
+import ./model { TooClose }
 import ./plan { Panel }
 import ./problems
 import ./reach
@@ -69,4 +71,25 @@ test "with any equipment at all, a lone screen is placed just when its survey re
   var plan = Plan("Odd desk", desk)
   plan.add_screen(panel, arm, place)
   expect (place_clamps(plan) is :placed(_)) != Survey(plan, 0).recommended().is_empty()
+}
+
+fn is_clear_in_model(plan: Plan) -> Bool {
+  plan.arrangements.size.all_below(it => model.layout(plan, it)?.clashes.size == 0)
+}
+
+test "on a desk that the plain model can fit out, the search finds positions that it accepts" {
+  set_time_limit(120s)
+  screens: Size = each(2, 3, 4)
+  var rng = random.new(3), compared = 0
+  while compared < 8 {
+    var plan = model.crowded_plan(edit rng, screens, arrangements: if screens == 2 { 3 } else { 1 })
+
+    // Few of these desks are clear, and the page rules the rest out far faster than the model.
+    if not problems.find(scene.solve_all(plan)).is_empty() { continue }
+    if not (is_clear_in_model(plan) catch TooClose(_) { false }) { continue }
+    for screen in 0..screens { plan.set_clamp(screen, :left, 50) }
+    is_accepted = is_clear_in_model(placed(plan)) catch TooClose(_) { continue }
+    expect is_accepted
+    compared += 1
+  }
 }
