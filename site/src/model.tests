@@ -32,7 +32,11 @@ fn line(from: Spot, to: Spot) -> Slab {
 fn Slab.distance_to(self, spot: Spot) -> F64 {
   beside = (spot - @center).along(@forward.sideways()).abs() - @width / 2.0
   beyond = (spot - @center).along(@forward).abs() - @depth / 2.0
-  if min(beside, beyond) > 0.0 { Spot { x: beside, y: beyond }.length() } else { max(beside, beyond) }
+  if min(beside, beyond) > 0.0 {
+    Spot { x: beside, y: beyond }.length()
+  } else {
+    max(beside, beyond)
+  }
 }
 
 // The distance to a rectangle has just one dip along any straight edge, so a search can home in.
@@ -44,7 +48,11 @@ fn Slab.distance_to_edges(self, other: Slab) -> F64 {
     var from = other.center + out - half, to = other.center + out + half
     while (to - from).length() > 0.1 {
       third = (to - from) / 3.0
-      if @distance_to(from + third) < @distance_to(to - third) { to -= third } else { from += third }
+      if @distance_to(from + third) < @distance_to(to - third) {
+        to -= third
+      } else {
+        from += third
+      }
     }
 
     least = min(least, @distance_to(from))
@@ -107,7 +115,10 @@ fn figures(plan: Plan, arrangement: Size, screen: Size) -> List<Figure> {
 
     // Turning any joint by a radian moves the wrist at least this far.
     leverage = aside * span / (upper + forearm)
-    if is_short(min(spare_swing, min(spare_elbow, spare_swivel)).to_radians() * leverage) { continue }
+    if is_short(min(spare_swing, min(spare_elbow, spare_swivel)).to_radians() * leverage) {
+      continue
+    }
+
     found.push(Figure {
       post,
       elbow,
@@ -132,7 +143,12 @@ fn clashes_of(desk: Desk, posed: [Figure]) -> List<Parts> {
     spare.push((:arm_and_wall(screen), rear - 25.0 + F64(desk.wall_gap)))
     spare.push((:screen_and_wall(screen), one.tilted.least_y() + F64(desk.wall_gap)))
     for neighbor, other in posed {
-      (links, panel) = if neighbor == screen { (one.links[..2], one.upright) } else { (one.links[..], other.tilted) }
+      (links, panel) = if neighbor == screen {
+        (one.links[..2], one.upright)
+      } else {
+        (one.links[..], other.tilted)
+      }
+
       spare.push((:arm_and_screen(screen, neighbor), least_distance(links, [panel]) - 25.0))
       if neighbor <= screen { continue }
       spare.push((:clamps(screen, neighbor), (one.post - other.post).length() - 100.0))
@@ -175,7 +191,13 @@ pub fn crowded_plan(edit rng: Rng, screens: Size, arrangements: Size) -> Plan {
       weight_limit: 8.00,
     }
 
-    panel = Panel { name: "Screen", width: rng.between(100, 700), height: rng.between(100, 600), weight: 5.00 }
+    panel = Panel {
+      name: "Screen",
+      width: rng.between(100, 700),
+      height: rng.between(100, 600),
+      weight: 5.00,
+    }
+
     plan.add_screen(panel, arm, Place { x: 0, y: 0 })
     edge = [Edge.left, :back, :back, :back, :right][rng.below(5)]
     plan.set_clamp(screen, edge, rng.below(plan.desk.length_of(edge)))

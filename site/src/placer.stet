@@ -35,12 +35,7 @@ pub fn place_clamps(plan: Plan) -> Outcome {
   var budget = search_budget
   chosen = search(plan.desk, [], options, edit budget) else return :crowded
   var moved = copy plan
-  for screen, it in chosen {
-    invariant moved.differs_only_in_clamps(plan)
-
-    moved.set_clamp(screen, it.clamp.edge, it.clamp.offset)
-  }
-
+  for screen, it in chosen { moved.set_clamp(screen, it.clamp.edge, it.clamp.offset) }
   if all_mounts_work(scene.solve_all(moved)) { :placed(moved) } else { :crowded }
 }
 

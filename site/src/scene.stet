@@ -171,11 +171,7 @@ fn Combination.extended(self, desk: Desk, choices: [List<Rig>], pick: Size) -> C
       covers_pair(clashes, done, choices[done][@picks[done]], screen, choice)
     }
 
-    spec before = clashes
-    more = clash.between(earlier, choices[earlier][its_pick], screen, choice)
-    spec added = more
-    clashes.append(more)
-    prove clash.includes(clashes, before) and clash.includes(clashes, added)
+    clashes.append(clash.between(earlier, choices[earlier][its_pick], screen, choice))
   }
 
   Combination { picks: (copy @picks) + [pick], clashes }

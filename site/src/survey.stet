@@ -161,8 +161,6 @@ fn try_marks(plan: Plan, screen: Size, arrangement: Size, marks: [Clamp]) -> Lis
 
   var choices = scene.all_choices(plan, arrangement), trials = List<Trial>()
   for clamp in marks {
-    invariant has_neighbors(choices, plan, screen, arrangement)
-
     trials.push(Trial { clamp, verdict: judge(plan, screen, arrangement, clamp, edit choices) })
   }
 

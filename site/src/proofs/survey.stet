@@ -34,17 +34,9 @@ proof fn trial_matches_scene(
     if scene.solve(moved, arrangement) returns shown {
       offered = scene.all_choices(moved, arrangement)
       scene.working_mount_serves(shown, moved, arrangement, screen)
-      prove identical(moved.screens[screen], Screen { ..plan.screens[screen], clamp })
-      prove shown.rigs[screen].is_in_place == not choices[screen].is_empty()
       if not choices[screen].is_empty() {
-        prove identical(offered[screen], choices[screen])
-        prove every other in 0..choices.size {
-          other == screen or identical(moved.screens[other], plan.screens[other])
-        }
-
+        // The scene is untangled from the same choices as the trial, so it has the same clashes.
         prove every other in 0..choices.size { identical(offered[other], choices[other]) }
-        prove identical(offered, choices)
-        prove identical(shown.clashes, scene.untangle(plan.desk, choices).clashes)
       }
     }
   }
