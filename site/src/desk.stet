@@ -80,6 +80,11 @@ pub fn Desk.nearest_mark(self, to: Point) -> Clamp {
 
 // An arm's swing is centered on the direction straight in from its edge.
 pub fn Desk.post(self, clamp: Clamp) -> Post {
+  // A clamp that the desk takes has its whole 100 mm foot on the desk.
+  claim if @takes(clamp) {
+    50 <= result.x <= @width - 50 and 50 <= result.y <= @depth - 50
+  }
+
   match clamp.edge {
     :left => Post { x: foot_radius, y: clamp.offset, heading: -90 * degree }
     :back => Post { x: clamp.offset, y: foot_radius }

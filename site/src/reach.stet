@@ -34,6 +34,14 @@ pub fn Place.turned_toward(self, target: Point) -> Place {
 
 // Whether the arm's plate is within a millimeter of the place, and faces just the way it asks.
 pub fn holds(linkage: Linkage, place: Place) -> Bool {
+  // Every claim about reach rests on this function, so loosening it mustn't go unnoticed.
+  claim if result {
+    (across, forward) = (linkage.plate.x - F64(place.x), linkage.plate.y - F64(place.y))
+    Pose { swing, elbow, swivel } = linkage.pose
+    (across * across + forward * forward).sqrt() <= 1.0
+      and (linkage.post.heading + swing + elbow + swivel - place.turn * 100) % 36_000 == 0
+  }
+
   linkage.plate.distance(place.point()) <= 1.0 and linkage.facing() == place.turn * degree
 }
 
