@@ -40,6 +40,13 @@ test "two rigid arms that need the same bit of edge leave the desk crowded" {
   expect place_clamps(plan) == :crowded
 }
 
+test "a wide screen's rigid arm can pass close by a narrow screen" {
+  var plan = plan_with([at(1000, 750), at(1100, 500)])
+  plan.set_arm(0, Arm { ..test_arm, swing_limit: 0, elbow_limit: 0, swivel_limit: 0 })
+  plan.set_panel(1, Panel { ..plan.screens[1].panel, width: 100 })
+  expect placed(plan).screens[0].clamp == Clamp { edge: :back, offset: 1000 }
+}
+
 type Across = Int where 500 <= it <= 1100
 type Forward = Int where 250 <= it <= 650
 

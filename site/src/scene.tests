@@ -73,6 +73,14 @@ test "a screen that's turned or tilted can reach the wall" {
   expect not clashing(plan_with([place], wall_gap: 10)).has(:screen_and_wall(0))
 }
 
+// The arm stops 190 mm from the back edge, and the screen lies flat for 200 mm behind that.
+test "a screen that's out of reach still clashes where its arm leaves it" {
+  var plan = plan_with([Place { x: 1000, y: 700, tilt: 90 }], wall_gap: 0)
+  plan.set_arm(0, Arm { ..test_arm, upper: 50, forearm: 50, head: 40 })
+  plan.set_panel(0, Panel { ..plan.screens[0].panel, height: 400 })
+  expect clashing(plan) == [:screen_and_wall(0)]
+}
+
 type Across = Int where 600 <= it <= 1400
 type Forward = Int where 100 <= it <= 700
 
