@@ -145,7 +145,7 @@ fn complete(desk: Desk, choices: [List<Rig>], so_far: Combination, edit best: Co
   proved require so_far.misses_no_clash(desk, choices) and is_whole(best, desk, choices)
   claim is_whole(best, desk, choices)
 
-  if best is some(found) and found.clashes.size <= so_far.clashes.size { return }
+  if not so_far.could_beat(best) { return }
   screen = so_far.picks.size
   if screen == choices.size {
     best = so_far
@@ -153,8 +153,15 @@ fn complete(desk: Desk, choices: [List<Rig>], so_far: Combination, edit best: Co
   }
 
   for pick in 0..choices[screen].size {
+    if not so_far.could_beat(best) { return }
     complete(desk, choices, so_far.extended(desk, choices, pick), edit best)
   }
+}
+
+// Adding a screen never takes a clash away.
+fn Combination.could_beat(self, best: Combination?) -> Bool {
+  found = best else return true
+  @clashes.size < found.clashes.size
 }
 
 // Gives the next screen one of its choices.

@@ -56,7 +56,11 @@ pub fn Shape.rearmost(self) -> Point {
   claim every corner in @path { result.y <= corner.y - @radius }
   claim any corner in @path { result.y == corner.y - @radius }
 
-  rear = @path.min_by(it => it.y) else panic("a shape has a path")
+  var rear = @path[0]
+  for corner in @path {
+    if corner.y < rear.y { rear = corner }
+  }
+
   Point { x: rear.x, y: @low.y }
 }
 
@@ -195,16 +199,27 @@ fn Segment.crossing(self, other: Segment) -> Point? {
   @from + (@to - @from) * (before / (before - after))
 }
 
-// Two segments that don't cross are closest at an end of one of them.
+// Two segments that don't cross are closest at an end of one of them. This is a drag's busiest
+// code, so it builds no list of the four pairs.
 fn Segment.closest_points(self, other: Segment) -> (Point, Point) {
-  shorter(
-    shorter((@nearest(other.from), other.from), (@nearest(other.to), other.to)),
-    shorter((@from, other.nearest(@from)), (@to, other.nearest(@to))),
-  )
-}
+  var here = @from, there = other.from, least = F64.infinity()
+  for end in 0..4 {
+    tip = match end {
+      0 => @from
+      1 => @to
+      2 => other.from
+      else => other.to
+    }
 
-fn shorter(one: (Point, Point), other: (Point, Point)) -> (Point, Point) {
-  if one.0.squared_distance(one.1) <= other.0.squared_distance(other.1) { one } else { other }
+    foot = if end < 2 { other.nearest(tip) } else { @nearest(tip) }
+    squared = tip.squared_distance(foot)
+    if squared >= least { continue }
+    least = squared
+    here = if end < 2 { tip } else { foot }
+    there = if end < 2 { foot } else { tip }
+  }
+
+  (here, there)
 }
 
 fn Segment.nearest(self, point: Point) -> Point {
