@@ -31,24 +31,60 @@ its limit. That covers arms that are out of reach or swinging between arrangemen
 on a sine and cosine lying on the unit circle, which is checked on every call. That the links really
 meet at those angles is only tested.
 
-**A recommended clamp position reaches that screen in every saved arrangement** (survey.stet). This is
-proved for each 10 mm mark of each recommended stretch, and clamps only go on those marks. To reach
-is to hold the screen within 1 mm of its place, turned just as asked, with the joints within their
-limits. The solver's trigonometry isn't proved: each pose is checked on every call, and dropped if it
-misses. That the stretches leave out no good position is only tested.
+**A recommended clamp position reaches that screen in every saved arrangement** (survey.stet). To
+reach is to hold the screen within 1 mm of its place, turned just as asked, with the joints within
+their limits. Clamps only go on 10 mm marks, and these are proved:
+
+- Each recommended mark is on the desk, with room for the clamp's whole foot.
+- With the clamp moved there and the others left where they are, the solved arm reaches its screen
+  in every arrangement. The arm and its clamp are clear of the wall and their neighbors, by the
+  distances below. The screen itself may still hit something, since no clamp can help that.
+- A mark is only left out if the page would report a miss or a clash for that arm there.
+
+The strips for single arrangements are only tested, and so is telling a blocked mark from one that's
+out of reach.
 
 **Each screen has exactly one mount** (plan.stet, scene.stet). A screen's record holds its one arm and
-clamp. It's proved that each clamp is on the desk, and that a solved arrangement has one arm for each
-screen, which is that screen's arm on that screen's clamp.
+clamp. It's proved that each clamp is on the desk, and that every arrangement is solved with one arm
+for each screen, which is that screen's arm on that screen's clamp.
 
 **An overloaded mount is always flagged** (problems.stet). It's proved that the list of problems has
-an overload for just those screens that weigh more than their arm's limit. It's also proved that the
-list isn't empty while a screen is out of its place or a clash has been found.
+an overload for just those screens that weigh more than their arm's limit.
 
-**Finding the clashes is only tested,** on cases worked out by hand. So is choosing the side for each
-elbow, and all that the page draws, saves and does with the pointer and keys. What **Place the clamps**
-finds is checked on every call. That it finds positions when there are some is only tested, and it
-gives up on a very crowded desk after 40,000 tries.
+**An arm that hits the wall or another arm is always flagged** (clearance.stet, scene.stet). It's
+proved that in every arrangement, each of these either holds or is listed as a clash:
+
+- Each arm's joints and its plate are at least 25 mm in front of the wall.
+- Every point along the middle of an arm is more than 50 mm from every such point of another arm, and
+  more than 25 mm from the outline of another's screen.
+- Any two clamps are at least 100 mm apart.
+- No screen's outline passes the wall or meets another's.
+
+**"No problems" covers every saved arrangement** (problems.stet). It's proved that the list is only
+empty if, in each of the plan's arrangements, every arm reaches its screen and all of the above hold.
+
+**Place the clamps moves only the clamps** (placer.stet). It's proved that the plan comes back with the
+same title, desk, screens, arms and arrangements. That each arm then reaches and is clear in every
+arrangement is checked on every call, and it's proved that the check means that.
+
+### Where the proofs stop
+
+They cover the calls that return, and say nothing of a panic. These are only tested:
+
+- **That a place which is in reach gets solved.** The solver's trigonometry isn't proved: each pose is
+  checked on every call, and dropped if it misses. A test poses odd arms, often at their stops, and
+  expects every place within 0.99 mm to be solved. Angles are whole hundredths of a degree, so the
+  last hundredth of a millimeter can go either way.
+- **The room that a screen takes up.** That's where its outline lies once it's turned and tilted,
+  whether something is wholly under it, and whether its own arm hits it.
+- **That a reported clash is real,** and that each elbow takes the side with the fewest.
+- **That Place the clamps finds positions when there are some.** It gives up on a very crowded desk
+  after 40,000 tries.
+- All that the page draws, saves and does with the pointer and keys.
+
+The clashes, the elbows, the survey and the search are tested on cases worked out by hand, and against
+a plain model (model.tests) that shares none of the page's geometry. The model gives no answer within
+2 mm of a limit.
 
 ## What the brief left open
 
@@ -62,6 +98,9 @@ gives up on a very crowded desk after 40,000 tries.
 - A band is for one clamp, with the others where they are. It's about reach and clashes, so an
   overloaded arm still has one.
 - An elbow keeps its side until the other side is the only one that reaches, or has fewer clashes.
+- One pose is tried for each side of an elbow. The page doesn't use the spare millimeter to dodge a
+  clash, or the free swing of an arm that's folded right back onto its post.
+- An arm that's out of reach is taken to be as close as it can get, and can clash with others there.
 - A desk has up to four screens and six arrangements. spans.stet has the range of each length and angle.
 - The screens under **Add screen** are typical sizes, and not real products.
 
@@ -69,7 +108,8 @@ gives up on a very crowded desk after 40,000 tries.
 
 It's all in site/src. The rules have no vars or views, and build on each other in this order: spans,
 geometry, shape, arm, reach, desk, plan, rig, clash, scene, and then survey, placer and problems. The
-state is in editor, dragging and motion, and app.stet lays out the views.
+claims' word "clear" is defined in clearance, and their lemmas are in site/src/proofs. The state is
+in editor, dragging and motion, and app.stet lays out the views.
 
 The page uses Stet's look, tabs, menus, dialogs, toasts, tooltips, shortcuts, icons, uploads, undo and
 data table. It leaves out these parts:
