@@ -91,3 +91,15 @@ test "an arm that's folded onto its post is in reach, and is faulted for where i
   expect (drawn_plate(tab, 0), findings(tab))
     == (point(1000, 150), ["Drawing: A’s arm hits its own screen."])
 }
+
+// From 620 to 730, A's arm would cross B's, unless B's elbow swung back into the wall.
+test "a stretch isn't recommended if the neighbor's elbow could only make way into the wall" {
+  var plan = plan_with([at(400, 650), Place { x: 1000, y: 250, turn: -30 }], wall_gap: 100)
+  plan.set_clamp(1, :back, 500)
+  tab = open_plan(plan)
+  expect findings(tab) == [] and not recommended(tab).is_empty()
+  for words in recommended(tab) {
+    tab.click(words)
+    expect findings(tab) == []
+  }
+}
