@@ -162,17 +162,20 @@ fn clashes_of(desk: Desk, posed: [Figure]) -> List<Parts> {
 
 pub data Layout { figures: List<Figure>, clashes: List<Parts> }
 
-// Tries every side for every elbow, and takes the first with the fewest clashes. This is none if a
-// screen is out of reach.
-pub fn layout(plan: Plan, arrangement: Size) -> Layout? {
+// Tries every side for every elbow. There are none if a screen is out of reach.
+pub fn layouts(plan: Plan, arrangement: Size) -> List<Layout> {
   var combinations: List<List<Figure>> = [[]]
   for screen in 0..plan.screens.size {
     choices = figures(plan, arrangement, screen)
     combinations = combinations.flat_map(so_far => choices.map(next => (copy so_far) + [next]))
   }
 
-  layouts = combinations.map(it => Layout { figures: it, clashes: clashes_of(plan.desk, it) })
-  copy layouts.min_by(it => it.clashes.size)
+  combinations.map(it => Layout { figures: it, clashes: clashes_of(plan.desk, it) })
+}
+
+// The first with the fewest clashes.
+pub fn layout(plan: Plan, arrangement: Size) -> Layout? {
+  copy layouts(plan, arrangement).min_by(it => it.clashes.size)
 }
 
 // A small desk with unlike equipment on any edge, and each screen somewhere that its arm reaches.

@@ -3,6 +3,7 @@ import ./arm { Arm }
 import ./clash { Parts }
 import ./fixtures { at, plan_with, test_arm }
 import ./model { TooClose }
+import ./problems
 
 fn works(found: [Stretch]) -> List<Text> {
   found.filter(it => it.verdict == :works).map(it => "{it.edge.name} {it.from}-{it.to}")
@@ -68,15 +69,38 @@ fn check_verdicts(take plan: Plan) {
   }
 }
 
+fn has_problems(plan: Plan) -> Bool { not problems.find(scene.solve_all(plan)).is_empty() }
+
+test "a desk with no problems has none after a clamp moves to a mark that's recommended" {
+  set_time_limit(120s)
+  var rng = random.new(5), tried = 0
+  while tried < 1000 {
+    plan = model.crowded_plan(edit rng, screens: 2 + tried % 2, arrangements: 1)
+    if has_problems(plan) { continue }
+    for screen in 0..plan.screens.size {
+      for stretch in Survey(plan, screen).recommended() {
+        for offset in stretch.from..=stretch.to by 10 {
+          expect not has_problems(plan.with_clamp(screen, Clamp { edge: stretch.edge, offset }))
+        }
+      }
+    }
+
+    tried += 1
+  }
+}
+
 fn modeled_verdict(plan: Plan, arrangement: Size, screen: Size) -> Verdict {
-  clashes = model.layout(plan, arrangement)?.clashes else return :out_of_reach
+  layouts = model.layouts(plan, arrangement)
+  clashes = layouts.min_by(it => it.clashes.size)?.clashes else return :out_of_reach
   var faults: List<Parts> = [:arm_and_wall(screen)]
   for other in 0..plan.screens.size {
     (first, second) = (min(screen, other), max(screen, other))
     faults.extend([:arms(first, second), :clamps(first, second), :arm_and_screen(screen, other)])
   }
 
-  if faults.any(fault => clashes.has(fault)) { :blocked } else { :works }
+  // The mark works if the desk would have no fewer clashes without this arm.
+  without_arm = layouts.map(it => it.clashes.count(parts => not faults.has(parts))).min()
+  if without_arm == clashes.size { :works } else { :blocked }
 }
 
 fn verdicts_at(found: [Stretch], edge: Edge, offset: Int) -> List<Verdict> {
