@@ -25,6 +25,11 @@ pub fn Clash.involves_mount(self, screen: Size) -> Bool {
   }
 }
 
+// No clamp's position can stop a screen from hitting the wall or another screen.
+pub fn mounts_are_clear(clashes: [Clash]) -> Bool {
+  clashes.all(it => it.parts is :screen_and_wall(_) | :screens(_, _))
+}
+
 spec fn flags(clashes: [Clash], parts: Parts) -> Bool {
   any clash in clashes { clash.parts == parts }
 }

@@ -1,6 +1,6 @@
 // Searches for positions for all the clamps at once. A survey can't do that, since it moves one
 // clamp and takes the others as they are.
-import ./clash { Clash }
+import ./clash { mounts_are_clear }
 import ./desk { Clamp, Desk, Edge, mark_spacing }
 import ./plan { Plan, Screen }
 import ./rig { Rig }
@@ -44,11 +44,6 @@ fn all_mounts_work(solved: Solved) -> Bool {
 
   proof scene.working_mounts_serve(solved)
   solved.scenes.all(it => it.rigs.size.all_below(screen => it.mount_works(screen)))
-}
-
-// No clamp's position can stop a screen from hitting the wall or another screen.
-fn mounts_are_clear(clashes: [Clash]) -> Bool {
-  clashes.all(it => it.parts is :screen_and_wall(_) | :screens(_, _))
 }
 
 // The positions from which the arm reaches every place without hitting the wall or any screen.

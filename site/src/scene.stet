@@ -164,6 +164,31 @@ fn Combination.could_beat(self, best: Combination?) -> Bool {
   @clashes.size < found.clashes.size
 }
 
+// Whether there could be fewer than `count` clashes if this screen's arm and clamp were gone.
+pub fn has_fewer_without(desk: Desk, choices: [List<Rig>], screen: Size, count: Size) -> Bool {
+  Combination {}.has_fewer_without(desk, choices, screen, count)
+}
+
+fn Combination.has_fewer_without(
+  self,
+  desk: Desk,
+  choices: [List<Rig>],
+  screen: Size,
+  count: Size,
+) -> Bool {
+  proved require @misses_no_clash(desk, choices)
+
+  if @clashes.count(it => not it.involves_mount(screen)) >= count { return false }
+  if @picks.size == choices.size { return true }
+  for pick in 0..choices[@picks.size].size {
+    if @extended(desk, choices, pick).has_fewer_without(desk, choices, screen, count) {
+      return true
+    }
+  }
+
+  false
+}
+
 // Gives the next screen one of its choices.
 fn Combination.extended(self, desk: Desk, choices: [List<Rig>], pick: Size) -> Combination {
   proved require @misses_no_clash(desk, choices)

@@ -1,4 +1,5 @@
 // Tries one screen's clamp at every mark on the desk's edges, with the other clamps where they are.
+import ./clash { mounts_are_clear }
 import ./desk { Clamp, Desk, Edge, mark_spacing }
 import ./plan { Plan, Screen }
 import ./reach { can_reach }
@@ -7,7 +8,7 @@ import ./scene
 
 part proofs/survey
 
-// A clamp is `blocked` where its arm reaches but clashes with something.
+// A clamp is `blocked` where its arm reaches, but clashes with something or makes a neighbor clash.
 pub type Verdict = works | blocked | out_of_reach
 
 table worse(one: Verdict, other: Verdict) -> Verdict {
@@ -61,7 +62,7 @@ pub fn Survey.new(plan: Plan, screen: Size) -> Survey {
     }
   }
 
-  // A mark is only left out if the page would find fault with the arm there.
+  // A mark is only left out if the page would find fault with this arm there, or with a neighbor's.
   claim every clamp: Clamp {
     if plan.desk.takes(clamp) and not result.recommends(clamp) {
       is_faulted_in_first(plan.arrangements.size, plan, screen, clamp)
@@ -127,7 +128,9 @@ spec fn is_faulted_in(arrangement: Size, plan: Plan, screen: Size, clamp: Clamp)
   opaque
 
   if plan.with_clamp(screen, clamp) returns moved {
-    if scene.solve(moved, arrangement) returns shown { not shown.mount_works(screen) }
+    if scene.solve(moved, arrangement) returns shown {
+      not shown.mount_works(screen) or not mounts_are_clear(shown.clashes)
+    }
   }
 }
 
@@ -197,7 +200,11 @@ fn judge(
   if choices[screen].is_empty() { return :out_of_reach }
 
   clashes = scene.untangle(plan.desk, choices).clashes
-  if clashes.any(clash => clash.involves_mount(screen)) { :blocked } else { :works }
+  if mounts_are_clear(clashes) { return :works }
+  if clashes.any(it => it.involves_mount(screen)) { return :blocked }
+
+  // This arm may only be clear because a neighbor's elbow has swung away into something else.
+  if scene.has_fewer_without(plan.desk, choices, screen, clashes.size) { :blocked } else { :works }
 }
 
 fn stretches(trials: [Trial]) -> List<Stretch> {

@@ -21,13 +21,9 @@ proof fn trial_matches_scene(
   )
   claim if choices[screen].is_empty() { is_faulted_in(arrangement, plan, screen, clamp) }
   claim if not choices[screen].is_empty() and scene.untangle(plan.desk, choices) returns best {
-    is_borne_out(
-      arrangement,
-      plan,
-      screen,
-      clamp,
-      not best.clashes.any(it => it.involves_mount(screen)),
-    )
+    (best.clashes.any(it => it.involves_mount(screen))
+        or serves_in(arrangement, plan, screen, clamp))
+      and (mounts_are_clear(best.clashes) or is_faulted_in(arrangement, plan, screen, clamp))
   }
 
   if plan.with_clamp(screen, clamp) returns moved {
