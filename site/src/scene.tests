@@ -39,6 +39,15 @@ test "neighboring elbows bend away from each other" {
   expect clashing(plan) == [:screens(0, 1)]
 }
 
+test "whether two screens meet doesn't depend on where a clamp is" {
+  (x, do_meet) = each((1199, true), (1200, false))
+  var plan = plan_with([at(800, 510), at(x, 510)])
+  for offset in 320..=800 by 10 {
+    plan.set_clamp(0, :back, offset)
+    expect clashing(plan).has(:screens(0, 1)) == do_meet
+  }
+}
+
 test "arms that have to cross are caught" {
   var plan = plan_with([at(750, 500), at(1250, 500)])
   plan.set_clamp(0, :back, 1100)
