@@ -47,6 +47,9 @@ pub fn in_place(panel: Panel, arm: Arm, post: Post, place: Place) -> List<Rig> {
       and holds(rig.linkage, place)
   }
 
+  // The screen takes up the same room from every post, so no clamp can move it into anything.
+  claim every rig in result { identical(rig.footprint, wanted_footprint(panel, place)) }
+
   reach.solutions(arm, post, place).map(it => Rig(it, panel, place.tilt))
 }
 
