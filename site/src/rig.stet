@@ -21,7 +21,7 @@ pub type Rig {
   claim identical(@links.path[..], clearance.joints(@linkage)) and @links.radius == 25.0
   claim @footprint.radius == 0.0
 
-pub fn Rig.new(linkage: Linkage, panel: Panel, tilt: Tilt, is_in_place: Bool = true) -> Rig {
+pub fn Rig.new(linkage: Linkage, panel: Panel, place: Place, is_in_place: Bool = true) -> Rig {
   claim identical(result.linkage, linkage) and result.is_in_place == is_in_place
 
   joints: List<Point> = [linkage.shoulder, linkage.elbow, linkage.wrist, linkage.plate]
@@ -32,7 +32,11 @@ pub fn Rig.new(linkage: Linkage, panel: Panel, tilt: Tilt, is_in_place: Bool = t
     linkage,
     is_in_place,
     links: shape.thick_line(joints, link_radius),
-    footprint: footprint(panel, linkage.plate, linkage.facing(), tilt),
+    footprint: if is_in_place {
+      wanted_footprint(panel, place)
+    } else {
+      footprint(panel, linkage.plate, linkage.facing(), place.tilt)
+    },
     self_contact: without_head.contact(footprint(panel, linkage.plate, linkage.facing(), 0)),
   }
 }
@@ -50,7 +54,7 @@ pub fn in_place(panel: Panel, arm: Arm, post: Post, place: Place) -> List<Rig> {
   // The screen takes up the same room from every post, so no clamp can move it into anything.
   claim every rig in result { identical(rig.footprint, wanted_footprint(panel, place)) }
 
-  reach.solutions(arm, post, place).map(it => Rig(it, panel, place.tilt))
+  reach.solutions(arm, post, place).map(it => Rig(it, panel, place))
 }
 
 // The ways to hold it from its own clamp, or else the one that comes closest.
@@ -70,7 +74,7 @@ pub fn choices(desk: Desk, screen: Screen, place: Place) -> List<Rig> {
   if not rigs.is_empty() { return rigs }
 
   // Even a miss by a hair counts, so that a scene and a survey agree on what's in reach.
-  [Rig(reach.closest(screen.arm, post, place), screen.panel, place.tilt, is_in_place: false)]
+  [Rig(reach.closest(screen.arm, post, place), screen.panel, place, is_in_place: false)]
 }
 
 pub spec fn is_mount_of(linkage: Linkage, desk: Desk, screen: Screen) -> Bool {
