@@ -64,6 +64,23 @@ test "two clamps need 100 mm" {
   expect clashing(plan) == [:clamps(0, 1)]
 }
 
+// A's arm runs left from its post at 1000, and B's elbow is 300 mm to the left of its own post.
+test "an elbow needs 75 mm from the middle of a neighbor's clamp" {
+  (elbow_x, hits) = each((1070, true), (1080, false))
+  var plan = plan_with([Place { x: 300, y: 50, turn: 90 }, at(elbow_x, 450)])
+  plan.set_clamp(0, :back, 1000)
+  plan.set_clamp(1, :back, elbow_x + 300)
+  plan.set_arm(1, Arm { ..test_arm, swivel_limit: 0 })
+  expect clashing(plan) == if hits { [:arms(0, 1)] } else { [] }
+}
+
+test "a screen needs 50 mm from the middle of a neighbor's clamp" {
+  (left_side, hits) = each((1049, true), (1050, false))
+  var plan = plan_with([at(1000, 750), at(left_side + 200, 40)])
+  plan.set_clamp(1, :back, 1600)
+  expect clashing(plan) == if hits { [:arm_and_screen(0, 1)] } else { [] }
+}
+
 test "an arm can't pass through another screen" {
   expect clashing(plan_with([at(800, 750), at(990, 600)])) == [:arm_and_screen(0, 1)]
   expect clashing(plan_with([at(990, 600), at(800, 750)])) == [:arm_and_screen(1, 0)]
