@@ -38,12 +38,16 @@ pub spec fn screen_clears_wall(rig: Rig, desk: Desk) -> Bool {
   every corner in rig.footprint.path { corner.y >= -F64(desk.wall_gap) }
 }
 
+// An arm includes its clamp's foot, which is all that's within 50 mm of its post.
 pub spec fn arm_clears_arm(one: Linkage, other: Linkage) -> Bool {
   paths_are_apart(joints(one), joints(other), 50.0)
+    and paths_are_apart(post(one), joints(other), 75.0)
+    and paths_are_apart(post(other), joints(one), 75.0)
 }
 
 pub spec fn arm_clears_outline(linkage: Linkage, other: Rig) -> Bool {
   paths_are_apart(joints(linkage), other.footprint.path, 25.0)
+    and paths_are_apart(post(linkage), other.footprint.path, 50.0)
 }
 
 pub spec fn outline_clears_outline(one: Rig, other: Rig) -> Bool {
@@ -54,6 +58,9 @@ pub spec fn outline_clears_outline(one: Rig, other: Rig) -> Bool {
 pub spec fn foot_clears_foot(one: Linkage, other: Linkage) -> Bool {
   one.shoulder.distance(other.shoulder) >= 100.0
 }
+
+// The post, as a path of no length.
+pub spec fn post(linkage: Linkage) -> [Point] { [linkage.shoulder, linkage.shoulder] }
 
 pub spec fn joints(linkage: Linkage) -> [Point] {
   [linkage.shoulder, linkage.elbow, linkage.wrist, linkage.plate]

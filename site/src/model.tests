@@ -136,6 +136,11 @@ fn is_short(spare_millimeters: F64) -> Bool {
   spare_millimeters < 0.0
 }
 
+// How far the rim of a clamp's foot is from the nearest of these.
+fn Figure.foot_to(self, slabs: [Slab]) -> F64 {
+  slabs.map(it => it.distance_to(@post) - 50.0).min() else panic("there's a slab")
+}
+
 fn clashes_of(desk: Desk, posed: [Figure]) -> List<Parts> {
   var spare = List<(Parts, F64)>()
   for screen, one in posed {
@@ -149,10 +154,13 @@ fn clashes_of(desk: Desk, posed: [Figure]) -> List<Parts> {
         (one.links[..], other.tilted)
       }
 
-      spare.push((:arm_and_screen(screen, neighbor), least_distance(links, [panel]) - 25.0))
+      to_panel = min(least_distance(links, [panel]) - 25.0, one.foot_to([panel]))
+      spare.push((:arm_and_screen(screen, neighbor), to_panel))
       if neighbor <= screen { continue }
       spare.push((:clamps(screen, neighbor), (one.post - other.post).length() - 100.0))
-      spare.push((:arms(screen, neighbor), least_distance(one.links, other.links) - 50.0))
+      link_to_link = least_distance(one.links, other.links) - 50.0
+      foot_to_link = min(one.foot_to(other.links), other.foot_to(one.links)) - 25.0
+      spare.push((:arms(screen, neighbor), min(link_to_link, foot_to_link)))
       spare.push((:screens(screen, neighbor), least_distance([one.tilted], [other.tilted])))
     }
   }
