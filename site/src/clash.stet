@@ -5,7 +5,7 @@ import ./geometry { Point }
 import ./rig { Rig }
 import ./shape
 
-// Each number is a screen's position in the plan.
+// Each number is a screen's position in the plan. An arm includes its clamp's foot.
 pub type Parts =
   | arm_and_wall(Size)
   | arms(Size, Size)
@@ -76,6 +76,10 @@ pub fn between(first: Size, one: Rig, second: Size, other: Rig) -> List<Clash> {
   proof shape.gap_is(one.links, other.links, 50.0)
   proof shape.gap_is(one.links, other.footprint, 25.0)
   proof shape.gap_is(other.links, one.footprint, 25.0)
+  proof shape.gap_is(one.foot, other.links, 75.0)
+  proof shape.gap_is(other.foot, one.links, 75.0)
+  proof shape.gap_is(one.foot, other.footprint, 50.0)
+  proof shape.gap_is(other.foot, one.footprint, 50.0)
   proof shape.gap_is(one.footprint, other.footprint, 0.0)
 
   var found = List<Clash>()
@@ -84,9 +88,13 @@ pub fn between(first: Size, one: Rig, second: Size, other: Rig) -> List<Clash> {
     :clamps(first, second),
     feet_contact(one.linkage.shoulder, other.linkage.shoulder),
   )
-  note(edit found, :arms(first, second), one.links.contact(other.links))
-  note(edit found, :arm_and_screen(first, second), one.links.contact(other.footprint))
-  note(edit found, :arm_and_screen(second, first), other.links.contact(one.footprint))
+  note(
+    edit found,
+    :arms(first, second),
+    one.mount_contact(other.links) else other.foot.contact(one.links),
+  )
+  note(edit found, :arm_and_screen(first, second), one.mount_contact(other.footprint))
+  note(edit found, :arm_and_screen(second, first), other.mount_contact(one.footprint))
   note(edit found, :screens(first, second), one.footprint.contact(other.footprint))
   found
 }

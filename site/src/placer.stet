@@ -78,7 +78,7 @@ fn clear_rigs(
   rigs = rig.in_place(panel, arm, plan.desk.post(clamp), plan.place(arrangement, screen))
   rigs.filter(it => {
     mounts_are_clear(clash.alone(plan.desk, screen, it))
-      and obstacles.all(obstacle => it.links.contact(obstacle) is none)
+      and obstacles.all(obstacle => it.mount_contact(obstacle) is none)
   })
 }
 

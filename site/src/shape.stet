@@ -30,6 +30,8 @@ spec fn is_boxed(center: Point, radius: F64, low: Point, high: Point) -> Bool {
 
 pub fn thick_line(path: List<Point>, radius: F64) -> Shape { bounded(path, radius, false) }
 
+pub fn disk(center: Point, radius: F64) -> Shape { bounded([center, center], radius, false) }
+
 // The corners go clockwise round a convex outline.
 pub fn polygon(corners: List<Point>) -> Shape { bounded(corners + [corners[0]], 0.0, true) }
 
@@ -224,6 +226,7 @@ fn Segment.closest_points(self, other: Segment) -> (Point, Point) {
 
 fn Segment.nearest(self, point: Point) -> Point {
   (x, y) = (@to.x - @from.x, @to.y - @from.y)
+  if x == 0.0 and y == 0.0 { return @from }
   share = (((point.x - @from.x) * x + (point.y - @from.y) * y) / (x * x + y * y)).clamp(0.0, 1.0)
   Point { x: @from.x + x * share, y: @from.y + y * share }
 }

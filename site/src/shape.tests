@@ -12,6 +12,9 @@ expect line(0, 50, 100, 50).contact(line(30, 0, 30, 100)) == point(30, 50)
 expect line(0, 0, 100, 0).contact(line(50, 18, 50, 100)) == point(50, 9)
 expect line(0, 0, 100, 0).contact(line(50, 21, 50, 100)) is none
 expect line(0, 0, 100, 100).contact(line(30, 0, 130, 100)) is none
+expect disk(point(50, 58), 50.0).contact(line(0, 0, 100, 0)) == point(50, 29)
+expect line(0, 0, 100, 0).contact(disk(point(50, 58), 50.0)) == point(50, 29)
+expect line(0, 0, 100, 0).contact(disk(point(143, 43), 50.0)) is none
 expect line(0, 40, 70, -20).rearmost() == point(70, -30)
 
 test "a solid shape touches what's wholly inside it, and a bent line doesn't" {
