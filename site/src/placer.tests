@@ -47,6 +47,26 @@ test "a wide screen's rigid arm can pass close by a narrow screen" {
   expect placed(plan).screens[0].clamp == Clamp { edge: :back, offset: 1000 }
 }
 
+// Arms this long reach from so many marks that the search runs out of tries.
+test "a desk whose clamps already work isn't called crowded" {
+  var plan = Plan("Long arms", Desk { width: 1950, depth: 1300, wall_gap: 320 })
+  tall = Panel { name: "Tall", width: 330, height: 540, weight: 5.00 }
+  low = Panel { ..tall, width: 360, height: 260 }
+  mounts: List<(Panel, Int, Int, Int, reach.Place)> = [
+    (low, 670, 800, 1410, reach.Place { x: 1370, y: 820, turn: 30 }),
+    (tall, 770, 500, 640, reach.Place { x: 1100, y: 840, turn: -10 }),
+    (tall, 640, 780, 1730, reach.Place { x: 1830, y: 650, turn: 10 }),
+    (tall, 720, 550, 1880, reach.Place { x: 2360, y: 420, turn: 25 }),
+  ]
+  for screen, (panel, upper, forearm, offset, place) in mounts {
+    plan.add_screen(panel, Arm { upper, forearm, weight_limit: 8.00 }, place)
+    plan.set_clamp(screen, :back, offset)
+  }
+
+  expect problems.find(scene.solve_all(plan)) == []
+  expect place_clamps(plan) is :placed(_)
+}
+
 type Across = Int where 500 <= it <= 1100
 type Forward = Int where 250 <= it <= 650
 
