@@ -27,6 +27,8 @@ pub fn place_clamps(plan: Plan) -> Outcome {
     all_mounts_work(solved) and solved.serves_every_screen()
   }
 
+  // It never gives up on a desk whose clamps work where they are.
+  claim if all_mounts_work(scene.solve_all(plan)) { result is :placed(_) }
   claim if result is :stranded(screen) { screen < plan.screens.size }
 
   options = List.filled_by(plan.screens.size, screen => candidates(plan, screen))
