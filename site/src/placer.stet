@@ -32,13 +32,17 @@ pub fn place_clamps(plan: Plan) -> Outcome {
   claim if result is :stranded(screen) { screen < plan.screens.size }
 
   options = List.filled_by(plan.screens.size, screen => candidates(plan, screen))
-  if options.find_where(it => it.is_empty()) is some(screen) { return :stranded(screen) }
-
+  stranded = options.find_where(it => it.is_empty())
   var budget = search_budget
-  chosen = search(plan.desk, [], options, edit budget) else return :crowded
-  var moved = copy plan
-  for screen, it in chosen { moved.set_clamp(screen, it.clamp.edge, it.clamp.offset) }
-  if all_mounts_work(scene.solve_all(moved)) { :placed(moved) } else { :crowded }
+  if stranded is none and search(plan.desk, [], options, edit budget) is some(chosen) {
+    var moved = copy plan
+    for screen, it in chosen { moved.set_clamp(screen, it.clamp.edge, it.clamp.offset) }
+    if all_mounts_work(scene.solve_all(moved)) { return :placed(moved) }
+  }
+
+  // The search can run out of tries before it comes to the clamps' own positions.
+  if all_mounts_work(scene.solve_all(plan)) { return :placed(copy plan) }
+  if stranded is some(screen) { :stranded(screen) } else { :crowded }
 }
 
 fn all_mounts_work(solved: Solved) -> Bool {
