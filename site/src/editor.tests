@@ -54,6 +54,17 @@ test "another tab's change ends a drag, and isn't overwritten by the drop" {
   expect (drawn_plate(tab, 0), drawn_plate(tab, 1)) == (point(1100, 600), point(400, 330))
 }
 
+// A tab that's frozen, or in the browser's back and forward cache, isn't told of other tabs' saves.
+test "a tab that has been asleep doesn't erase what another did meanwhile" {
+  tab = open_tab("/")
+  tab.press("]")
+  newer = tab.stored(:local, "plan")?.replace(`"x":450`, `"x":400`)
+  tab.store(:local, "plan", newer, is_heard: false)
+  tab.press("]")
+  tab.reload()
+  expect drawn_plate(tab, 1) == point(400, 330)
+}
+
 test "a saved plan that's damaged gives way to the example" {
   tab = open_blank_tab()
   tab.store(:local, "plan", `{"title":"Half a`)
