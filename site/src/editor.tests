@@ -1,5 +1,5 @@
 import test_tabs { css, open_blank_tab, open_tab }
-import ./driver { drag, drawn_link, drawn_plate, grab, move_to }
+import ./driver { drag, drawn_link, drawn_plate, enter, grab, move_to }
 import ./geometry { point }
 
 with test_tabs
@@ -63,6 +63,36 @@ test "a tab that has been asleep doesn't erase what another did meanwhile" {
   tab.press("]")
   tab.reload()
   expect drawn_plate(tab, 1) == point(400, 330)
+}
+
+type Step = type_length | drag_screen | nudge_clamp | place_clamps | add_arrangement | undo | redo
+
+test "no step saves over a desk that this tab hasn't shown" {
+  tab = open_tab("/")
+  for key in ["]", "]", "ctrl+z"] { tab.press(key) }
+  newer = tab.stored(:local, "plan")?.replace(`"x":450`, `"x":400`)
+  tab.store(:local, "plan", newer, is_heard: false)
+  match each(Step.all) {
+    :type_length => enter(tab, "Forearm mm", "350")
+    :drag_screen => drag(tab, (1000, 600), (1100, 600))
+    :nudge_clamp => tab.press_in("Move Pen display’s clamp", "right")
+    :place_clamps => tab.click("Place the clamps")
+    :add_arrangement => tab.click("Add an arrangement")
+    :undo => tab.click("Undo")
+    :redo => tab.click("Redo")
+  }
+
+  expect tab.stored(:local, "plan") == newer
+  expect drawn_plate(tab, 1) == point(400, 330) and tab.is_disabled("Undo")
+  expect tab.texts(css(".toast")).size == 1 and tab.has_text(css(".toast"), "another tab")
+}
+
+test "changes go on, and can be undone, while the browser has no room to save them" {
+  tab = open_tab("/")
+  tab.press("]")
+  tab.set_storage_full(true)
+  for key in ["]", "]", "]", "ctrl+z"] { tab.press(key) }
+  expect tab.value("Turn °") == "15" and tab.has_text(css("body"), "couldn't be saved")
 }
 
 test "a saved plan that's damaged gives way to the example" {
