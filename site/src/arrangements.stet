@@ -67,7 +67,7 @@ view ArrangementButtons() {
 }
 
 fn add_arrangement() {
-  editor.change(it => it.copy_arrangement(editor.arrangement))
+  if not editor.change(it => it.copy_arrangement(editor.arrangement)) { return }
   editor.show_arrangement(Size(editor.plan.arrangements.size - 1))
 }
 

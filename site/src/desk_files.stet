@@ -37,8 +37,8 @@ pub view DeskFiles() {
 
 fn switch_to(plan: Plan) {
   if plan == editor.plan { return toasts.show("That desk is already open.") }
-  toasts.show("Opened {plan.title}. Undo goes back to {editor.plan.title}.")
-  editor.replace_plan(plan)
+  news = "Opened {plan.title}. Undo goes back to {editor.plan.title}."
+  if editor.replace_plan(plan) { toasts.show(news) }
 }
 
 fn download(plan: Plan) {

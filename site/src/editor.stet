@@ -43,27 +43,41 @@ pub fn show_arrangement(index: Size) {
 
 pub fn select_screen(index: Size) { @chosen_screen = index }
 
-// A change ends any drag, whose draft would otherwise overwrite it.
-pub fn change(make_change: fn(edit Plan)) {
+// A change ends any drag, whose draft would otherwise overwrite it. This returns false if another
+// tab got in first, and the change wasn't made.
+pub fn change(make_change: fn(edit Plan)) -> ignorable Bool {
   @draft = none
+  if not is_up_to_date() { return false }
   var changed = copy @saved.value
   make_change(edit changed)
-  if changed == @saved.value { return }
+  if changed == @saved.value { return true }
   @history.record(@saved.value)
   @saved.set(changed)
+  true
 }
 
-pub fn replace_plan(plan: Plan) { change((edit it) => it = copy plan) }
+pub fn replace_plan(plan: Plan) -> ignorable Bool { change((edit it) => it = copy plan) }
 
 // During a drag, Undo takes back just the drag.
 pub fn step_back() {
   var restored = copy @saved.value
-  if @draft.take() is none and @history.undo(edit restored) { @saved.set(restored) }
+  if @draft.take() is none and is_up_to_date() and @history.undo(edit restored) {
+    @saved.set(restored)
+  }
 }
 
 pub fn step_forward() {
   var restored = copy @saved.value
-  if @draft is none and @history.redo(edit restored) { @saved.set(restored) }
+  if @draft is none and is_up_to_date() and @history.redo(edit restored) { @saved.set(restored) }
+}
+
+// A tab that the browser has put to sleep misses the others' saves, so it looks before it writes.
+fn is_up_to_date() -> Bool {
+  shown = copy @saved.value
+  @saved.read_again()
+  if @saved.value == shown { return true }
+  toasts.show("The desk was changed in another tab. Check it, and try again.", kind: :warning)
+  false
 }
 
 // Once another tab has changed the plan, an Undo or a drop here would erase its work.

@@ -83,6 +83,6 @@ view AddScreen() {
 }
 
 fn add_screen(preset: Preset) {
-  editor.change(it => preset.add_to(edit it))
+  if not editor.change(it => preset.add_to(edit it)) { return }
   editor.select_screen(Size(editor.plan.screens.size - 1))
 }

@@ -56,7 +56,7 @@ pub view Toolbar() {
 fn place_clamps() {
   match placer.place_clamps(editor.plan) {
     :placed(plan) => {
-      editor.replace_plan(plan)
+      if not editor.replace_plan(plan) { return }
       toasts.show("Each clamp now serves every arrangement.", kind: :success)
     }
     :stranded(screen) => {
