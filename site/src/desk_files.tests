@@ -34,3 +34,12 @@ test "Undo brings back the desk that a new one replaced" {
   tab.click("Undo")
   expect tab.value("Desk name") == "Ines" and tab.count(css("#stage .display")) == 2
 }
+
+test "a look at the example doesn't cost the only copy of a desk" {
+  tab = open_tab("/")
+  enter(tab, "Desk name", "Ines")
+  tab.click("New")
+  tab.click("Example desk")
+  tab.reload()
+  expect tab.value("Desk name") == "Ines"
+}
