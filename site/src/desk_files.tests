@@ -1,5 +1,6 @@
-import test_tabs { css, open_tab }
+import test_tabs { BrowserTab, css, open_tab }
 import ./driver { drawn_lengths, enter }
+import ./fixtures { plan_with }
 
 with test_tabs
 
@@ -42,4 +43,41 @@ test "a look at the example doesn't cost the only copy of a desk" {
   tab.click("Example desk")
   tab.reload()
   expect tab.value("Desk name") == "Ines"
+}
+
+type Way = empty | example | file
+
+fn swap_desk(tab: BrowserTab, way: Way) {
+  if way == :file {
+    tab.add_file("test.json", "application/json", json.encode(plan_with([])).bytes)
+    return tab.type(css("input[type=file]"), "test.json")
+  }
+
+  tab.click("New")
+  tab.click(if way == :empty { "Empty desk" } else { "Example desk" })
+}
+
+test "however a desk is replaced, the page asks first just when it has changes that no file has" {
+  tab = open_tab("/")
+  if each(false, true) { swap_desk(tab, each(Way.empty, Way.file)) }
+  expect not tab.is_visible("Replace")
+  enter(tab, "Desk name", "Ines")
+  tab.click("Download")
+  has_changed_since = each(false, true)
+  if has_changed_since { enter(tab, "Gap to wall mm", "70") }
+  before = tab.stored(:local, "plan")
+
+  way = each(Way.all)
+  swap_desk(tab, way)
+  expect tab.is_visible("Replace") == has_changed_since
+  if has_changed_since {
+    tab.click("Cancel")
+    expect tab.stored(:local, "plan") == before
+    swap_desk(tab, way)
+    tab.click("Replace")
+  }
+
+  expect tab.value("Desk name") == ["New desk", "Matte painter’s desk", "Test desk"][Int(way)]
+  swap_desk(tab, if way == :empty { :example } else { :empty })
+  expect not tab.is_visible("Replace")
 }
