@@ -1,4 +1,5 @@
 // A planner for monitor arms. This file lays out the page's parts.
+import widgets/dialog
 import widgets/shortcuts
 import widgets/tabs
 import widgets/toasts
@@ -29,6 +30,7 @@ view Page() {
       </div>
     </main>
     <Inspector/>
+    <dialog.ConfirmDialog/>
     <toasts.ToastList/>
     <tooltips.Tooltips/>
   </div>

@@ -4,11 +4,15 @@ import browser
 import icons { Icon }
 import json
 import uploads
+import widgets/dialog
 import widgets/menus
 import widgets/toasts
 import ./catalog
 import ./editor
 import ./plan { Plan }
+
+// The desk that was last downloaded, or opened from a file.
+var on_file: Plan? = none
 
 pub view DeskFiles() {
   <input
@@ -35,13 +39,29 @@ pub view DeskFiles() {
   </button>
 }
 
-fn switch_to(plan: Plan) {
+action switch_to(plan: Plan, is_from_file: Bool = false) {
+  queue if running
+
   if plan == editor.plan { return toasts.show("That desk is already open.") }
+  if not await may_replace(editor.plan) { return }
+  if is_from_file { @on_file = plan }
   news = "Opened {plan.title}. Undo goes back to {editor.plan.title}."
   if editor.replace_plan(plan) { toasts.show(news) }
 }
 
+// Undo brings a replaced desk back, but not after a reload or a change in another tab. So this asks
+// if there's no other copy.
+fn may_replace(plan: Plan) -> Bool {
+  if plan == @on_file or plan == catalog.example_plan() or plan == catalog.empty_plan() {
+    return true
+  }
+
+  detail = "The browser keeps just one desk. To keep your changes to this one, download it first."
+  await dialog.confirm("Replace {plan.title}?", detail, accept: "Replace", is_destructive: true)
+}
+
 fn download(plan: Plan) {
+  @on_file = plan
   Files.download(File([json.encode(plan)], "{plan.title}.json"))
 }
 
@@ -49,7 +69,7 @@ action open(file: File) {
   queue if running
 
   if await Files.read_text(file) is some(text) and json.try_decode<Plan>(text) is some(plan) {
-    switch_to(plan)
+    switch_to(plan, is_from_file: true)
   } else {
     toasts.show("That file isn’t a desk that this page can read.", kind: :error)
   }

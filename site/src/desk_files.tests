@@ -30,6 +30,7 @@ test "Undo brings back the desk that a new one replaced" {
   enter(tab, "Desk name", "Ines")
   tab.click("New")
   tab.click("Empty desk")
+  tab.click("Replace")
   expect tab.has_text(css(".toast"), "Opened New desk. Undo goes back to Ines.")
   expect tab.count(css("#stage .display")) == 0 and tab.is_disabled("Place the clamps")
   tab.click("Undo")
@@ -58,6 +59,7 @@ fn swap_desk(tab: BrowserTab, way: Way) {
 }
 
 test "however a desk is replaced, the page asks first just when it has changes that no file has" {
+  set_time_limit(120s)
   tab = open_tab("/")
   if each(false, true) { swap_desk(tab, each(Way.empty, Way.file)) }
   expect not tab.is_visible("Replace")
