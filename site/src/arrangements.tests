@@ -38,6 +38,15 @@ test "a name changes only when it's confirmed, and can't be blank" {
   expect names(tab) == ["Sculpting", "Judging color", "Side by side"]
 }
 
+test "a name that's typed for one arrangement doesn't go to another, if another tab deletes it" {
+  (first, second) = (open_tab("/"), open_tab("/"))
+  choose(first, "Rename…")
+  first.type("Arrangement name", "Inking")
+  choose(second, "Delete")
+  first.click("Rename")
+  expect names(first) == ["Judging color", "Side by side"]
+}
+
 test "a desk has from one to six arrangements" {
   tab = open_plan(plan_with([]))
   tab.click("Rename or delete this arrangement")
