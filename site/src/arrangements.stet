@@ -62,7 +62,12 @@ view ArrangementButtons() {
     </menus.MenuItem>
   </menus.Menu>
   if @is_renaming {
-    <RenameDialog index={editor.arrangement} on.close={@is_renaming = false}/>
+    // If another tab puts a different arrangement here, the dialog starts over with its name.
+    <RenameDialog
+      key={editor.plan.arrangements[editor.arrangement].name}
+      index={editor.arrangement}
+      on.close={@is_renaming = false}
+    />
   }
 }
 
