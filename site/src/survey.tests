@@ -40,6 +40,12 @@ test "the survey and the scene agree on a place that a swing limit leaves barely
   check_verdicts(plan)
 }
 
+test "the survey and the scene agree where the neighbor's elbow makes way into something" {
+  var plan = plan_with([at(300, 300), at(1001, 151)], wall_gap: 60)
+  plan.set_arm(0, Arm { ..test_arm, swing_limit: 60 })
+  check_verdicts(plan)
+}
+
 type Across = Int where 300 <= it <= 1200
 type Forward = Int where 150 <= it <= 700
 type Limit = Int where 60 <= it <= 180
@@ -55,6 +61,14 @@ test "each verdict is what comes of really moving the clamp there" (
   check_verdicts(plan)
 }
 
+// The fewest clashes that two screens could have, leaving out those of the first's arm.
+fn without_first_arm(plan: Plan, arrangement: Size) -> Size? {
+  choices = scene.all_choices(plan, arrangement)
+  pairs =
+    choices[0].flat_map(one => choices[1].map(other => scene.untangle(plan.desk, [[one], [other]])))
+  pairs.map(it => it.clashes.count(clash => not clash.involves_mount(0))).min()
+}
+
 fn check_verdicts(take plan: Plan) {
   for stretch in Survey(plan, 0).overall {
     for offset in [stretch.from, (stretch.from + stretch.to) / 2, stretch.to] {
@@ -62,7 +76,7 @@ fn check_verdicts(take plan: Plan) {
       scenes = scene.solve_all(plan).scenes
       reaches = scenes.all(it => it.rigs[0].is_in_place)
 
-      is_clear = scenes.all(it => not it.clashes.any(clash => clash.involves_mount(0)))
+      is_clear = scenes.size.all_below(it => scenes[it].clashes.size == without_first_arm(plan, it))
       expect (stretch.verdict != :out_of_reach) == reaches
       expect (stretch.verdict == :works) == (reaches and is_clear)
     }
