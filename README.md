@@ -20,8 +20,10 @@ been tried in Chromium.
    at once. The strips under the drawing show which arrangement cuts a band short.
 4. Print the **Fitting sheet**.
 
-Every change is saved in the browser and can be undone. The browser keeps one desk, so use
-**Download** and **Open** for others. The ⓘ button explains the measurements and lists the keys.
+Every change is saved in the browser, though one that crashes can lose its last minute. Undo goes back
+as far as the last reload, or the last change in another tab. The browser keeps one desk, so use
+**Download** and **Open** for others. **New** and **Open** ask before they replace a desk that has
+no other copy. The ⓘ button explains the measurements and lists the keys.
 
 ## The rules, and what's proved
 
@@ -38,11 +40,14 @@ their limits. Clamps only go on 10 mm marks, and these are proved:
 - Each recommended mark is on the desk, with room for the clamp's whole foot.
 - With the clamp moved there and the others left where they are, the solved arm reaches its screen
   in every arrangement. The arm and its clamp are clear of the wall and their neighbors, by the
-  distances below. The screen itself may still hit something, since no clamp can help that.
-- A mark is only left out if the page would report a miss or a clash for that arm there.
+  distances below. The screen itself may still hit something, since it takes up the same room
+  from every mark.
+- A mark is only left out if the page would report a miss for that arm there, or a clash for it or
+  another arm.
 
-The strips for single arrangements are only tested, and so is telling a blocked mark from one that's
-out of reach.
+Another arm's clash only rules a mark out if the desk would have fewer clashes without this arm. So a
+desk with no problems still has none once a clamp moves to a recommended mark. That's only tested, as
+are the strips for single arrangements, and telling a blocked mark from one that's out of reach.
 
 **Each screen has exactly one mount** (plan.stet, scene.stet). A screen's record holds its one arm and
 clamp. It's proved that each clamp is on the desk, and that every arrangement is solved with one arm
@@ -57,7 +62,8 @@ proved that in every arrangement, each of these either holds or is listed as a c
 - Each arm's joints and its plate are at least 25 mm in front of the wall.
 - Every point along the middle of an arm is more than 50 mm from every such point of another arm, and
   more than 25 mm from the outline of another's screen.
-- Any two clamps are at least 100 mm apart.
+- The middle of a clamp is at least 100 mm from that of another, more than 75 mm from every point
+  along the middle of another arm, and more than 50 mm from the outline of another's screen.
 - No screen's outline passes the wall or meets another's.
 
 **"No problems" covers every saved arrangement** (problems.stet). It's proved that the list is only
@@ -65,7 +71,8 @@ empty if, in each of the plan's arrangements, every arm reaches its screen and a
 
 **Place the clamps moves only the clamps** (placer.stet). It's proved that the plan comes back with the
 same title, desk, screens, arms and arrangements. That each arm then reaches and is clear in every
-arrangement is checked on every call, and it's proved that the check means that.
+arrangement is checked on every call, and it's proved that the check means that. It's also proved
+never to give up on a desk whose clamps already work.
 
 ### Where the proofs stop
 
@@ -76,10 +83,10 @@ They cover the calls that return, and say nothing of a panic. These are only tes
   expects every place within 0.99 mm to be solved. Angles are whole hundredths of a degree, so the
   last hundredth of a millimeter can go either way.
 - **The room that a screen takes up.** That's where its outline lies once it's turned and tilted,
-  whether something is wholly under it, and whether its own arm hits it.
+  whether something is wholly under it, and whether its own arm or clamp hits it.
 - **That a reported clash is real,** and that each elbow takes the side with the fewest.
-- **That Place the clamps finds positions when there are some.** It gives up on a very crowded desk
-  after 40,000 tries.
+- **That Place the clamps finds positions when there are some.** It gives up after 40,000 tries, which
+  four very long arms can use up.
 - All that the page draws, saves and does with the pointer and keys.
 
 The clashes, the elbows, the survey and the search are tested on cases worked out by hand, and against
@@ -89,18 +96,23 @@ a plain model (model.tests) that shares none of the page's geometry. The model g
 ## What the brief left open
 
 - The plan has no heights. Two things that overlap from above clash, even if one could pass over the
-  other. The exception is that a tilted screen may lean over its own arm.
+  other. The exceptions are that an arm may fold over itself and its own clamp, and that a tilted
+  screen may lean over both.
 - Each arrangement is checked at rest. The moves between them are animated, but aren't checked.
+  Even on the example desk, the two screens pass through each other on the way to Judging color.
 - Links are taken to be 50 mm wide, screens 40 mm thick, and a clamp's foot 100 mm across. Its jaw is
-  taken to fit any gap to the wall. Clamps go on the back or a side edge.
+  taken to fit any gap to the wall, even none. Clamps go on the back or a side edge.
+- A screen that's in reach is checked at its own place, which may be 1 mm from where it's drawn.
 - An arm's joints are its swing, its elbow and its swivel. Every head is taken to tilt from upright
   to flat.
 - A band is for one clamp, with the others where they are. It's about reach and clashes, so an
   overloaded arm still has one.
-- An elbow keeps its side until the other side is the only one that reaches, or has fewer clashes.
+- An elbow takes the side that it had when its own screen was last moved, unless the other side is the
+  only one that reaches, or has fewer clashes. So one that makes way for a neighbor swings back.
 - One pose is tried for each side of an elbow. The page doesn't use the spare millimeter to dodge a
   clash, or the free swing of an arm that's folded right back onto its post.
 - An arm that's out of reach is taken to be as close as it can get, and can clash with others there.
+  Their bands allow for it there too, so they can change once it's in reach.
 - A desk has up to four screens and six arrangements. spans.stet has the range of each length and angle.
 - The screens under **Add screen** are typical sizes, and not real products.
 

@@ -28,7 +28,7 @@ pub view Coverage(screen: Size) {
     </div>
     <p class="legend muted">
       <span class="verdict-works">"Works"</span>
-      <span class="verdict-blocked">"Reaches, but hits something"</span>
+      <span class="verdict-blocked">"Reaches, but causes a clash"</span>
       <span class="now">"The clamp now"</span>
     </p>
   </section>

@@ -20,6 +20,7 @@ pub view Help(on.close) {
     <h3>"What’s checked"</h3>
     <p>
       "Two things that overlap from above count as hitting, even if one could pass over the other. "
+      "An arm may fold over itself, though, and a tilted screen may lean over its own arm. "
       "Each arrangement is checked at rest, and the moves between them aren’t."
     </p>
     <h3>"Keys"</h3>
