@@ -54,9 +54,19 @@ test "the solver finds a pose again from where it put the screen" (
   expect found.any(it => it.elbow.distance(posed.elbow) < 5.0)
 }
 
-test "the closest pose is no worse than a straight arm" (arm: Arm, post: Post, place: Place) {
+fn beats_straight_arm(arm: Arm, post: Post, place: Place) -> Bool {
   straight = Linkage(arm, post, facing_pose(post, place, 0, 0))
-  expect miss(closest(arm, post, place), place) <= miss(straight, place)
+  miss(closest(arm, post, place), place) <= miss(straight, place)
+}
+
+test "the closest pose is no worse than a straight arm" (arm: Arm, post: Post, place: Place) {
+  expect beats_straight_arm(arm, post, place)
+}
+
+test "that holds for a stiff arm whose screen is turned back toward its clamp" {
+  arm = Arm { ..plain_arm, head: 200, swing_limit: 10, elbow_limit: 5, swivel_limit: 150 }
+  left_post = Post { x: 50, y: 400, heading: -90 * degree }
+  expect beats_straight_arm(arm, left_post, Place { x: 400, y: 0, turn: 70 })
 }
 
 const back_post = Post { x: 1000, y: 50 }
