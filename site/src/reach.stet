@@ -167,7 +167,7 @@ pub fn closest(arm: Arm, post: Post, place: Place) -> Linkage {
 }
 
 fn best_near(arm: Arm, post: Post, place: Place, start: Pose, step: Int, steps: Int) -> Pose {
-  var best = start, least_miss = F64.infinity()
+  var best = start, least_miss = miss(Linkage(arm, post, start), place)
   for swing in -steps..=steps {
     for elbow in -steps..=steps {
       bend = wrapped(start.elbow + elbow * step)
