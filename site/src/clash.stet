@@ -1,7 +1,10 @@
 // What a rig can run into. The plan has no heights, so any two things that overlap on it clash.
+import ./arm { Linkage }
 import ./clearance
 import ./desk { Desk, foot_radius }
 import ./geometry { Point }
+import ./plan { Panel }
+import ./reach { Place }
 import ./rig { Rig }
 import ./shape
 
@@ -62,6 +65,7 @@ pub spec fn covers_pair(clashes: [Clash], first: Size, one: Rig, second: Size, o
 pub fn alone(desk: Desk, screen: Size, rig: Rig) -> List<Clash> {
   claim covers_rig(result, desk, screen, rig)
   claim if clearance.arm_clears_wall(rig.linkage, desk) { not flags(result, :arm_and_wall(screen)) }
+  claim rig.is_in_place or mounts_are_clear(result)
 
   var found = List<Clash>()
   note(edit found, :arm_and_wall(screen), in_wall(desk, rig.links.rearmost()))
@@ -97,6 +101,29 @@ pub fn between(first: Size, one: Rig, second: Size, other: Rig) -> List<Clash> {
   note(edit found, :arm_and_screen(second, first), other.mount_contact(one.footprint))
   note(edit found, :screens(first, second), one.footprint.contact(other.footprint))
   found
+}
+
+// Nobody would fit an arm that's out of reach, so the pose that it's drawn in changes no clash.
+pub proof fn pose_out_of_reach_is_ignored(
+  drawn: Linkage,
+  redrawn: Linkage,
+  panel: Panel,
+  place: Place,
+  neighbor: Rig,
+) {
+  require identical(drawn.shoulder, redrawn.shoulder)
+
+  spec one = Rig(drawn, panel, place, is_in_place: false)
+  spec other = Rig(redrawn, panel, place, is_in_place: false)
+  claim every first: Size {
+    every second: Size {
+      identical(between(first, one, second, neighbor), between(first, other, second, neighbor))
+        and identical(
+          between(first, neighbor, second, one),
+          between(first, neighbor, second, other),
+        )
+    }
+  }
 }
 
 fn note(edit found: List<Clash>, parts: Parts, contact: Point?) {

@@ -76,8 +76,10 @@ fn Slab.least_y(self) -> F64 {
   @center.y - (@depth * @forward.y.abs() + @width * @forward.x.abs()) / @forward.length() / 2.0
 }
 
-// One arm in one pose, with its screen.
-pub data Figure { post: Spot, elbow: Spot, links: [Slab; 3], tilted: Slab, upright: Slab }
+// One arm in one pose, with its screen. An arm that's out of reach has no elbow and no links.
+pub data Figure { post: Spot, elbow: Spot?, links: List<Slab>, tilted: Slab, upright: Slab }
+
+pub fn Figure.is_in_reach(self) -> Bool { @elbow is not none }
 
 fn panel_at(panel: Panel, plate: Spot, forward: Spot, tilt: Int) -> Slab {
   lean = F64(tilt).to_radians()
@@ -87,7 +89,7 @@ fn panel_at(panel: Panel, plate: Spot, forward: Spot, tilt: Int) -> Slab {
 }
 
 // The elbow is where a circle round the post meets one round the wrist. The place's own bend comes
-// first.
+// first. If no pose reaches, there's just the clamp, and the screen at its own place.
 fn figures(plan: Plan, arrangement: Size, screen: Size) -> List<Figure> {
   (mount, place) = (plan.screens[screen], plan.arrangements[arrangement].places[screen])
   (arm, offset) = (mount.arm, F64(mount.clamp.offset))
@@ -100,9 +102,17 @@ fn figures(plan: Plan, arrangement: Size, screen: Size) -> List<Figure> {
   turn = F64(place.turn).to_radians()
   forward = Spot { x: -turn.sin(), y: turn.cos() }
   plate = Spot { x: F64(place.x), y: F64(place.y) }
+  unposed = Figure {
+    post,
+    elbow: none,
+    links: [],
+    tilted: panel_at(mount.panel, plate, forward, place.tilt),
+    upright: panel_at(mount.panel, plate, forward, 0),
+  }
+
   wrist = plate - forward * F64(arm.head)
   (upper, forearm, span) = (F64(arm.upper), F64(arm.forearm), (wrist - post).length())
-  if is_short(min(upper + forearm - span, span - (upper - forearm).abs())) { return [] }
+  if is_short(min(upper + forearm - span, span - (upper - forearm).abs())) { return [unposed] }
 
   ahead = (upper * upper - forearm * forearm + span * span) / (2.0 * span)
   aside = (upper * upper - ahead * ahead).sqrt()
@@ -119,16 +129,15 @@ fn figures(plan: Plan, arrangement: Size, screen: Size) -> List<Figure> {
       continue
     }
 
-    found.push(Figure {
-      post,
-      elbow,
-      links: [line(post, elbow), line(elbow, wrist), line(wrist, plate)],
-      tilted: panel_at(mount.panel, plate, forward, place.tilt),
-      upright: panel_at(mount.panel, plate, forward, 0),
-    })
+    links: List<Slab> = [line(post, elbow), line(elbow, wrist), line(wrist, plate)]
+    found.push(Figure { ..unposed, elbow, links })
   }
 
-  found
+  if found.is_empty() { [unposed] } else { found }
+}
+
+pub fn reaches(plan: Plan, arrangement: Size, screen: Size) -> Bool {
+  figures(plan, arrangement, screen).all(it => it.is_in_reach())
 }
 
 fn is_short(spare_millimeters: F64) -> Bool {
@@ -138,16 +147,17 @@ fn is_short(spare_millimeters: F64) -> Bool {
 
 // How far the rim of a clamp's foot is from the nearest of these.
 fn Figure.foot_to(self, slabs: [Slab]) -> F64 {
-  slabs.map(it => it.distance_to(@post) - 50.0).min() else panic("there's a slab")
+  slabs.map(it => it.distance_to(@post) - 50.0).min() else F64.infinity()
 }
 
 fn clashes_of(desk: Desk, posed: [Figure]) -> List<Parts> {
   var spare = List<(Parts, F64)>()
   for screen, one in posed {
-    rear = one.links.map(it => it.least_y()).min() else panic("an arm has links")
+    rear = one.links.map(it => it.least_y()).min() else F64.infinity()
     spare.push((:arm_and_wall(screen), rear - 25.0 + F64(desk.wall_gap)))
     spare.push((:screen_and_wall(screen), one.tilted.least_y() + F64(desk.wall_gap)))
     for neighbor, other in posed {
+      if neighbor == screen and not one.is_in_reach() { continue }
       (links, panel) = if neighbor == screen {
         (one.links[..2], one.upright)
       } else {
@@ -170,7 +180,7 @@ fn clashes_of(desk: Desk, posed: [Figure]) -> List<Parts> {
 
 pub data Layout { figures: List<Figure>, clashes: List<Parts> }
 
-// Tries every side for every elbow. There are none if a screen is out of reach.
+// Tries every side for every elbow.
 pub fn layouts(plan: Plan, arrangement: Size) -> List<Layout> {
   var combinations: List<List<Figure>> = [[]]
   for screen in 0..plan.screens.size {
@@ -182,8 +192,8 @@ pub fn layouts(plan: Plan, arrangement: Size) -> List<Layout> {
 }
 
 // The first with the fewest clashes.
-pub fn layout(plan: Plan, arrangement: Size) -> Layout? {
-  copy layouts(plan, arrangement).min_by(it => it.clashes.size)
+pub fn layout(plan: Plan, arrangement: Size) -> Layout {
+  copy layouts(plan, arrangement).min_by(it => it.clashes.size) else panic("there's a layout")
 }
 
 // A small desk with unlike equipment on any edge, and each screen somewhere that its arm reaches.
@@ -228,7 +238,17 @@ fn move_into_reach(edit plan: Plan, arrangement: Size, screen: Size, edit rng: R
       bend: if rng.chance(0.5) { :clockwise } else { :counterclockwise },
     })
 
-    found = figures(plan, arrangement, screen) catch TooClose(_) { continue }
-    if not found.is_empty() { return }
+    is_in_reach = reaches(plan, arrangement, screen) catch TooClose(_) { continue }
+    if is_in_reach { return }
+  }
+}
+
+// Moves about half of the clamps anywhere at all, which puts many screens out of reach.
+pub fn misplace_clamps(edit plan: Plan, edit rng: Rng) {
+  for screen in 0..plan.screens.size {
+    edge = Edge.all[rng.below(3)]
+    if rng.chance(0.5) {
+      plan.set_clamp(screen, edge, rng.below(plan.desk.length_of(edge)))
+    }
   }
 }

@@ -101,7 +101,10 @@ test "with any equipment at all, a lone screen is placed just when its survey re
 }
 
 fn is_clear_in_model(plan: Plan) -> Bool {
-  plan.arrangements.size.all_below(it => model.layout(plan, it)?.clashes.size == 0)
+  plan.arrangements.size.all_below(arrangement => {
+    layout = model.layout(plan, arrangement)
+    layout.clashes.is_empty() and layout.figures.all(it => it.is_in_reach())
+  })
 }
 
 test "on a desk that the plain model can fit out, the search finds positions that it accepts" {

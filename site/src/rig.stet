@@ -77,6 +77,11 @@ pub fn choices(desk: Desk, screen: Screen, place: Place) -> List<Rig> {
     if rig.is_in_place { holds(rig.linkage, place) }
   }
 
+  // In reach or not, the screen is checked at its own place.
+  claim every rig in result {
+    identical(rig.footprint, wanted_footprint(screen.panel, place))
+  }
+
   spec reaching = in_place(screen.panel, screen.arm, desk.post(screen.clamp), place)
   claim every rig in result { rig.is_in_place == not reaching.is_empty() }
   claim reaching.is_empty() or identical(result, reaching)

@@ -127,18 +127,24 @@ test "no combination has fewer clashes than the one that's picked" (spots: [(Acr
 }
 
 test "the elbows and the clashes are those of the plain model" {
-  var rng = random.new(1), seen = List<Parts>(), compared = 0, clear = 0, flipped = 0
+  has_misplaced_clamps = each(false, true)
+  var rng = random.new(1), seen = List<Parts>(), compared = 0, clear = 0, flipped = 0, missed = 0
   for round in 0..1000 {
-    plan = model.crowded_plan(edit rng, screens: 1 + round % 4, arrangements: 1)
-    modeled = model.layout(plan, 0) catch TooClose(_) { continue }
-    expected = modeled else panic("each screen was put in reach")
+    var plan = model.crowded_plan(edit rng, screens: 1 + round % 4, arrangements: 1)
+    if has_misplaced_clamps { model.misplace_clamps(edit plan, edit rng) }
+    expected = model.layout(plan, 0) catch TooClose(_) { continue }
     Scene { rigs, clashes } = solve(plan, 0)
     expect Set.of(clashes.map(it => it.parts)) == Set.of(expected.clashes)
     expect clashes.size == expected.clashes.size
     for screen, figure in expected.figures {
       linkage = rigs[screen].linkage
-      expect rigs[screen].is_in_place
-      expect linkage.elbow.distance(Point { x: figure.elbow.x, y: figure.elbow.y }) < 0.5
+      expect rigs[screen].is_in_place == figure.is_in_reach()
+      elbow = figure.elbow else {
+        missed += 1
+        continue
+      }
+
+      expect linkage.elbow.distance(Point { x: elbow.x, y: elbow.y }) < 0.5
       if bend_of(linkage) != plan.place(0, screen).bend { flipped += 1 }
     }
 
@@ -149,6 +155,7 @@ test "the elbows and the clashes are those of the plain model" {
 
   // The desks have to keep showing every kind of answer, or agreeing would mean little.
   expect compared > 750 and clear > 100 and flipped > 100
+  expect if has_misplaced_clamps { missed > 500 } else { missed == 0 }
   kinds: List<Parts> = [
     :arm_and_wall(3), :screen_and_wall(3), :clamps(0, 3), :arms(1, 3), :screens(2, 3),
     :arm_and_screen(3, 3), :arm_and_screen(0, 2), :arm_and_screen(2, 0),

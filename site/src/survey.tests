@@ -104,8 +104,8 @@ test "a desk with no problems has none after a clamp moves to a mark that's reco
 }
 
 fn modeled_verdict(plan: Plan, arrangement: Size, screen: Size) -> Verdict {
+  if not model.reaches(plan, arrangement, screen) { return :out_of_reach }
   layouts = model.layouts(plan, arrangement)
-  clashes = layouts.min_by(it => it.clashes.size)?.clashes else return :out_of_reach
   var faults: List<Parts> = [:arm_and_wall(screen)]
   for other in 0..plan.screens.size {
     (first, second) = (min(screen, other), max(screen, other))
@@ -114,7 +114,7 @@ fn modeled_verdict(plan: Plan, arrangement: Size, screen: Size) -> Verdict {
 
   // The mark works if the desk would have no fewer clashes without this arm.
   without_arm = layouts.map(it => it.clashes.count(parts => not faults.has(parts))).min()
-  if without_arm == clashes.size { :works } else { :blocked }
+  if without_arm == layouts.map(it => it.clashes.size).min() { :works } else { :blocked }
 }
 
 fn verdicts_at(found: [Stretch], edge: Edge, offset: Int) -> List<Verdict> {
@@ -122,9 +122,11 @@ fn verdicts_at(found: [Stretch], edge: Edge, offset: Int) -> List<Verdict> {
 }
 
 test "at every mark, the strips and the band have the plain model's verdict" {
+  has_misplaced_clamps = each(false, true)
   var rng = random.new(2), seen = List<Verdict>(), skipped = 0
   for round in 0..30 {
-    plan = model.crowded_plan(edit rng, screens: 2 + round % 2, arrangements: 1 + round % 3)
+    var plan = model.crowded_plan(edit rng, screens: 2 + round % 2, arrangements: 1 + round % 3)
+    if has_misplaced_clamps { model.misplace_clamps(edit plan, edit rng) }
     screen = rng.below(plan.screens.size)
     survey = Survey(plan, screen)
     for edge in Edge.all {
