@@ -56,8 +56,9 @@ for each screen, which is that screen's arm on that screen's clamp.
 **An overloaded mount is always flagged** (problems.stet). It's proved that the list of problems has
 an overload for just those screens that weigh more than their arm's limit.
 
-**An arm that hits the wall or another arm is always flagged** (clearance.stet, scene.stet). It's
-proved that in every arrangement, each of these either holds or is listed as a clash:
+**An arm that's in reach is always flagged if it hits something** (clearance.stet, scene.stet). It's
+proved that in every arrangement, each of these either holds or is listed as a clash. An "arm" here
+is one that's in reach in that arrangement, but every clamp and every screen counts:
 
 - Each arm's joints and its plate are at least 25 mm in front of the wall.
 - Every point along the middle of an arm is more than 50 mm from every such point of another arm, and
@@ -65,6 +66,13 @@ proved that in every arrangement, each of these either holds or is listed as a c
 - The middle of a clamp is at least 100 mm from that of another, more than 75 mm from every point
   along the middle of another arm, and more than 50 mm from the outline of another's screen.
 - No screen's outline passes the wall or meets another's.
+
+**A screen that's out of reach is always listed, and its arm's links clash with nothing** (problems.stet,
+rig.stet, clash.stet). The arm is drawn as close as it can get, but nobody would fit it that way. So
+in that arrangement the screen is checked at its own place, the dashed outline, against the wall and
+the other screens, arms and clamps. Its clamp's foot counts where it stands. It's proved that the miss
+is listed, that the screen is checked at its own place, and that the pose that's drawn changes no
+clash. The problems, the markers, the elbows' sides, the bands and the sheet all use those clashes.
 
 **"No problems" covers every saved arrangement** (problems.stet). It's proved that the list is only
 empty if, in each of the plan's arrangements, every arm reaches its screen and all of the above hold.
@@ -111,8 +119,9 @@ a plain model (model.tests) that shares none of the page's geometry. The model g
   only one that reaches, or has fewer clashes. So one that makes way for a neighbor swings back.
 - One pose is tried for each side of an elbow. The page doesn't use the spare millimeter to dodge a
   clash, or the free swing of an arm that's folded right back onto its post.
-- An arm that's out of reach is taken to be as close as it can get, and can clash with others there.
-  Their bands allow for it there too, so they can change once it's in reach.
+- The other bands make no allowance for links that are out of reach, so they can shrink once those
+  are in reach. A screen that's out of reach isn't checked against its own clamp.
+- In the list of problems, a clamp's foot is called part of its arm, even one that's out of reach.
 - A desk has up to four screens and six arrangements. spans.stet has the range of each length and angle.
 - The screens under **Add screen** are typical sizes, and not real products.
 

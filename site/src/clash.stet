@@ -45,30 +45,31 @@ pub spec fn includes(all: [Clash], part: [Clash]) -> Bool {
 
 // Each part of this rig is clear of the wall, or else is flagged.
 pub spec fn covers_rig(clashes: [Clash], desk: Desk, screen: Size, rig: Rig) -> Bool {
-  (flags(clashes, :arm_and_wall(screen)) or clearance.arm_clears_wall(rig.linkage, desk))
+  (flags(clashes, :arm_and_wall(screen)) or clearance.arm_clears_wall(rig, desk))
     and (flags(clashes, :screen_and_wall(screen)) or clearance.screen_clears_wall(rig, desk))
     and (flags(clashes, :arm_and_screen(screen, screen)) or rig.self_contact is none)
 }
 
 // Each part of one rig is clear of each part of the other, or else the two are flagged.
 pub spec fn covers_pair(clashes: [Clash], first: Size, one: Rig, second: Size, other: Rig) -> Bool {
-  (arm, other_arm) = (one.linkage, other.linkage)
-  (flags(clashes, :clamps(first, second)) or clearance.foot_clears_foot(arm, other_arm))
-    and (flags(clashes, :arms(first, second)) or clearance.arm_clears_arm(arm, other_arm))
-    and (flags(clashes, :arm_and_screen(first, second)) or clearance.arm_clears_outline(arm, other))
-    and (flags(clashes, :arm_and_screen(second, first))
-      or clearance.arm_clears_outline(other_arm, one))
+  (flags(clashes, :clamps(first, second)) or clearance.foot_clears_foot(one, other))
+    and (flags(clashes, :arms(first, second)) or clearance.arm_clears_arm(one, other))
+    and (flags(clashes, :arm_and_screen(first, second)) or clearance.arm_clears_outline(one, other))
+    and (flags(clashes, :arm_and_screen(second, first)) or clearance.arm_clears_outline(other, one))
     and (flags(clashes, :screens(first, second)) or clearance.outline_clears_outline(one, other))
 }
 
 // The clashes that a rig would have alone on the desk.
 pub fn alone(desk: Desk, screen: Size, rig: Rig) -> List<Clash> {
   claim covers_rig(result, desk, screen, rig)
-  claim if clearance.arm_clears_wall(rig.linkage, desk) { not flags(result, :arm_and_wall(screen)) }
+  claim if clearance.arm_clears_wall(rig, desk) { not flags(result, :arm_and_wall(screen)) }
   claim rig.is_in_place or mounts_are_clear(result)
 
   var found = List<Clash>()
-  note(edit found, :arm_and_wall(screen), in_wall(desk, rig.links.rearmost()))
+  if rig.links is some(links) {
+    note(edit found, :arm_and_wall(screen), in_wall(desk, links.rearmost()))
+  }
+
   note(edit found, :screen_and_wall(screen), in_wall(desk, rig.footprint.rearmost()))
   note(edit found, :arm_and_screen(screen, screen), rig.self_contact)
   found
@@ -77,11 +78,19 @@ pub fn alone(desk: Desk, screen: Size, rig: Rig) -> List<Clash> {
 pub fn between(first: Size, one: Rig, second: Size, other: Rig) -> List<Clash> {
   claim covers_pair(result, first, one, second, other)
 
-  proof shape.gap_is(one.links, other.links, 50.0)
-  proof shape.gap_is(one.links, other.footprint, 25.0)
-  proof shape.gap_is(other.links, one.footprint, 25.0)
-  proof shape.gap_is(one.foot, other.links, 75.0)
-  proof shape.gap_is(other.foot, one.links, 75.0)
+  proof {
+    if one.links is some(links) {
+      shape.gap_is(links, other.footprint, 25.0)
+      shape.gap_is(other.foot, links, 75.0)
+      if other.links is some(other_links) { shape.gap_is(links, other_links, 50.0) }
+    }
+
+    if other.links is some(links) {
+      shape.gap_is(links, one.footprint, 25.0)
+      shape.gap_is(one.foot, links, 75.0)
+    }
+  }
+
   proof shape.gap_is(one.foot, other.footprint, 50.0)
   proof shape.gap_is(other.foot, one.footprint, 50.0)
   proof shape.gap_is(one.footprint, other.footprint, 0.0)
@@ -92,11 +101,7 @@ pub fn between(first: Size, one: Rig, second: Size, other: Rig) -> List<Clash> {
     :clamps(first, second),
     feet_contact(one.linkage.shoulder, other.linkage.shoulder),
   )
-  note(
-    edit found,
-    :arms(first, second),
-    one.mount_contact(other.links) else other.foot.contact(one.links),
-  )
+  note(edit found, :arms(first, second), arms_contact(one, other))
   note(edit found, :arm_and_screen(first, second), one.mount_contact(other.footprint))
   note(edit found, :arm_and_screen(second, first), other.mount_contact(one.footprint))
   note(edit found, :screens(first, second), one.footprint.contact(other.footprint))
@@ -112,16 +117,19 @@ pub proof fn pose_out_of_reach_is_ignored(
   neighbor: Rig,
 ) {
   require identical(drawn.shoulder, redrawn.shoulder)
+  claim if Rig(drawn, panel, place, is_in_place: false) returns one {
+    if Rig(redrawn, panel, place, is_in_place: false) returns other {
+      clash_alike(one, neighbor, other, neighbor) and clash_alike(neighbor, one, neighbor, other)
+    }
+  }
+}
 
-  spec one = Rig(drawn, panel, place, is_in_place: false)
-  spec other = Rig(redrawn, panel, place, is_in_place: false)
-  claim every first: Size {
+spec fn clash_alike(one: Rig, other: Rig, new_one: Rig, new_other: Rig) -> Bool {
+  every first: Size {
     every second: Size {
-      identical(between(first, one, second, neighbor), between(first, other, second, neighbor))
-        and identical(
-          between(first, neighbor, second, one),
-          between(first, neighbor, second, other),
-        )
+      if between(first, one, second, other) returns before {
+        if between(first, new_one, second, new_other) returns after { identical(before, after) }
+      }
     }
   }
 }
@@ -133,6 +141,11 @@ fn note(edit found: List<Clash>, parts: Parts, contact: Point?) {
   }
 
   if contact is some(at) { found.push(Clash { parts, at }) }
+}
+
+fn arms_contact(one: Rig, other: Rig) -> Point? {
+  if other.links is some(links) and one.mount_contact(links) is some(at) { return at }
+  other.foot.contact(try one.links)
 }
 
 fn in_wall(desk: Desk, point: Point) -> Point? {

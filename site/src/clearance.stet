@@ -1,5 +1,6 @@
 // What it means for things to be clear of each other, for the claims to use. The figures are those
 // in README.md, and are written out here so that a slip in the code's own can't change them.
+// An arm's links only count while it's in reach. Its clamp's foot and its screen always do.
 import ./arm { Linkage }
 import ./desk { Desk }
 import ./geometry { Point }
@@ -10,14 +11,14 @@ import ./shape { paths_are_apart }
 pub spec fn mount_is_clear(desk: Desk, rigs: [Rig], screen: Int) -> Bool {
   require 0 <= screen < rigs.size
 
-  arm_clears_wall(rigs[screen].linkage, desk)
+  arm_clears_wall(rigs[screen], desk)
     and rigs[screen].self_contact is none
     and every neighbor in 0..rigs.size {
-      (first, second) = (rigs[min(screen, neighbor)].linkage, rigs[max(screen, neighbor)].linkage)
+      (first, second) = (rigs[min(screen, neighbor)], rigs[max(screen, neighbor)])
       if neighbor != screen {
         arm_clears_arm(first, second)
           and foot_clears_foot(first, second)
-          and arm_clears_outline(rigs[screen].linkage, rigs[neighbor])
+          and arm_clears_outline(rigs[screen], rigs[neighbor])
       }
     }
 }
@@ -30,8 +31,9 @@ pub spec fn screens_are_clear(desk: Desk, rigs: [Rig]) -> Bool {
 }
 
 // Links are 50 mm wide and straight, so an arm is clear of the wall if each of its joints is.
-pub spec fn arm_clears_wall(linkage: Linkage, desk: Desk) -> Bool {
-  every joint in joints(linkage) { joint.y - 25.0 >= -F64(desk.wall_gap) }
+pub spec fn arm_clears_wall(rig: Rig, desk: Desk) -> Bool {
+  not rig.is_in_place
+    or every joint in joints(rig.linkage) { joint.y - 25.0 >= -F64(desk.wall_gap) }
 }
 
 pub spec fn screen_clears_wall(rig: Rig, desk: Desk) -> Bool {
@@ -39,15 +41,17 @@ pub spec fn screen_clears_wall(rig: Rig, desk: Desk) -> Bool {
 }
 
 // An arm includes its clamp's foot, which is all that's within 50 mm of its post.
-pub spec fn arm_clears_arm(one: Linkage, other: Linkage) -> Bool {
-  paths_are_apart(joints(one), joints(other), 50.0)
-    and paths_are_apart(post(one), joints(other), 75.0)
-    and paths_are_apart(post(other), joints(one), 75.0)
+pub spec fn arm_clears_arm(one: Rig, other: Rig) -> Bool {
+  (arm, other_arm) = (one.linkage, other.linkage)
+  (not (one.is_in_place and other.is_in_place)
+      or paths_are_apart(joints(arm), joints(other_arm), 50.0))
+    and (not other.is_in_place or paths_are_apart(post(arm), joints(other_arm), 75.0))
+    and (not one.is_in_place or paths_are_apart(post(other_arm), joints(arm), 75.0))
 }
 
-pub spec fn arm_clears_outline(linkage: Linkage, other: Rig) -> Bool {
-  paths_are_apart(joints(linkage), other.footprint.path, 25.0)
-    and paths_are_apart(post(linkage), other.footprint.path, 50.0)
+pub spec fn arm_clears_outline(one: Rig, other: Rig) -> Bool {
+  (not one.is_in_place or paths_are_apart(joints(one.linkage), other.footprint.path, 25.0))
+    and paths_are_apart(post(one.linkage), other.footprint.path, 50.0)
 }
 
 pub spec fn outline_clears_outline(one: Rig, other: Rig) -> Bool {
@@ -55,8 +59,8 @@ pub spec fn outline_clears_outline(one: Rig, other: Rig) -> Bool {
 }
 
 // A clamp's foot is 100 mm across.
-pub spec fn foot_clears_foot(one: Linkage, other: Linkage) -> Bool {
-  one.shoulder.distance(other.shoulder) >= 100.0
+pub spec fn foot_clears_foot(one: Rig, other: Rig) -> Bool {
+  one.linkage.shoulder.distance(other.linkage.shoulder) >= 100.0
 }
 
 // The post, as a path of no length.

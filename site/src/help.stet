@@ -23,6 +23,10 @@ pub view Help(on.close) {
       "An arm may fold over itself, though, and a tilted screen may lean over its own arm. "
       "Each arrangement is checked at rest, and the moves between them aren’t."
     </p>
+    <p>
+      "Where a screen is out of reach, its arm is drawn as close as it can get, and its links hit "
+      "nothing. The screen is checked at its dashed outline, and its clamp where it stands."
+    </p>
     <h3>"Keys"</h3>
     <p>"The arrows move the screen or clamp that has the focus by 10 mm, or by 50 with Shift."</p>
     <shortcuts.Sheet commands={commands.all}/>

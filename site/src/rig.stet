@@ -1,4 +1,5 @@
-// A rig is one screen on its arm in one pose, with the room that each part takes up.
+// A rig is one screen on its arm in one pose, with the room that each part takes up. Nobody would
+// fit an arm that's out of reach, so its pose is only for drawing, and its links take up no room.
 import ./arm { Arm, Linkage, Post }
 import ./clearance
 import ./desk { Desk, foot_radius }
@@ -13,44 +14,43 @@ const panel_thickness = 40.0
 pub type Rig {
   pub readonly linkage: Linkage,
   pub readonly is_in_place: Bool,
-  pub readonly links: Shape,
+  pub readonly links: Shape?,
   pub readonly foot: Shape,
   pub readonly footprint: Shape,
   pub readonly self_contact: Point?,
 }
   // The shapes that are tested for clashes are the whole arm, in the pose that's drawn, and its
   // clamp's foot.
-  claim identical(@links.path[..], clearance.joints(@linkage)) and @links.radius == 25.0
+  claim match @links {
+    some(links) => identical(links.path[..], clearance.joints(@linkage)) and links.radius == 25.0
+    none => @self_contact is none
+  }
+  claim (@links is not none) == @is_in_place
   claim identical(@foot.path[..], clearance.post(@linkage)) and @foot.radius == 50.0
   claim @footprint.radius == 0.0
 
 pub fn Rig.new(linkage: Linkage, panel: Panel, place: Place, is_in_place: Bool = true) -> Rig {
   claim identical(result.linkage, linkage) and result.is_in_place == is_in_place
 
-  joints: List<Point> = [linkage.shoulder, linkage.elbow, linkage.wrist, linkage.plate]
   foot = shape.disk(linkage.shoulder, F64(foot_radius))
+  wanted = wanted_footprint(panel, place)
+  if not is_in_place {
+    return Rig { linkage, is_in_place, links: none, foot, footprint: wanted, self_contact: none }
+  }
+
+  joints: List<Point> = [linkage.shoulder, linkage.elbow, linkage.wrist, linkage.plate]
 
   // A tilted screen leans over its own arm, which can only meet it at the height of the plate.
   without_head = shape.thick_line(joints[..3], link_radius)
   upright = footprint(panel, linkage.plate, linkage.facing(), 0)
   self_contact = without_head.contact(upright) else foot.contact(upright)
-  Rig {
-    linkage,
-    is_in_place,
-    links: shape.thick_line(joints, link_radius),
-    foot,
-    footprint: if is_in_place {
-      wanted_footprint(panel, place)
-    } else {
-      footprint(panel, linkage.plate, linkage.facing(), place.tilt)
-    },
-    self_contact,
-  }
+  links = shape.thick_line(joints, link_radius)
+  Rig { linkage, is_in_place, links, foot, footprint: wanted, self_contact }
 }
 
 // A point where the arm or its clamp's foot touches a shape, if either does.
 pub fn Rig.mount_contact(self, other: Shape) -> Point? {
-  @links.contact(other) else @foot.contact(other)
+  @links?.contact(other) else @foot.contact(other)
 }
 
 // The ways for a screen's arm to hold it in a place, from any post.

@@ -36,6 +36,7 @@ pub spec fn Scene.serves(self, plan: Plan, arrangement: Int, screen: Int) -> Boo
 
   @rigs.size == plan.screens.size
     and is_mount_of(@rigs[screen].linkage, plan.desk, plan.screens[screen])
+    and @rigs[screen].is_in_place
     and holds(@rigs[screen].linkage, plan.arrangements[arrangement].places[screen])
     and clearance.mount_is_clear(plan.desk, @rigs, screen)
 }

@@ -99,12 +99,28 @@ test "a screen that's turned or tilted can reach the wall" {
   expect not clashing(plan_with([place], wall_gap: 10)).has(:screen_and_wall(0))
 }
 
-// The arm stops 190 mm from the back edge, and the screen lies flat for 200 mm behind that.
-test "a screen that's out of reach still clashes where its arm leaves it" {
-  var plan = plan_with([Place { x: 1000, y: 700, tilt: 90 }], wall_gap: 0)
+// The arm stops 190 mm from the back edge, and the screen lies flat for 200 mm behind its plate.
+test "a screen that's out of reach meets the wall at its own place, and not where it's drawn" {
+  (y, hits) = each((700, false), (200, false), (199, true))
+  var plan = plan_with([Place { x: 1000, y, tilt: 90 }], wall_gap: 0)
   plan.set_arm(0, Arm { ..test_arm, upper: 50, forearm: 50, head: 40 })
   plan.set_panel(0, Panel { ..plan.screens[0].panel, height: 400 })
-  expect clashing(plan) == [:screen_and_wall(0)]
+  expect not solve(plan, 0).rigs[0].is_in_place
+  expect clashing(plan) == if hits { [:screen_and_wall(0)] } else { [] }
+}
+
+test "an arm that's out of reach doesn't hit its own screen, even one that's set on its clamp" {
+  var plan = plan_with([at(1000, 50)])
+  plan.set_arm(0, Arm { ..test_arm, elbow_limit: 90 })
+  expect not solve(plan, 0).rigs[0].is_in_place and clashing(plan).is_empty()
+}
+
+test "an arm only counts in the arrangements where it's in reach" {
+  var plan = plan_with([at(800, 750), at(990, 600)])
+  plan.copy_arrangement(0)
+  plan.set_place(1, 0, at(800, 760))
+  expect solve_all(plan).scenes.map(it => it.clashes.map(clash => clash.parts))
+    == [[:arm_and_screen(0, 1)], []]
 }
 
 type Across = Int where 600 <= it <= 1400
