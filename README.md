@@ -17,7 +17,9 @@ been tried in Chromium.
 2. In each arrangement, drag the screens into place and turn them by the round handle. A screen that
    its arm can't bring there leaves a dashed outline.
 3. Drag each clamp onto the solid band of its color, or press **Place the clamps** to move them all
-   at once. The strips under the drawing show which arrangement cuts a band short.
+   at once. The strips under the drawing show which arrangement cuts a band short. An empty band
+   says "Every position in reach causes a clash" if some mark reaches in every arrangement, and
+   "No position serves every arrangement" if none does.
 4. Print the **Fitting sheet**.
 
 Every change is saved in the browser, though one that crashes can lose its last minute. Undo goes back

@@ -2,7 +2,7 @@
 // a line. It explains why the recommended stretches end where they do.
 import ./desk { Clamp, Desk, Edge, mark_spacing }
 import ./editor
-import ./survey { Stretch }
+import ./survey { Stretch, Survey }
 
 pub view Coverage(screen: Size) {
   some(some(survey)) = editor.surveys.get(screen) else return
@@ -11,7 +11,7 @@ pub view Coverage(screen: Size) {
   <section class="coverage tone-{screen}">
     <header>
       <h2>"Where to clamp {chosen.panel.name}"</h2>
-      <Recommendations screen={screen} stretches={survey.recommended()}/>
+      <Recommendations screen={screen} survey={survey}/>
     </header>
     <div class="strips">
       for index, stretches in survey.by_arrangement key index {
@@ -34,9 +34,17 @@ pub view Coverage(screen: Size) {
   </section>
 }
 
-view Recommendations(screen: Size, stretches: List<Stretch>) {
+view Recommendations(screen: Size, survey: Survey) {
+  stretches = survey.recommended()
+
   if stretches.is_empty() {
-    <span class="badge danger">"No position serves every arrangement"</span>
+    <span class="badge danger">
+      if survey.has_mark_in_reach() {
+        "Every position in reach causes a clash"
+      } else {
+        "No position serves every arrangement"
+      }
+    </span>
   }
   for index, stretch in stretches key index {
     <button

@@ -43,6 +43,21 @@ test "nothing is recommended when two arrangements are too far apart" {
   expect tab.is_visible("No position serves every arrangement")
 }
 
+// A's rigid arm only reaches from straight behind, where B is in its way.
+test "an empty band blames clashes just when one mark reaches in every arrangement" {
+  (second_x, words) = each(
+    (800, "Every position in reach causes a clash"),
+    (810, "No position serves every arrangement"),
+  )
+  var plan = plan_with([at(800, 750), at(990, 600)])
+  plan.set_arm(0, Arm { ..test_arm, swing_limit: 0, elbow_limit: 0, swivel_limit: 0 })
+  plan.copy_arrangement(0)
+  plan.set_place(1, 0, at(second_x, 750))
+  plan.set_place(1, 1, at(1300, 500))
+  tab = open_plan(plan)
+  expect recommended(tab) == [] and tab.texts(css(".coverage .badge")) == [words]
+}
+
 test "a screen's band follows it during a drag, and the others come back at the drop" {
   tab = open_tab("/")
   grab(tab, 1000, 600)

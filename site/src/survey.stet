@@ -39,6 +39,9 @@ pub data Survey { overall: List<Stretch>, by_arrangement: List<List<Stretch>> }
 
 pub fn Survey.recommended(self) -> List<Stretch> { @overall.filter(it => it.verdict == :works) }
 
+// Whether some mark reaches in every arrangement, even if it doesn't work.
+pub fn Survey.has_mark_in_reach(self) -> Bool { @overall.any(it => it.verdict != :out_of_reach) }
+
 spec fn Survey.recommends(self, clamp: Clamp) -> Bool {
   any stretch in @recommended() { stretch.has(clamp) }
 }
