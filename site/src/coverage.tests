@@ -1,6 +1,8 @@
 import test_tabs { BrowserTab, css, open_tab, role }
 import ./arm { Arm }
 import ./driver { drag, drawn_plate, drawn_post, enter, findings, grab, move_to, number, open_plan }
+import ./catalog
+import ./desk { Desk }
 import ./fixtures { at, plan_with, test_arm }
 import ./geometry { point }
 import ./reach { Place }
@@ -177,4 +179,51 @@ test "the clamp of an arm that's out of reach is still in the way" {
   (missed, hit) = (misses("Pen display"), "Drawing: Pen display’s arm hits Color monitor’s arm.")
   expect faults(tab) == [missed[0], hit, missed[1], missed[2]]
   expect band_of(tab, "Color monitor") == ["Back edge 760–930 mm"]
+}
+
+const jaw_advice = "Back clamps need a 20 mm gap to the wall."
+const jaw_problem = "Portrait monitor’s clamp needs a 20 mm gap to the wall."
+
+// A new desk with a Portrait monitor, which is clamped to the back edge.
+fn open_portrait(wall_gap: Int, across: Int, offset: Int) -> BrowserTab {
+  var plan = catalog.empty_plan()
+  plan.set_desk(Desk { ..plan.desk, wall_gap })
+  plan.add_screen(catalog.presets[2].panel, catalog.presets[2].arm, at(across, 490))
+  plan.set_clamp(0, :back, offset)
+  open_plan(plan)
+}
+
+test "a gap of exactly 20 mm is enough for a clamp's jaw" {
+  tab = open_portrait(wall_gap: 20, across: 350, offset: 300)
+  expect tab.is_visible("No problems")
+  expect recommended(tab) == ["Left edge 50–620 mm", "Back edge 50–660 mm"]
+}
+
+test "with a gap of 19 mm, a clamp has to move to a side edge" {
+  tab = open_portrait(wall_gap: 20, across: 350, offset: 300)
+  enter(tab, "Gap to wall mm", "19")
+  expect findings(tab) == [jaw_problem] and recommended(tab) == ["Left edge 50–620 mm"]
+  expect tab.count(css(".lane .verdict-blocked[x1='50'][x2='660'][y1='-24']")) == 1
+
+  tab.click("Fitting sheet")
+  expect tab.texts(css("figcaption")) == ["Drawing {jaw_problem}"]
+  tab.click("Close")
+
+  tab.click("Place the clamps")
+  post = drawn_post(tab, 0)
+  expect tab.value("Clamped to") == "left" and post.x == 50.0 and 50.0 <= post.y <= 620.0
+  expect tab.is_visible("No problems")
+}
+
+test "against the wall, a screen that only the back edge reaches has no band" {
+  tab = open_portrait(wall_gap: 0, across: 800, offset: 800)
+  expect drawn_post(tab, 0) == point(800, 50) and findings(tab) == [jaw_problem]
+  expect tab.texts(css(".coverage .badge")) == ["Every position in reach causes a clash"]
+
+  tab.click("Place the clamps")
+  expect drawn_post(tab, 0) == point(800, 50) and tab.is_disabled("Undo")
+  expect tab.texts(css(".toast"))[0].ends_with(jaw_advice)
+
+  enter(tab, "Gap to wall mm", "20")
+  expect recommended(tab) == ["Back edge 490–1110 mm"]
 }
