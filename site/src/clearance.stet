@@ -2,8 +2,9 @@
 // in README.md, and are written out here so that a slip in the code's own can't change them.
 // An arm's links only count while it's in reach. Its clamp's foot and its screen always do.
 import ./arm { Linkage }
-import ./desk { Desk }
+import ./desk { Clamp, Desk }
 import ./geometry { Point }
+import ./plan { Plan }
 import ./rig { Rig }
 import ./shape { paths_are_apart }
 
@@ -61,6 +62,15 @@ pub spec fn outline_clears_outline(one: Rig, other: Rig) -> Bool {
 // A clamp's foot is 100 mm across.
 pub spec fn foot_clears_foot(one: Rig, other: Rig) -> Bool {
   one.linkage.shoulder.distance(other.linkage.shoulder) >= 100.0
+}
+
+// A clamp's jaw needs 20 mm behind the desk, and there's no wall at its sides.
+pub spec fn jaw_clears_wall(clamp: Clamp, desk: Desk) -> Bool {
+  if clamp.edge == :back { desk.wall_gap >= 20 }
+}
+
+pub spec fn jaws_clear_wall(plan: Plan) -> Bool {
+  every screen in plan.screens { jaw_clears_wall(screen.clamp, plan.desk) }
 }
 
 // The post, as a path of no length.

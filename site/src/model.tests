@@ -140,6 +140,10 @@ pub fn reaches(plan: Plan, arrangement: Size, screen: Size) -> Bool {
   figures(plan, arrangement, screen).all(it => it.is_in_reach())
 }
 
+pub fn has_room_for_jaw(plan: Plan, screen: Size) -> Bool {
+  not (plan.desk.wall_gap < 20 and plan.screens[screen].clamp.edge == :back)
+}
+
 fn is_short(spare_millimeters: F64) -> Bool {
   if spare_millimeters.abs() < 2.0 { fail TooClose {} }
   spare_millimeters < 0.0

@@ -1,6 +1,7 @@
 // Searches for positions for all the clamps at once. A survey can't do that, since it moves one
 // clamp and takes the others as they are.
 import ./clash { mounts_are_clear }
+import ./clearance
 import ./desk { Clamp, Desk, Edge, mark_spacing }
 import ./plan { Plan, Screen }
 import ./rig { Rig }
@@ -26,6 +27,9 @@ pub fn place_clamps(plan: Plan) -> Outcome {
     solved = scene.solve_all(placed)
     all_mounts_work(solved) and solved.serves_every_screen()
   }
+
+  // Each clamp has room for its jaw.
+  claim if result is :placed(placed) { clearance.jaws_clear_wall(placed) }
 
   // It never gives up on a desk whose clamps work where they are.
   claim if all_mounts_work(scene.solve_all(plan)) { result is :placed(_) }

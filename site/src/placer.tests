@@ -101,6 +101,7 @@ test "with any equipment at all, a lone screen is placed just when its survey re
 }
 
 fn is_clear_in_model(plan: Plan) -> Bool {
+  if not plan.screens.size.all_below(it => model.has_room_for_jaw(plan, it)) { return false }
   plan.arrangements.size.all_below(arrangement => {
     layout = model.layout(plan, arrangement)
     layout.clashes.is_empty() and layout.figures.all(it => it.is_in_reach())
@@ -109,10 +110,12 @@ fn is_clear_in_model(plan: Plan) -> Bool {
 
 test "on a desk that the plain model can fit out, the search finds positions that it accepts" {
   set_time_limit(120s)
-  screens: Size = each(2, 3, 4)
+  (screens, is_by_wall) =
+    each((Size(2), false), (Size(3), false), (Size(4), false), (Size(2), true))
   var rng = random.new(3), compared = 0
   while compared < 8 {
     var plan = model.crowded_plan(edit rng, screens, arrangements: if screens == 2 { 3 } else { 1 })
+    if is_by_wall { plan.set_desk(Desk { ..plan.desk, wall_gap: rng.below(20) }) }
 
     // Few of these desks are clear, and the page rules the rest out far faster than the model.
     if not problems.find(scene.solve_all(plan)).is_empty() { continue }

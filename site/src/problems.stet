@@ -1,6 +1,7 @@
 // Everything that's wrong with a plan, and the words for it.
 import ./arm { Linkage }
 import ./clash { Parts }
+import ./clearance
 import ./plan { Plan }
 import ./reach
 import ./scene { Scene, Solved, unflagged_screens_are_clear, working_mounts_serve }
@@ -22,6 +23,7 @@ pub fn find(solved: Solved) -> List<Problem> {
   // "No problems" means that in every saved arrangement, each screen is held in its place, and
   // nothing hits the wall or a neighbor.
   claim if result.is_empty() { solved.serves_every_screen() and solved.screens_are_clear() }
+  claim if result.is_empty() { clearance.jaws_clear_wall(solved.plan) }
 
   var found = List<Problem>()
   for index, screen in solved.plan.screens {

@@ -1,5 +1,6 @@
 // Tries one screen's clamp at every mark on the desk's edges, with the other clamps where they are.
 import ./clash { mounts_are_clear }
+import ./clearance { jaw_clears_wall }
 import ./desk { Clamp, Desk, Edge, mark_spacing }
 import ./plan { Plan, Screen }
 import ./reach { can_reach }
@@ -63,6 +64,11 @@ pub fn Survey.new(plan: Plan, screen: Size) -> Survey {
     if result.recommends(clamp) {
       plan.desk.takes(clamp) and serves_in_first(plan.arrangements.size, plan, screen, clamp)
     }
+  }
+
+  // It has room for its jaw.
+  claim every clamp: Clamp {
+    if result.recommends(clamp) { jaw_clears_wall(clamp, plan.desk) }
   }
 
   // A mark is only left out if the page would find fault with this arm there, or with a neighbor's.

@@ -105,6 +105,7 @@ test "a desk with no problems has none after a clamp moves to a mark that's reco
 
 fn modeled_verdict(plan: Plan, arrangement: Size, screen: Size) -> Verdict {
   if not model.reaches(plan, arrangement, screen) { return :out_of_reach }
+  if not model.has_room_for_jaw(plan, screen) { return :blocked }
   layouts = model.layouts(plan, arrangement)
   var faults: List<Parts> = [:arm_and_wall(screen)]
   for other in 0..plan.screens.size {
@@ -121,12 +122,15 @@ fn verdicts_at(found: [Stretch], edge: Edge, offset: Int) -> List<Verdict> {
   found.filter(it => it.edge == edge and it.from <= offset <= it.to).map(it => it.verdict)
 }
 
+type Mischief = nothing | misplaced_clamps | narrow_gap
+
 test "at every mark, the strips and the band have the plain model's verdict" {
-  has_misplaced_clamps = each(false, true)
+  mischief = each(Mischief.all)
   var rng = random.new(2), seen = List<Verdict>(), skipped = 0
   for round in 0..30 {
     var plan = model.crowded_plan(edit rng, screens: 2 + round % 2, arrangements: 1 + round % 3)
-    if has_misplaced_clamps { model.misplace_clamps(edit plan, edit rng) }
+    if mischief == :misplaced_clamps { model.misplace_clamps(edit plan, edit rng) }
+    if mischief == :narrow_gap { plan.set_desk(Desk { ..plan.desk, wall_gap: round }) }
     screen = rng.below(plan.screens.size)
     survey = Survey(plan, screen)
     for edge in Edge.all {
