@@ -39,13 +39,13 @@ meet at those angles is only tested.
 reach is to hold the screen within 1 mm of its place, turned just as asked, with the joints within
 their limits. Clamps only go on 10 mm marks, and these are proved:
 
-- Each recommended mark is on the desk, with room for the clamp's whole foot.
+- Each recommended mark is on the desk, with room for the clamp's whole foot and for its jaw.
 - With the clamp moved there and the others left where they are, the solved arm reaches its screen
   in every arrangement. The arm and its clamp are clear of the wall and their neighbors, by the
   distances below. The screen itself may still hit something, since it takes up the same room
   from every mark.
-- A mark is only left out if the page would report a miss for that arm there, or a clash for it or
-  another arm.
+- A mark is only left out if the page would report a miss for that arm there, no room for its jaw, or
+  a clash for it or another arm.
 
 Another arm's clash only rules a mark out if the desk would have fewer clashes without this arm. So a
 desk with no problems still has none once a clamp moves to a recommended mark. That's only tested, as
@@ -57,6 +57,12 @@ for each screen, which is that screen's arm on that screen's clamp.
 
 **An overloaded mount is always flagged** (problems.stet). It's proved that the list of problems has
 an overload for just those screens that weigh more than their arm's limit.
+
+**A clamp's jaw needs 20 mm behind the desk** (desk.stet, problems.stet). With a smaller gap to the wall,
+each clamp on the back edge is a problem, and stays where it is. Like an overload, it's listed once,
+counts in every arrangement and shows on the sheet. No back mark works then, and one that reaches
+shows as "Reaches, but causes a clash". A jaw doesn't change another screen's band. It's proved that
+the list has this problem for just those clamps.
 
 **An arm that's in reach is always flagged if it hits something** (clearance.stet, scene.stet). It's
 proved that in every arrangement, each of these either holds or is listed as a clash. An "arm" here
@@ -81,8 +87,9 @@ empty if, in each of the plan's arrangements, every arm reaches its screen and a
 
 **Place the clamps moves only the clamps** (placer.stet). It's proved that the plan comes back with the
 same title, desk, screens, arms and arrangements. That each arm then reaches and is clear in every
-arrangement is checked on every call, and it's proved that the check means that. It's also proved
-never to give up on a desk whose clamps already work.
+arrangement, and that each jaw has room, is checked on every call, and it's proved that the check
+means that. It's also proved never to give up on a desk whose clamps already work. With a gap of under
+20 mm it uses only the side edges, and if it fails, its message says that back clamps need that gap.
 
 ### Where the proofs stop
 
@@ -110,8 +117,8 @@ a plain model (model.tests) that shares none of the page's geometry. The model g
   screen may lean over both.
 - Each arrangement is checked at rest. The moves between them are animated, but aren't checked.
   Even on the example desk, the two screens pass through each other on the way to Judging color.
-- Links are taken to be 50 mm wide, screens 40 mm thick, and a clamp's foot 100 mm across. Its jaw is
-  taken to fit any gap to the wall, even none. Clamps go on the back or a side edge.
+- Links are taken to be 50 mm wide, screens 40 mm thick, and a clamp's foot 100 mm across. Clamps go on
+  the back or a side edge, and a side edge always has room for the jaw.
 - A screen that's in reach is checked at its own place, which may be 1 mm from where it's drawn.
 - An arm's joints are its swing, its elbow and its swivel. Every head is taken to tilt from upright
   to flat.

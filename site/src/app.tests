@@ -1,9 +1,13 @@
 import test_tabs { css, open_tab, wait }
+import ./arm { Arm }
 import ./driver {
   arrangement_tab, drawn_lengths, drawn_plate, drawn_post, enter, findings, number, open_plan,
+  toast,
 }
-import ./fixtures { at, plan_with }
+import ./fixtures { at, plan_with, test_arm }
 import ./geometry { point }
+import ./plan { Panel }
+import ./reach { Place }
 
 with test_tabs
 
@@ -47,6 +51,22 @@ test "a screen that no clamp can serve is named, and nothing moves" {
   tab.click("Place the clamps")
   expect tab.has_text(css(".toast"), "No position serves Pen display in every arrangement.")
   expect (drawn_post(tab, 0), drawn_post(tab, 1)) == (point(1330, 50), point(620, 50))
+}
+
+// Each rigid arm only reaches from the left edge, where the two clamps would be 90 mm apart.
+test "a crowded desk's message mentions the wall just when the gap is too narrow" {
+  (wall_gap, ending) = each((19, " Back clamps need a 20 mm gap to the wall."), (20, ""))
+  var plan = plan_with([400, 490].map(y => Place { x: 750, y, turn: -90 }), wall_gap)
+  for screen in 0..2 {
+    plan.set_arm(screen, Arm { ..test_arm, swing_limit: 0, elbow_limit: 0, swivel_limit: 0 })
+    plan.set_panel(screen, Panel { ..plan.screens[screen].panel, width: 100 })
+  }
+
+  tab = open_plan(plan)
+  tab.click("Place the clamps")
+  advice = "Try moving the screens apart.{ending}"
+  expect toast(tab) == "No positions were found that keep the arms apart. {advice}"
+  expect tab.is_disabled("Undo")
 }
 
 test "the help lists the keys" {

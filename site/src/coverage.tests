@@ -1,6 +1,8 @@
 import test_tabs { BrowserTab, css, open_tab, role }
 import ./arm { Arm }
-import ./driver { drag, drawn_plate, drawn_post, enter, findings, grab, move_to, number, open_plan }
+import ./driver {
+  drag, drawn_plate, drawn_post, enter, findings, grab, move_to, number, open_plan, toast,
+}
 import ./catalog
 import ./desk { Desk }
 import ./fixtures { at, plan_with, test_arm }
@@ -181,7 +183,6 @@ test "the clamp of an arm that's out of reach is still in the way" {
   expect band_of(tab, "Color monitor") == ["Back edge 760–930 mm"]
 }
 
-const jaw_advice = "Back clamps need a 20 mm gap to the wall."
 const jaw_problem = "Portrait monitor’s clamp needs a 20 mm gap to the wall."
 
 // A new desk with a Portrait monitor, which is clamped to the back edge.
@@ -222,7 +223,7 @@ test "against the wall, a screen that only the back edge reaches has no band" {
 
   tab.click("Place the clamps")
   expect drawn_post(tab, 0) == point(800, 50) and tab.is_disabled("Undo")
-  expect tab.texts(css(".toast"))[0].ends_with(jaw_advice)
+  expect toast(tab).ends_with("Back clamps need a 20 mm gap to the wall.")
 
   enter(tab, "Gap to wall mm", "20")
   expect recommended(tab) == ["Back edge 490–1110 mm"]

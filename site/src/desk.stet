@@ -23,6 +23,9 @@ pub const mark_spacing = 10
 // A clamp's foot is round, and stands wholly on the desk with the post at its center.
 pub const foot_radius = 50
 
+// A clamp's jaw goes round the desk's edge, and needs this much room beyond it.
+pub const jaw_room = 20
+
 pub type Offset = Int where spans.offset.low <= it <= spans.offset.high
 pub data Clamp is Json { edge: Edge, offset: Offset }
 
@@ -34,6 +37,9 @@ pub fn Desk.takes(self, clamp: Clamp) -> Bool {
   clamp.offset % mark_spacing == 0
     and foot_radius <= clamp.offset <= @length_of(clamp.edge) - foot_radius
 }
+
+// A desk still takes a clamp that has no room, so that narrowing the gap moves nothing.
+pub fn Desk.has_room_for_jaw(self, edge: Edge) -> Bool { edge != :back or @wall_gap >= jaw_room }
 
 // The nearest mark to an offset along an edge.
 pub fn Desk.mark(self, edge: Edge, offset: Int) -> Clamp {

@@ -1,6 +1,7 @@
 import test_tabs { BrowserTab, css, open_tab }
-import ./driver { drawn_lengths, enter }
-import ./fixtures { plan_with }
+import ./driver { drawn_lengths, drawn_post, enter, findings }
+import ./fixtures { at, plan_with }
+import ./geometry { point }
 
 with test_tabs
 
@@ -16,6 +17,16 @@ test "a desk that's downloaded opens again in another browser" {
   other.add_file(file.name, "application/json", file.body)
   other.type(css("input[type=file]"), file.name)
   expect other.value("Desk name") == "Ines" and drawn_lengths(other, 0)[1] == 355.0
+}
+
+test "a desk that's against the wall opens with its clamp where it was" {
+  tab = open_tab("/")
+  file = json.encode(plan_with([at(700, 600)], wall_gap: 0))
+  tab.add_file("flush.json", "application/json", file.bytes)
+  tab.type(css("input[type=file]"), "flush.json")
+  if each(false, true) { tab.reload() }
+  expect drawn_post(tab, 0) == point(700, 50)
+  expect findings(tab) == ["A’s clamp needs a 20 mm gap to the wall."]
 }
 
 test "a file that isn't a desk changes nothing" {

@@ -37,6 +37,12 @@ pub fn drawn_plate(tab: BrowserTab, screen: Int) -> Point {
 
 pub fn findings(tab: BrowserTab) -> List<Text> { tab.texts(css("main .findings li")) }
 
+// The words of the one toast that shows, without its close button.
+pub fn toast(tab: BrowserTab) -> Text {
+  [shown] = tab.texts(css(".toast")) else panic("there should be one toast")
+  shown.replace(" ×", "")
+}
+
 pub fn arrangement_tab(name: Str) -> Text { css(".arrangements [role=tab]", showing: name) }
 
 pub fn move_to(tab: BrowserTab, x: Int, y: Int) { tab.point_at(css("#stage"), F64(x), F64(y)) }

@@ -32,7 +32,7 @@ pub view Findings() {
   </section>
 }
 
-// Overloads come first, and then the problems of the arrangement that's shown.
+// The problems of every arrangement come first, and then those of the one that's shown.
 fn most_pressing_first() -> List<Problem> {
   editor.found_problems.sorted_by(problem => not problem.affects(editor.arrangement))
 }

@@ -2,6 +2,7 @@
 import widgets/dialog
 import widgets/shortcuts
 import ./commands
+import ./desk { jaw_room }
 
 pub view Help(on.close) {
   <dialog.Dialog aria-label="How it works" on.close={on.close()}>
@@ -26,6 +27,10 @@ pub view Help(on.close) {
     <p>
       "Where a screen is out of reach, its arm is drawn as close as it can get, and its links hit "
       "nothing. The screen is checked at its dashed outline, and its clamp where it stands."
+    </p>
+    <p>
+      "A clamp’s jaw needs {jaw_room} mm behind the desk. With a smaller gap to the wall, each clamp "
+      "on the back edge is a problem, and the bands and “Place the clamps” use only the side edges."
     </p>
     <h3>"Keys"</h3>
     <p>"The arrows move the screen or clamp that has the focus by 10 mm, or by 50 with Shift."</p>

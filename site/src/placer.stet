@@ -50,10 +50,13 @@ pub fn place_clamps(plan: Plan) -> Outcome {
 }
 
 fn all_mounts_work(solved: Solved) -> Bool {
-  claim if result { solved.serves_every_screen() }
+  claim if result {
+    solved.serves_every_screen() and clearance.jaws_clear_wall(solved.plan)
+  }
 
   proof scene.working_mounts_serve(solved)
-  solved.scenes.all(it => it.rigs.size.all_below(screen => it.mount_works(screen)))
+  solved.plan.screens.all(it => solved.plan.desk.has_room_for_jaw(it.clamp.edge))
+    and solved.scenes.all(it => it.rigs.size.all_below(screen => it.mount_works(screen)))
 }
 
 // The positions from which the arm reaches every place without hitting the wall or any screen.
@@ -61,6 +64,7 @@ fn candidates(plan: Plan, screen: Size) -> List<Candidate> {
   count = plan.arrangements.size
   obstacles = List.filled_by(count, index => other_footprints(plan, index, screen))
   plan.desk.marks().filter_map(clamp => {
+    if not plan.desk.has_room_for_jaw(clamp.edge) { return none }
     rigs = List.filled_by(count, index => clear_rigs(plan, index, screen, clamp, obstacles[index]))
     if rigs.any(it => it.is_empty()) { none } else { Candidate { clamp, rigs: Frozen.of(rigs) } }
   })

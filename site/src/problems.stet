@@ -2,12 +2,14 @@
 import ./arm { Linkage }
 import ./clash { Parts }
 import ./clearance
+import ./desk { jaw_room }
 import ./plan { Plan }
 import ./reach
 import ./scene { Scene, Solved, unflagged_screens_are_clear, working_mounts_serve }
 
 pub type Problem =
   | overloaded(screen: Size)
+  | no_room_for_jaw(screen: Size)
   | out_of_reach(arrangement: Size, screen: Size)
   | clash(arrangement: Size, parts: Parts)
 
@@ -15,6 +17,11 @@ pub fn find(solved: Solved) -> List<Problem> {
   // An overloaded arm is always flagged, whatever else is wrong, and no other arm is.
   claim every index, screen in solved.plan.screens {
     result.has(:overloaded(index)) == (screen.panel.weight > screen.arm.weight_limit)
+  }
+
+  // So is a clamp that has no room for its jaw, and no other clamp is.
+  claim every index, screen in solved.plan.screens {
+    result.has(:no_room_for_jaw(index)) != clearance.jaw_clears_wall(screen.clamp, solved.plan.desk)
   }
 
   // Every miss and every clash is listed, under the arrangement that has it.
@@ -28,6 +35,9 @@ pub fn find(solved: Solved) -> List<Problem> {
   var found = List<Problem>()
   for index, screen in solved.plan.screens {
     if screen.panel.weight > screen.arm.weight_limit { found.push(:overloaded(index)) }
+    if not solved.plan.desk.has_room_for_jaw(screen.clamp.edge) {
+      found.push(:no_room_for_jaw(index))
+    }
   }
 
   proof working_mounts_serve(solved)
@@ -43,7 +53,7 @@ spec fn lists_all(problems: [Problem], arrangement: Size, scene: Scene) -> Bool 
 }
 
 fn in_scenes(scenes: [Scene]) -> List<Problem> {
-  claim every problem in result { problem is not :overloaded(_) }
+  claim every problem in result { problem is :out_of_reach(_, _) | :clash(_, _) }
   claim every arrangement, scene in scenes { lists_all(result, arrangement, scene) }
 
   var found = List<Problem>()
@@ -52,7 +62,7 @@ fn in_scenes(scenes: [Scene]) -> List<Problem> {
 }
 
 fn in_scene(arrangement: Size, scene: Scene) -> List<Problem> {
-  claim every problem in result { problem is not :overloaded(_) }
+  claim every problem in result { problem is :out_of_reach(_, _) | :clash(_, _) }
   claim lists_all(result, arrangement, scene)
 
   var found = List<Problem>()
@@ -67,7 +77,7 @@ fn in_scene(arrangement: Size, scene: Scene) -> List<Problem> {
 // This is none for a problem that every arrangement has.
 pub fn Problem.arrangement(self) -> Size? {
   match self {
-    :overloaded(_) => none
+    :overloaded(_) | :no_room_for_jaw(_) => none
     :out_of_reach(arrangement, _) | :clash(arrangement, _) => arrangement
   }
 }
@@ -82,6 +92,8 @@ pub fn Problem.describe(self, plan: Plan, scenes: [Scene]) -> Text {
       (panel, limit) = (plan.screens[screen].panel, plan.screens[screen].arm.weight_limit)
       "{panel.name} weighs {panel.weight} kg, which overloads its {limit} kg arm."
     }
+    :no_room_for_jaw(screen) =>
+      "{name(plan, screen)}’s clamp needs a {jaw_room} mm gap to the wall."
     :out_of_reach(arrangement, screen) => {
       linkage = scenes[arrangement].rigs[screen].linkage
       miss = describe_miss(linkage, plan.arrangements[arrangement].places[screen])

@@ -12,13 +12,19 @@ pub Fitting is fields.Fields
 
 fn fitting(id: Size, screen: Screen) -> Fitting {
   Screen { panel, arm, clamp } = screen
-  warning = if editor.found_problems.has(:overloaded(id)) { ", overloaded" } else { "" }
+  jaw_warning = if editor.found_problems.has(:no_room_for_jaw(id)) {
+    ", no room for its jaw"
+  } else {
+    ""
+  }
+
+  load_warning = if editor.found_problems.has(:overloaded(id)) { ", overloaded" } else { "" }
   Fitting {
     id,
     screen: panel.name,
-    clamp: "{clamp.edge.label}, {clamp.offset} mm from {clamp.edge.measured_from}",
+    clamp: "{clamp.edge.label}, {clamp.offset} mm from {clamp.edge.measured_from}{jaw_warning}",
     links: "{arm.upper} + {arm.forearm} + {arm.head} mm",
-    load: "{panel.weight} of {arm.weight_limit} kg{warning}",
+    load: "{panel.weight} of {arm.weight_limit} kg{load_warning}",
   }
 }
 

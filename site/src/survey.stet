@@ -9,7 +9,8 @@ import ./scene
 
 part proofs/survey
 
-// A clamp is `blocked` where its arm reaches, but clashes with something or makes a neighbor clash.
+// A clamp is `blocked` where its arm reaches, but clashes with something or makes a neighbor clash,
+// or where its jaw has no room.
 pub type Verdict = works | blocked | out_of_reach
 
 table worse(one: Verdict, other: Verdict) -> Verdict {
@@ -104,6 +105,7 @@ spec fn sums_up_first(count: Size, plan: Plan, screen: Size, trial: Trial) -> Bo
   if trial.verdict == :works {
     reaches_in_first(count, plan, screen, trial.clamp)
       and serves_in_first(count, plan, screen, trial.clamp)
+      and (count == 0 or jaw_clears_wall(trial.clamp, plan.desk))
   } else {
     is_faulted_in_first(count, plan, screen, trial.clamp)
   }
@@ -138,7 +140,9 @@ spec fn is_faulted_in(arrangement: Size, plan: Plan, screen: Size, clamp: Clamp)
 
   if plan.with_clamp(screen, clamp) returns moved {
     if scene.solve(moved, arrangement) returns shown {
-      not shown.mount_works(screen) or not mounts_are_clear(shown.clashes)
+      not jaw_clears_wall(clamp, plan.desk)
+        or not shown.mount_works(screen)
+        or not mounts_are_clear(shown.clashes)
     }
   }
 }
@@ -155,7 +159,7 @@ spec fn is_borne_out(
   works: Bool,
 ) -> Bool {
   if works {
-    serves_in(arrangement, plan, screen, clamp)
+    serves_in(arrangement, plan, screen, clamp) and jaw_clears_wall(clamp, plan.desk)
   } else {
     is_faulted_in(arrangement, plan, screen, clamp)
   }
@@ -207,6 +211,7 @@ fn judge(
   choices[screen] = rig.in_place(panel, arm, plan.desk.post(clamp), plan.place(arrangement, screen))
   proof trial_matches_scene(plan, screen, arrangement, clamp, choices)
   if choices[screen].is_empty() { return :out_of_reach }
+  if not plan.desk.has_room_for_jaw(clamp.edge) { return :blocked }
 
   clashes = scene.untangle(plan.desk, choices).clashes
   if mounts_are_clear(clashes) { return :works }

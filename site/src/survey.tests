@@ -34,6 +34,13 @@ test "the marks near another clamp are blocked" {
   expect beside == Stretch { edge: :back, from: 1130, to: 1280, verdict: :blocked }
 }
 
+test "a neighbor's jaw takes nothing from a band" {
+  survey = Survey(plan_with([at(300, 510), at(1500, 510)], wall_gap: 19), 0)
+  alone = Survey(plan_with([at(300, 510)], wall_gap: 19), 0)
+  expect survey.recommended().map(it => it.edge) == [:left]
+  expect survey.recommended() == alone.recommended()
+}
+
 test "the survey and the scene agree on a place that a swing limit leaves barely in reach" {
   var plan = plan_with([at(300, 150), at(300, 150)], wall_gap: 60)
   plan.set_arm(0, Arm { ..test_arm, swing_limit: 97 })

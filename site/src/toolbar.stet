@@ -1,6 +1,7 @@
 // The bar along the top of the page.
 import icons { Icon }
 import widgets/toasts
+import ./desk { jaw_room }
 import ./desk_files { DeskFiles }
 import ./editor
 import ./help { Help }
@@ -63,11 +64,19 @@ fn place_clamps() {
       editor.select_screen(screen)
       name = editor.plan.screens[screen].panel.name
       advice = "Try moving it, or a different arm."
-      toasts.show("No position serves {name} in every arrangement. {advice}", kind: :warning)
+      report_failure("No position serves {name} in every arrangement. {advice}")
     }
     :crowded => {
       advice = "Try moving the screens apart."
-      toasts.show("No positions were found that keep the arms apart. {advice}", kind: :warning)
+      report_failure("No positions were found that keep the arms apart. {advice}")
     }
   }
+}
+
+fn report_failure(take message: Text) {
+  if not editor.plan.desk.has_room_for_jaw(:back) {
+    message += " Back clamps need a {jaw_room} mm gap to the wall."
+  }
+
+  toasts.show(message, kind: :warning)
 }

@@ -19,7 +19,10 @@ proof fn trial_matches_scene(
       plan.arrangements[arrangement].places[screen],
     ),
   )
-  claim if choices[screen].is_empty() { is_faulted_in(arrangement, plan, screen, clamp) }
+  claim if choices[screen].is_empty() or not jaw_clears_wall(clamp, plan.desk) {
+    is_faulted_in(arrangement, plan, screen, clamp)
+  }
+
   claim if not choices[screen].is_empty() and scene.untangle(plan.desk, choices) returns best {
     (best.clashes.any(it => it.involves_mount(screen))
         or serves_in(arrangement, plan, screen, clamp))
