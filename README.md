@@ -44,12 +44,13 @@ their limits. Clamps only go on 10 mm marks, and these are proved:
   in every arrangement. The arm and its clamp are clear of the wall and their neighbors, by the
   distances below. The screen itself may still hit something, since it takes up the same room
   from every mark.
-- A mark is only left out if the page would report a miss for that arm there, no room for its jaw, or
-  a clash for it or another arm.
+- A mark is only left out for a fault that its own arm or clamp has or causes. With the clamp there,
+  the page would report a miss for that arm, no room for its jaw, or a clash that the arm or clamp is
+  part of. Or else the desk would have fewer clashes without them, with the elbows free to change sides.
 
-Another arm's clash only rules a mark out if the desk would have fewer clashes without this arm. So a
-desk with no problems still has none once a clamp moves to a recommended mark. That's only tested, as
-are the strips for single arrangements, and telling a blocked mark from one that's out of reach.
+A mark that causes another arm's clash is always left out, so a desk with no problems still has none
+once a clamp moves to a recommended mark. That's only tested, as are the strips for single
+arrangements, and telling a blocked mark from one that's out of reach, which picks an empty band's words.
 
 **Each screen has exactly one mount** (plan.stet, scene.stet). A screen's record holds its one arm and
 clamp. It's proved that each clamp is on the desk, and that every arrangement is solved with one arm

@@ -21,6 +21,15 @@ pub data Clash { parts: Parts, at: Point }
 
 // Whether this screen's arm or clamp is one of the parts.
 pub fn Clash.involves_mount(self, screen: Size) -> Bool {
+  // The claim on marks that are left out rests on this, so it mustn't blame a mount for a neighbor.
+  claim if result {
+    @parts == :arm_and_wall(screen) or any other: Size {
+      @parts == :arm_and_screen(screen, other)
+        or @parts == :arms(screen, other) or @parts == :arms(other, screen)
+        or @parts == :clamps(screen, other) or @parts == :clamps(other, screen)
+    }
+  }
+
   match @parts {
     :arm_and_wall(owner) | :arm_and_screen(owner, _) => owner == screen
     :arms(first, second) | :clamps(first, second) => first == screen or second == screen

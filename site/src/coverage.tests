@@ -123,6 +123,13 @@ test "a stretch isn't recommended if the neighbor's elbow could only make way in
   }
 }
 
+test "a neighbor's clash that this arm doesn't cause takes nothing from its band" {
+  tab = open_tab("/")
+  enter(tab, "Gap to wall mm", "40")
+  expect findings(tab) == ["Drawing: Color monitor’s arm hits the wall."]
+  expect recommended(tab) == ["Back edge 1180–1440 mm"]
+}
+
 // The band of a screen, which this selects.
 fn band_of(tab: BrowserTab, screen: Str) -> List<Text> {
   tab.click(role(:tab, screen))

@@ -165,8 +165,44 @@ fn Combination.could_beat(self, best: Combination?) -> Bool {
   @clashes.size < found.clashes.size
 }
 
-// Whether there could be fewer than `count` clashes if this screen's arm and clamp were gone.
+// Some way of bending the elbows would leave fewer than `count` clashes, if this screen's arm and
+// clamp were gone.
+pub spec fn could_have_fewer(desk: Desk, choices: [List<Rig>], screen: Size, count: Size) -> Bool {
+  any way: Combination {
+    way.picks.size == choices.size
+      and way.has_every_clash(desk, choices)
+      and way.clashes.count(it => not it.involves_mount(screen)) < count
+  }
+}
+
+// It has each clash that the page would report for the rigs that are picked.
+spec fn Combination.has_every_clash(self, desk: Desk, choices: [List<Rig>]) -> Bool {
+  @picks.size <= choices.size
+    and (every screen, pick in @picks { pick < choices[screen].size })
+    and every screen, pick in @picks {
+      has_own(@clashes, desk, screen, choices[screen][pick]) and every earlier in 0..screen {
+        has_shared(
+          @clashes,
+          earlier,
+          choices[earlier][@picks[earlier]],
+          screen,
+          choices[screen][pick],
+        )
+      }
+    }
+}
+
+spec fn has_own(clashes: [Clash], desk: Desk, screen: Size, rig: Rig) -> Bool {
+  if clash.alone(desk, screen, rig) returns found { clash.includes(clashes, found) }
+}
+
+spec fn has_shared(clashes: [Clash], first: Size, one: Rig, second: Size, other: Rig) -> Bool {
+  if clash.between(first, one, second, other) returns found { clash.includes(clashes, found) }
+}
+
 pub fn has_fewer_without(desk: Desk, choices: [List<Rig>], screen: Size, count: Size) -> Bool {
+  claim if result { could_have_fewer(desk, choices, screen, count) }
+
   Combination {}.has_fewer_without(desk, choices, screen, count)
 }
 
@@ -177,7 +213,8 @@ fn Combination.has_fewer_without(
   screen: Size,
   count: Size,
 ) -> Bool {
-  proved require @misses_no_clash(desk, choices)
+  proved require @misses_no_clash(desk, choices) and @has_every_clash(desk, choices)
+  claim if result { could_have_fewer(desk, choices, screen, count) }
 
   if @clashes.count(it => not it.involves_mount(screen)) >= count { return false }
   if @picks.size == choices.size { return true }
@@ -194,6 +231,7 @@ fn Combination.has_fewer_without(
 fn Combination.extended(self, desk: Desk, choices: [List<Rig>], pick: Size) -> Combination {
   proved require @misses_no_clash(desk, choices)
   claim result.misses_no_clash(desk, choices)
+  claim if @has_every_clash(desk, choices) { result.has_every_clash(desk, choices) }
 
   screen = @picks.size
   choice = choices[screen][pick]
@@ -202,6 +240,11 @@ fn Combination.extended(self, desk: Desk, choices: [List<Rig>], pick: Size) -> C
     invariant clash.includes(clashes, @clashes) and covers_rig(clashes, desk, screen, choice)
     invariant every done in 0..earlier {
       covers_pair(clashes, done, choices[done][@picks[done]], screen, choice)
+    }
+
+    invariant has_own(clashes, desk, screen, choice)
+    invariant every done in 0..earlier {
+      has_shared(clashes, done, choices[done][@picks[done]], screen, choice)
     }
 
     clashes.append(clash.between(earlier, choices[earlier][its_pick], screen, choice))

@@ -72,7 +72,7 @@ pub fn Survey.new(plan: Plan, screen: Size) -> Survey {
     if result.recommends(clamp) { jaw_clears_wall(clamp, plan.desk) }
   }
 
-  // A mark is only left out if the page would find fault with this arm there, or with a neighbor's.
+  // A mark is only left out for a fault that this arm or its clamp has there, or causes.
   claim every clamp: Clamp {
     if plan.desk.takes(clamp) and not result.recommends(clamp) {
       is_faulted_in_first(plan.arrangements.size, plan, screen, clamp)
@@ -135,6 +135,7 @@ spec fn serves_in_first(count: Size, plan: Plan, screen: Size, clamp: Clamp) -> 
   every arrangement in 0..count { serves_in(arrangement, plan, screen, clamp) }
 }
 
+// Another arm's clash only counts if the desk would have fewer clashes without this arm.
 spec fn is_faulted_in(arrangement: Size, plan: Plan, screen: Size, clamp: Clamp) -> Bool {
   opaque
 
@@ -142,7 +143,12 @@ spec fn is_faulted_in(arrangement: Size, plan: Plan, screen: Size, clamp: Clamp)
     if scene.solve(moved, arrangement) returns shown {
       not jaw_clears_wall(clamp, plan.desk)
         or not shown.mount_works(screen)
-        or not mounts_are_clear(shown.clashes)
+        or scene.could_have_fewer(
+          moved.desk,
+          scene.all_choices(moved, arrangement),
+          screen,
+          shown.clashes.size,
+        )
     }
   }
 }

@@ -26,7 +26,10 @@ proof fn trial_matches_scene(
   claim if not choices[screen].is_empty() and scene.untangle(plan.desk, choices) returns best {
     (best.clashes.any(it => it.involves_mount(screen))
         or serves_in(arrangement, plan, screen, clamp))
-      and (mounts_are_clear(best.clashes) or is_faulted_in(arrangement, plan, screen, clamp))
+      and if best.clashes.any(it => it.involves_mount(screen))
+          or scene.could_have_fewer(plan.desk, choices, screen, best.clashes.size) {
+            is_faulted_in(arrangement, plan, screen, clamp)
+          }
   }
 
   if plan.with_clamp(screen, clamp) returns moved {
