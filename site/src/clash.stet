@@ -25,8 +25,10 @@ pub fn Clash.involves_mount(self, screen: Size) -> Bool {
   claim if result {
     @parts == :arm_and_wall(screen) or any other: Size {
       @parts == :arm_and_screen(screen, other)
-        or @parts == :arms(screen, other) or @parts == :arms(other, screen)
-        or @parts == :clamps(screen, other) or @parts == :clamps(other, screen)
+        or @parts == :arms(screen, other)
+        or @parts == :arms(other, screen)
+        or @parts == :clamps(screen, other)
+        or @parts == :clamps(other, screen)
     }
   }
 
