@@ -77,6 +77,13 @@ test "the help lists the keys" {
   expect not tab.is_visible("Cancel a drag")
 }
 
+test "the help opens at its top, even in a short window" {
+  tab = open_tab("/")
+  tab.resize(1280, 600)
+  tab.click("How it works")
+  expect tab.bounding_box(css("dialog h2")).y > 0.0
+}
+
 test "the problems of the arrangement that's shown come first" {
   tab = open_tab("/")
   enter(tab, "Forearm mm", "50")

@@ -6,7 +6,8 @@ import ./desk { jaw_room }
 
 pub view Help(on.close) {
   <dialog.Dialog aria-label="How it works" on.close={on.close()}>
-    <h2>"How it works"</h2>
+    // With the focus on Close, a short window would open the help at its end.
+    <h2 tabindex="-1" autofocus>"How it works"</h2>
     <ol>
       <li>"Enter the desk, its gap to the wall, and each screen with its arm."</li>
       <li>"In each arrangement, drag the screens to where the artist wants them."</li>
@@ -31,6 +32,11 @@ pub view Help(on.close) {
     <p>
       "A clamp’s jaw needs {jaw_room} mm behind the desk. With a smaller gap to the wall, each clamp "
       "on the back edge is a problem, and the bands and “Place the clamps” use only the side edges."
+    </p>
+    <h3>"When a band is empty"</h3>
+    <p>
+      "“Every position in reach causes a clash” means that the arm can reach every arrangement from "
+      "somewhere, but something is in the way. “No position serves every arrangement” means that it can’t."
     </p>
     <h3>"Keys"</h3>
     <p>"The arrows move the screen or clamp that has the focus by 10 mm, or by 50 with Shift."</p>
