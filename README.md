@@ -46,11 +46,13 @@ their limits. Clamps only go on 10 mm marks, and these are proved:
   from every mark.
 - A mark is only left out for a fault that its own arm or clamp has or causes. With the clamp there,
   the page would report a miss for that arm, no room for its jaw, or a clash that the arm or clamp is
-  part of. Or else the desk would have fewer clashes without them, with the elbows free to change sides.
+  part of. Another arm's clash only counts if the desk would have fewer clashes without this arm and
+  clamp, once the other elbows had taken their best sides.
 
 A mark that causes another arm's clash is always left out, so a desk with no problems still has none
 once a clamp moves to a recommended mark. That's only tested, as are the strips for single
-arrangements, and telling a blocked mark from one that's out of reach, which picks an empty band's words.
+arrangements, and telling a blocked mark from one that's out of reach, which decides what an empty
+band says.
 
 **Each screen has exactly one mount** (plan.stet, scene.stet). A screen's record holds its one arm and
 clamp. It's proved that each clamp is on the desk, and that every arrangement is solved with one arm
@@ -63,7 +65,7 @@ an overload for just those screens that weigh more than their arm's limit.
 each clamp on the back edge is a problem, and stays where it is. Like an overload, it's listed once,
 counts in every arrangement and shows on the sheet. No back mark works then, and one that reaches
 shows as "Reaches, but causes a clash". A jaw doesn't change another screen's band. It's proved that
-the list has this problem for just those clamps.
+the list has this problem for just those clamps. Listing it once, and where it shows, are only tested.
 
 **An arm that's in reach is always flagged if it hits something** (clearance.stet, scene.stet). It's
 proved that in every arrangement, each of these either holds or is listed as a clash. An "arm" here
@@ -79,9 +81,10 @@ is one that's in reach in that arrangement, but every clamp and every screen cou
 **A screen that's out of reach is always listed, and its arm's links clash with nothing** (problems.stet,
 rig.stet, clash.stet). The arm is drawn as close as it can get, but nobody would fit it that way. So
 in that arrangement the screen is checked at its own place, the dashed outline, against the wall and
-the other screens, arms and clamps. Its clamp's foot counts where it stands. It's proved that the miss
-is listed, that the screen is checked at its own place, and that the pose that's drawn changes no
-clash. The problems, the markers, the elbows' sides, the bands and the sheet all use those clashes.
+the other screens, arms and clamps. Its clamp's foot counts where it stands. The problems, the
+markers, the elbows' sides, the bands and the sheet all go by this rule. It's proved that the miss is
+listed, that the screen is checked at its own place, that the arm is never said to hit the wall or its
+own screen, and that the pose that's drawn changes no clash with a neighbor.
 
 **"No problems" covers every saved arrangement** (problems.stet). It's proved that the list is only
 empty if, in each of the plan's arrangements, every arm reaches its screen and all of the above hold.
