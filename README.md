@@ -27,6 +27,37 @@ as far as the last reload, or the last change in another tab. The browser keeps 
 **Download** and **Open** for others. **New** and **Open** ask before they replace a desk that has
 no other copy. The ⓘ button explains the measurements and lists the keys.
 
+## Switching between arrangements
+
+**A move.** One screen moves at a time, once. Its three joints and its tilt change steadily together,
+from the pose that's drawn in one arrangement to that in the other, and never through a joint's stop.
+The other screens stand in their old or new poses. A screen with the same pose and tilt in both doesn't
+move. A move is blocked if anything clashes at any moment, by the rules used at rest. An overlap of
+under 3 mm may be missed.
+
+**A switch** goes from the earlier arrangement to the later, and the way back is its reverse. It takes
+the order with the fewest blocked moves, and a tie goes to the screens that are earliest in the list.
+The page lists the switches from the chosen arrangement, and the sheet lists each pair once.
+
+| It reads | When | Choosing the arrangement |
+|-|-|-|
+| "Pen display, then Color monitor." or "nothing moves." | No move is blocked. | plays one screen at a time |
+| "by way of Side by side." | Clear switches through other arrangements join the two. It takes the fewest stops, and then the earliest. | plays each of those switches |
+| "blocked." | Nothing joins them. That's one problem, which counts in both and names the first hit. Choosing the problem shows that moment. | swings all the arms at once |
+| "not checked." | Either has a miss or a clash at rest. That adds no problem, and such an arrangement is never a stop. | swings all the arms at once |
+
+An overload or a jaw doesn't prevent the check. The switches wait for a drag to end, and until then the
+page doesn't say "No problems".
+
+**Place the clamps** keeps the positions that are best at rest, if they leave no switch blocked.
+Otherwise it looks for others that serve every arrangement and leave none blocked, and may give up
+after a few seconds. Only then does it go back to its first choice, with a warning. It never gives a
+problem to a desk that had none.
+
+**The limits.** The bands and the elbows' sides go by the arrangements at rest, so a mark in a band can
+still block a switch. No other paths are tried, so flipping an elbow or adding an arrangement may free
+a switch that's blocked.
+
 ## The rules, and what's proved
 
 **Links never stretch, and no joint passes its limit** (arm.stet). It's proved that in every posed
@@ -49,10 +80,10 @@ their limits. Clamps only go on 10 mm marks, and these are proved:
   part of. Another arm's clash only counts if the desk would have fewer clashes without this arm and
   clamp, once the other elbows had taken their best sides.
 
-A mark that causes another arm's clash is always left out, so a desk with no problems still has none
-once a clamp moves to a recommended mark. That's only tested, as are the strips for single
-arrangements, and telling a blocked mark from one that's out of reach, which decides what an empty
-band says.
+A mark that causes another arm's clash is always left out, so a desk with no problems at rest still
+has none at rest once a clamp moves to a recommended mark. That's only tested, as are the strips for
+single arrangements, and telling a blocked mark from one that's out of reach, which decides what an
+empty band says.
 
 **Each screen has exactly one mount** (plan.stet, scene.stet). A screen's record holds its one arm and
 clamp. It's proved that each clamp is on the desk, and that every arrangement is solved with one arm
@@ -119,8 +150,6 @@ a plain model (model.tests) that shares none of the page's geometry. The model g
 - The plan has no heights. Two things that overlap from above clash, even if one could pass over the
   other. The exceptions are that an arm may fold over itself and its own clamp, and that a tilted
   screen may lean over both.
-- Each arrangement is checked at rest. The moves between them are animated, but aren't checked.
-  Even on the example desk, the two screens pass through each other on the way to Judging color.
 - Links are taken to be 50 mm wide, screens 40 mm thick, and a clamp's foot 100 mm across. Clamps go on
   the back or a side edge, and a side edge always has room for the jaw.
 - A screen that's in reach is checked at its own place, which may be 1 mm from where it's drawn.
