@@ -4,8 +4,9 @@ import random { Rng }
 import ./arm { Arm }
 import ./clash { Parts }
 import ./desk { Desk, Edge }
-import ./plan { Panel, Plan }
+import ./plan { Panel, Plan, Screen }
 import ./reach { Place }
+import ./scene
 
 // The model gives no answer where rounding, or the millimeter that's allowed, could change it.
 pub data TooClose {}
@@ -81,8 +82,8 @@ pub data Figure { post: Spot, elbow: Spot?, links: List<Slab>, tilted: Slab, upr
 
 pub fn Figure.is_in_reach(self) -> Bool { @elbow is not none }
 
-fn panel_at(panel: Panel, plate: Spot, forward: Spot, tilt: Int) -> Slab {
-  lean = F64(tilt).to_radians()
+fn panel_at(panel: Panel, plate: Spot, forward: Spot, tilt: F64) -> Slab {
+  lean = tilt.to_radians()
   thickness = 40.0 * lean.cos()
   depth = F64(panel.height) * lean.sin() + thickness
   Slab { center: plate + forward * (thickness / 2.0), forward, width: F64(panel.width), depth }
@@ -93,10 +94,11 @@ fn panel_at(panel: Panel, plate: Spot, forward: Spot, tilt: Int) -> Slab {
 fn figures(plan: Plan, arrangement: Size, screen: Size) -> List<Figure> {
   (mount, place) = (plan.screens[screen], plan.arrangements[arrangement].places[screen])
   (arm, offset) = (mount.arm, F64(mount.clamp.offset))
-  (post, inward) = match mount.clamp.edge {
-    :left => (Spot { x: 50.0, y: offset }, Spot { x: 1.0, y: 0.0 })
-    :back => (Spot { x: offset, y: 50.0 }, Spot { x: 0.0, y: 1.0 })
-    :right => (Spot { x: F64(plan.desk.width - 50), y: offset }, Spot { x: -1.0, y: 0.0 })
+  inward = inward_of(mount.clamp.edge)
+  post = match mount.clamp.edge {
+    :left => Spot { x: 50.0, y: offset }
+    :back => Spot { x: offset, y: 50.0 }
+    :right => Spot { x: F64(plan.desk.width - 50), y: offset }
   }
 
   turn = F64(place.turn).to_radians()
@@ -106,8 +108,8 @@ fn figures(plan: Plan, arrangement: Size, screen: Size) -> List<Figure> {
     post,
     elbow: none,
     links: [],
-    tilted: panel_at(mount.panel, plate, forward, place.tilt),
-    upright: panel_at(mount.panel, plate, forward, 0),
+    tilted: panel_at(mount.panel, plate, forward, F64(place.tilt)),
+    upright: panel_at(mount.panel, plate, forward, 0.0),
   }
 
   wrist = plate - forward * F64(arm.head)
@@ -155,6 +157,11 @@ fn Figure.foot_to(self, slabs: [Slab]) -> F64 {
 }
 
 fn clashes_of(desk: Desk, posed: [Figure]) -> List<Parts> {
+  spare_room(desk, posed).filter(it => is_short(it.1)).map(it => it.0)
+}
+
+// How far each pair of parts is from touching, which is negative if they overlap.
+pub fn spare_room(desk: Desk, posed: [Figure]) -> List<(Parts, F64)> {
   var spare = List<(Parts, F64)>()
   for screen, one in posed {
     rear = one.links.map(it => it.least_y()).min() else F64.infinity()
@@ -179,7 +186,7 @@ fn clashes_of(desk: Desk, posed: [Figure]) -> List<Parts> {
     }
   }
 
-  spare.filter(it => is_short(it.1)).map(it => it.0)
+  spare
 }
 
 pub data Layout { figures: List<Figure>, clashes: List<Parts> }
@@ -198,6 +205,57 @@ pub fn layouts(plan: Plan, arrangement: Size) -> List<Layout> {
 // The first with the fewest clashes.
 pub fn layout(plan: Plan, arrangement: Size) -> Layout {
   copy layouts(plan, arrangement).min_by(it => it.clashes.size) else panic("there's a layout")
+}
+
+// The swing, the elbow, the swivel and the tilt. Each joint is measured from straight, so its stops
+// are at the two ends of its range.
+fn settings(plan: Plan, arrangement: Size, screen: Size, figure: Figure) -> List<F64> {
+  var last = inward_of(plan.screens[screen].clamp.edge), found = List<F64>()
+  for link in figure.links {
+    found.push((-link.forward.along(last.sideways())).atan2(link.forward.along(last)))
+    last = link.forward
+  }
+
+  found + [F64(plan.place(arrangement, screen).tilt)]
+}
+
+fn inward_of(edge: Edge) -> Spot {
+  match edge {
+    :left => Spot { x: 1.0, y: 0.0 }
+    :back => Spot { x: 0.0, y: 1.0 }
+    :right => Spot { x: -1.0, y: 0.0 }
+  }
+}
+
+// A screen's path between two arrangements in which it's in reach.
+pub data Course { mount: Screen, post: Spot, from: List<F64>, to: List<F64> }
+
+pub fn courses(plan: Plan, from: Size, to: Size) -> List<Course> {
+  (before, after) = (layout(plan, from).figures, layout(plan, to).figures)
+  List.filled_by(plan.screens.size, screen => Course {
+    mount: plan.screens[screen],
+    post: before[screen].post,
+    from: settings(plan, from, screen, before[screen]),
+    to: settings(plan, to, screen, after[screen]),
+  })
+}
+
+pub fn Course.at(self, share: F64) -> Figure {
+  now = List.filled_by(4, it => @from[it] * (1.0 - share) + @to[it] * share)
+  Screen { panel, arm, clamp } = @mount
+  var forward = inward_of(clamp.edge), joints: List<Spot> = [@post]
+  for joint, length in [Int(arm.upper), Int(arm.forearm), Int(arm.head)] {
+    forward = forward * now[joint].cos() - forward.sideways() * now[joint].sin()
+    joints.push(joints[joint] + forward * F64(length))
+  }
+
+  Figure {
+    post: @post,
+    elbow: joints[1],
+    links: List.filled_by(3, it => line(joints[it], joints[it + 1])),
+    tilted: panel_at(panel, joints[3], forward, now[3]),
+    upright: panel_at(panel, joints[3], forward, 0.0),
+  }
 }
 
 // A small desk with unlike equipment on any edge, and each screen somewhere that its arm reaches.
@@ -230,6 +288,21 @@ pub fn crowded_plan(edit rng: Rng, screens: Size, arrangements: Size) -> Plan {
   }
 
   plan
+}
+
+// The same, with each arrangement drawn again until it has no clash at rest.
+pub fn restful_plan(edit rng: Rng, screens: Size, arrangements: Size) -> Plan {
+  loop {
+    var plan = crowded_plan(edit rng, screens, arrangements), settled: Size = 0
+    for _ in 0..40 * arrangements {
+      if scene.solve(plan, settled).clashes.is_empty() {
+        settled += 1
+        if settled == arrangements { return plan }
+      } else {
+        move_into_reach(edit plan, settled, rng.below(screens), edit rng)
+      }
+    }
+  }
 }
 
 fn move_into_reach(edit plan: Plan, arrangement: Size, screen: Size, edit rng: Rng) {

@@ -5,11 +5,11 @@ import ./clearance
 import ./desk { Desk, foot_radius }
 import ./geometry { Point, degree, direction }
 import ./plan { Panel, Screen }
-import ./reach { Place, Tilt, can_reach, holds }
+import ./reach { Place, can_reach, holds }
 import ./shape { Shape }
 
 pub const link_radius = 25.0
-const panel_thickness = 40.0
+pub const panel_thickness = 40.0
 
 pub type Rig {
   pub readonly linkage: Linkage,
@@ -32,20 +32,52 @@ pub type Rig {
 pub fn Rig.new(linkage: Linkage, panel: Panel, place: Place, is_in_place: Bool = true) -> Rig {
   claim identical(result.linkage, linkage) and result.is_in_place == is_in_place
 
-  foot = shape.disk(linkage.shoulder, F64(foot_radius))
   wanted = wanted_footprint(panel, place)
-  if not is_in_place {
-    return Rig { linkage, is_in_place, links: none, foot, footprint: wanted, self_contact: none }
-  }
+  if is_in_place { return carrying(linkage, panel, wanted) }
 
-  joints: List<Point> = [linkage.shoulder, linkage.elbow, linkage.wrist, linkage.plate]
+  foot = shape.disk(linkage.shoulder, F64(foot_radius))
+  Rig { linkage, is_in_place, links: none, foot, footprint: wanted, self_contact: none }
+}
 
-  // A tilted screen leans over its own arm, which can only meet it at the height of the plate.
-  without_head = shape.thick_line(joints[..3], link_radius)
-  upright = footprint(panel, linkage.plate, linkage.facing(), 0)
+// A rig on its way between two places, with its screen's plate at a point.
+pub fn in_passing(linkage: Linkage, panel: Panel, plate: Point, tilt: F64) -> Rig {
+  carrying(linkage, panel, footprint(panel, plate, linkage.facing(), tilt))
+}
+
+fn carrying(linkage: Linkage, panel: Panel, take outline: Shape) -> Rig {
+  require outline.radius == 0.0
+
+  foot = shape.disk(linkage.shoulder, F64(foot_radius))
+  (without_head, upright) = own_obstacles(linkage, panel)
   self_contact = without_head.contact(upright) else foot.contact(upright)
+  joints: List<Point> = [linkage.shoulder, linkage.elbow, linkage.wrist, linkage.plate]
   links = shape.thick_line(joints, link_radius)
-  Rig { linkage, is_in_place, links, foot, footprint: wanted, self_contact }
+  Rig { linkage, is_in_place: true, links, foot, footprint: outline, self_contact }
+}
+
+// A tilted screen leans over its own arm, which can only meet it at the height of the plate.
+fn own_obstacles(linkage: Linkage, panel: Panel) -> (Shape, Shape) {
+  without_head = shape.thick_line([linkage.shoulder, linkage.elbow, linkage.wrist], link_radius)
+  (without_head, footprint(panel, linkage.plate, linkage.facing(), 0.0))
+}
+
+// How near a rig that's clear is to hitting the wall or its own screen, or `most` if that's less.
+pub fn Rig.room_alone(self, desk: Desk, panel: Panel, most: F64) -> F64 {
+  var room = min(most, @footprint.rearmost().y + F64(desk.wall_gap))
+  if @links is some(links) { room = min(room, links.rearmost().y + F64(desk.wall_gap)) }
+  (without_head, upright) = own_obstacles(@linkage, panel)
+  @foot.room_to(upright, without_head.room_to(upright, room))
+}
+
+// The same for a neighbor. This rig's own foot never moves, so it's left out.
+pub fn Rig.room_to(self, other: Rig, most: F64) -> F64 {
+  room = other.room_from(@footprint, most)
+  if @links is some(links) { other.room_from(links, room) } else { room }
+}
+
+fn Rig.room_from(self, part: Shape, most: F64) -> F64 {
+  room = @foot.room_to(part, @footprint.room_to(part, most))
+  @links?.room_to(part, room) else room
 }
 
 // A point where the arm or its clamp's foot touches a shape, if either does.
@@ -106,12 +138,12 @@ pub fn extent(panel: Panel, tilt: F64) -> (F64, F64) {
 }
 
 pub fn wanted_footprint(panel: Panel, place: Place) -> Shape {
-  footprint(panel, place.point(), place.turn * degree, place.tilt)
+  footprint(panel, place.point(), place.turn * degree, F64(place.tilt))
 }
 
 // Half a millimeter comes off each side, so that two screens can be set edge to edge.
-fn footprint(panel: Panel, plate: Point, facing: Int, tilt: Tilt) -> Shape {
-  (behind, ahead) = extent(panel, F64(tilt))
+fn footprint(panel: Panel, plate: Point, facing: Int, tilt: F64) -> Shape {
+  (behind, ahead) = extent(panel, tilt)
   forward = direction(facing)
   right = Point { x: forward.y, y: -forward.x } * (F64(panel.width) / 2.0 - 0.5)
   back = plate - forward * (behind - 0.5)

@@ -129,6 +129,24 @@ pub fn Shape.contact(self, other: Shape) -> Point? {
   if other.encloses(@path[0]) { @path[0] } else { none }
 }
 
+// How far apart two shapes are that don't touch, or `most` if that's less.
+pub fn Shape.room_to(self, other: Shape, most: F64) -> F64 {
+  if @diagonal().box_misses(other.diagonal(), most) { return most }
+
+  radii = @radius + other.radius
+  var least = most + radii
+  for i in 1..@path.size {
+    segment = @segment(i)
+    for j in 1..other.path.size {
+      if segment.box_misses(other.segment(j), least) { continue }
+      (here, there) = segment.closest_points(other.segment(j))
+      least = min(least, here.distance(there))
+    }
+  }
+
+  least - radii
+}
+
 fn Shape.box_misses(self, other: Shape) -> Bool {
   @high.x + margin < other.low.x
     or other.high.x + margin < @low.x

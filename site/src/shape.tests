@@ -17,6 +17,10 @@ expect line(0, 0, 100, 0).contact(disk(point(50, 58), 50.0)) == point(50, 29)
 expect line(0, 0, 100, 0).contact(disk(point(143, 43), 50.0)) is none
 expect line(0, 40, 70, -20).rearmost() == point(70, -30)
 
+expect line(0, 0, 100, 0).room_to(disk(point(160, 80), 50.0), 500.0) == 40.0
+expect line(0, 0, 100, 0).room_to(disk(point(160, 80), 50.0), 30.0) == 30.0
+expect square(0, 0, 100).room_to(line(50, 125, 50, 300), 500.0) == 15.0
+
 test "a solid shape touches what's wholly inside it, and a bent line doesn't" {
   inside = line(100, 100, 150, 150)
   expect square(0, 0, 300).contact(inside) is not none
