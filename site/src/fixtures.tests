@@ -1,6 +1,7 @@
 // Equipment with round numbers, so that the tests' answers can be worked out by hand.
 import ./arm { Arm }
-import ./desk { Desk }
+import ./catalog
+import ./desk { Clamp, Desk }
 import ./plan { Panel, Plan }
 import ./reach { Place }
 
@@ -24,3 +25,50 @@ pub fn plan_with(places: [Place], wall_gap: Int = 500) -> Plan {
 }
 
 pub fn at(x: Int, y: Int) -> Place { Place { x, y } }
+
+// The example desk, with Pen display square to the artist in Judging color.
+pub fn example_with_pen_at(x: Int, y: Int) -> Plan {
+  var plan = catalog.example_plan()
+  plan.set_place(1, 0, Place { ..plan.place(1, 0), x, y, turn: 0 })
+  plan
+}
+
+// A new desk with arrangements A and B. Each screen has a clamp, and its places in those two.
+pub fn two_way_plan(preset: Str, wall_gap: Int, screens: [(Clamp, Place, Place)]) -> Plan {
+  var plan = Plan("New desk", Desk { width: 1600, depth: 800, wall_gap })
+  plan.copy_arrangement(0)
+  plan.rename_arrangement(0, "A")
+  plan.rename_arrangement(1, "B")
+  kind = catalog.presets.first_where(it => it.panel.name == preset) else panic("no such screen")
+  for screen, (clamp, in_a, in_b) in screens {
+    kind.add_to(edit plan)
+    plan.set_clamp(screen, clamp.edge, clamp.offset)
+    plan.set_place(0, screen, in_a)
+    plan.set_place(1, screen, in_b)
+  }
+
+  plan
+}
+
+pub fn back(offset: Int) -> Clamp { Clamp { edge: :back, offset } }
+
+// Its elbow swings 75 mm behind the desk on the way.
+pub fn swinging_elbow(wall_gap: Int) -> Plan {
+  places = (Clamp { edge: :left, offset: 250 }, at(450, 550), Place { x: 200, y: 250, turn: -30 })
+  two_way_plan("Pen display", wall_gap, [places])
+}
+
+// Three screens stand edge to edge, and shift 200 mm to the right.
+pub fn shifting_row() -> Plan {
+  screens = [(450, 370), (800, 700), (1150, 1030)].map(((offset, x)) => {
+    (back(offset), at(x, 450), at(x + 200, 450))
+  })
+
+  two_way_plan("Portrait monitor", 100, screens)
+}
+
+// Each screen's new place overlaps the other's old one.
+pub fn trading_places() -> Plan {
+  screens = [(back(450), at(700, 300), at(700, 480)), (back(1150), at(900, 480), at(900, 300))]
+  two_way_plan("Portrait monitor", 100, screens)
+}

@@ -1,0 +1,117 @@
+// How the artist gets from each arrangement to each other one.
+import ./move { Move }
+import ./order { Crossing, Obstruction, Order }
+import ./plan { Plan }
+import ./scene { Scene, Solved }
+
+pub type Way =
+  | direct(screens: List<Size>)
+  | by_way_of(stops: List<Size>)
+  | blocked(Obstruction)
+  | not_checked
+
+pub data Switch { from: Size, to: Size, way: Way }
+
+// `orders[later][earlier]` is the best order from one arrangement straight to another, if both
+// are checked. Like a Solved, it keeps what it was worked out from.
+pub type Switches { pub readonly solved: Solved, orders: List<List<Order?>> }
+
+pub fn Switches.new(take solved: Solved) -> Switches {
+  orders = List.filled_by(solved.scenes.size, later => {
+    List.filled_by(later, earlier => straight_order(solved, earlier, later))
+  })
+
+  Switches { solved, orders }
+}
+
+fn straight_order(solved: Solved, from: Size, to: Size) -> Order? {
+  if not is_checked(solved.scenes[from]) or not is_checked(solved.scenes[to]) { return none }
+  Crossing(solved.plan.desk, moves(solved, from, to)).best_order()
+}
+
+pub fn is_checked(scene: Scene) -> Bool {
+  scene.clashes.is_empty() and scene.rigs.all(it => it.is_in_place)
+}
+
+fn moves(solved: Solved, from: Size, to: Size) -> List<Move> {
+  (before, after) = (solved.scenes[from].rigs, solved.scenes[to].rigs)
+  List.filled_by(before.size, it => Move(solved.plan, it, from, before[it], to, after[it]))
+}
+
+// Each pair once, from the earlier arrangement to the later.
+pub fn Switches.all(self) -> List<Switch> {
+  var found = List<Switch>()
+  for from in 0..@orders.size {
+    for to in from + 1..@orders.size { found.push(Switch { from, to, way: @way_on(from, to) }) }
+  }
+
+  found
+}
+
+pub fn Switches.leaving(self, from: Size) -> List<Switch> {
+  var found = List<Switch>()
+  for to in 0..@orders.size {
+    if to != from { found.push(Switch { from, to, way: @way(from, to) }) }
+  }
+
+  found
+}
+
+// The way back is the reverse of the way on. A blocked one has the same first hit both ways.
+pub fn Switches.way(self, from: Size, to: Size) -> Way {
+  require from != to
+
+  if from < to { return @way_on(from, to) }
+  way = @way_on(to, from)
+  match way {
+    :direct(screens) => :direct(screens.reversed())
+    :by_way_of(stops) => :by_way_of(stops.reversed())
+    :blocked(_) | :not_checked => way
+  }
+}
+
+fn Switches.way_on(self, from: Size, to: Size) -> Way {
+  order = @orders[to][from] else return :not_checked
+  obstruction = order.first_hit else return :direct(order.screens)
+  if @detour(from, to) is some(stops) { :by_way_of(stops) } else { :blocked(obstruction) }
+}
+
+fn Switches.is_clear(self, one: Size, other: Size) -> Bool {
+  if one == other { return false }
+  order = @orders[max(one, other)][min(one, other)] else return false
+  order.first_hit is none
+}
+
+// The stops of each length are tried in turn, with the earliest arrangements first.
+fn Switches.detour(self, from: Size, to: Size) -> List<Size>? {
+  for count in 1..@orders.size - 1 {
+    if @stops_between(from, to, count) is some(stops) { return stops }
+  }
+
+  none
+}
+
+fn Switches.stops_between(self, from: Size, to: Size, count: Size) -> List<Size>? {
+  if count == 0 {
+    return if @is_clear(from, to) { some([]) } else { none }
+  }
+
+  for stop in 0..@orders.size {
+    if not @is_clear(from, stop) { continue }
+    if @stops_between(stop, to, count - 1) is some(rest) { return [Size(stop)] + rest }
+  }
+
+  none
+}
+
+pub fn Switch.describe(self, plan: Plan) -> Text {
+  how = match @way {
+    :direct([]) => "nothing moves"
+    :direct(screens) => screens.map(it => plan.screens[it].panel.name).join(", then ")
+    :by_way_of(stops) => "by way of " + stops.map(it => plan.arrangements[it].name).join(", then ")
+    :blocked(_) => "blocked"
+    :not_checked => "not checked"
+  }
+
+  "{plan.arrangements[@from].name} to {plan.arrangements[@to].name}: {how}."
+}
