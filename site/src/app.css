@@ -8,8 +8,9 @@
 /* The reports' height is fixed, so that the stage never changes size during a drag. */
 main { display: grid; grid-template: auto minmax(0, 1fr) 12rem / minmax(0, 1fr); }
 .drawing { margin: 0; padding: 0; }
-.reports { display: grid; grid-template-columns: minmax(0, 2fr) minmax(0, 3fr); border-top: 1px solid var(--border); }
-.reports > :global(section) { padding: 0.75rem 1rem; overflow: auto; }
+.reports { display: flex; border-top: 1px solid var(--border); }
+.reports > :global(.coverage) { --share: 3; }
+.reports > :global(section) { flex: var(--share, 2) 0 0; min-width: 0; padding: 0.75rem 1rem; overflow: auto; }
 
 @media (width < 900px) {
   .app, main, .reports { display: block; height: auto; }

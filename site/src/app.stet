@@ -11,6 +11,7 @@ import ./editor
 import ./findings { Findings }
 import ./inspector { Inspector }
 import ./stage { Stage }
+import ./switch_list { SwitchesFromHere }
 import ./toolbar { Toolbar }
 
 view Page() {
@@ -26,6 +27,7 @@ view Page() {
       <tabs.Panel id="arrangements" class="drawing"><Stage/></tabs.Panel>
       <div class="reports">
         <Findings/>
+        if editor.plan.arrangements.size > 1 { <SwitchesFromHere/> }
         if editor.selected is some(screen) { <Coverage screen={screen}/> }
       </div>
     </main>

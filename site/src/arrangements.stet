@@ -30,7 +30,9 @@ view Summary(index: Size) {
   <span class="thumbnail"><Miniature plan={editor.plan} arrangement={index} scene={scene}/></span>
   <span class="words">
     <strong>{editor.plan.arrangements[index].name}</strong>
-    if count == 0 {
+    if count == 0 and editor.switches is none {
+      <small class="muted">"Clear at rest"</small>
+    } else if count == 0 {
       <small class="success">"Clear"</small>
     } else {
       <small class="danger">{count.with_noun("problem")}</small>

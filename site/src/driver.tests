@@ -37,6 +37,8 @@ pub fn drawn_plate(tab: BrowserTab, screen: Int) -> Point {
 
 pub fn findings(tab: BrowserTab) -> List<Text> { tab.texts(css("main .findings li")) }
 
+pub fn listed_switches(tab: BrowserTab) -> List<Text> { tab.texts(css("main .switches li")) }
+
 // The words of the one toast that shows, without its close button.
 pub fn toast(tab: BrowserTab) -> Text {
   [shown] = tab.texts(css(".toast")) else panic("there should be one toast")

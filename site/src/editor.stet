@@ -9,6 +9,7 @@ import ./problems
 import ./reach { Place, bend_of }
 import ./scene
 import ./survey { Survey }
+import ./switches { Switches }
 
 live saved = storage.slot("plan", catalog.example_plan(), on.outside_change: forget_history())
 pub var history = undo.History<Plan>.new()
@@ -28,7 +29,20 @@ pub live selected = Size.of(min(@chosen_screen, Int(@plan.screens.size) - 1))
 pub live view_frame = Frame(@saved.value)
 live solved = scene.solve_all(@plan)
 pub live scenes = @solved.scenes
-pub live found_problems = problems.find(@solved)
+
+// The switches wait for a drag to end, unless there's just one arrangement, which has none.
+pub live switches: Switches? = if @plan == @saved.value or @plan.arrangements.size == 1 {
+  Switches(@solved)
+} else {
+  none
+}
+
+pub live found_problems = if @switches is some(known) {
+  problems.with_switches(known)
+} else {
+  problems.find(@solved)
+}
+
 pub live surveys = List.filled_by(@plan.screens.size, screen => survey_of(screen))
 
 // Surveys are most of a move's work, so during a drag only the screen that's held has one.

@@ -11,6 +11,8 @@ pub view Findings() {
     <h2 role="status">
       if count > 0 {
         <span class="danger"><Icon name={icons.triangle_alert}/>{count.with_noun("problem")}</span>
+      } else if editor.switches is none {
+        <span><Icon name={icons.circle_ellipsis}/>"Clear at rest"</span>
       } else {
         <span class="success"><Icon name={icons.circle_check}/>"No problems"</span>
       }

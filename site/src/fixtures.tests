@@ -33,6 +33,13 @@ pub fn example_with_pen_at(x: Int, y: Int) -> Plan {
   plan
 }
 
+// From Drawing, Color monitor hits Pen display, and there's no other arrangement to go by.
+pub fn blocked_example() -> Plan {
+  var plan = example_with_pen_at(1450, 600)
+  plan.remove_arrangement(2)
+  plan
+}
+
 // A new desk with arrangements A and B. Each screen has a clamp, and its places in those two.
 pub fn two_way_plan(preset: Str, wall_gap: Int, screens: [(Clamp, Place, Place)]) -> Plan {
   var plan = Plan("New desk", Desk { width: 1600, depth: 800, wall_gap })

@@ -6,13 +6,28 @@ import ./desk { jaw_room }
 import ./plan { Plan }
 import ./reach
 import ./scene { Scene, Solved, unflagged_screens_are_clear, working_mounts_serve }
+import ./switches { Switches }
 
 pub type Problem =
   | overloaded(screen: Size)
   | no_room_for_jaw(screen: Size)
   | out_of_reach(arrangement: Size, screen: Size)
   | clash(arrangement: Size, parts: Parts)
+  | blocked_switch(from: Size, to: Size, moving: Size, parts: Parts)
 
+// The problems at rest, and then the switches that are blocked.
+pub fn with_switches(switches: Switches) -> List<Problem> {
+  var found = find(switches.solved)
+  for switch in switches.all() {
+    if switch.way is :blocked(first) {
+      found.push(:blocked_switch(switch.from, switch.to, first.screen, first.hit.clash.parts))
+    }
+  }
+
+  found
+}
+
+// The problems at rest.
 pub fn find(solved: Solved) -> List<Problem> {
   // An overloaded arm is always flagged, whatever else is wrong, and no other arm is.
   claim every index, screen in solved.plan.screens {
@@ -74,15 +89,16 @@ fn in_scene(arrangement: Size, scene: Scene) -> List<Problem> {
   found
 }
 
-// This is none for a problem that every arrangement has.
+// This is none for a problem that several arrangements share.
 pub fn Problem.arrangement(self) -> Size? {
   match self {
-    :overloaded(_) | :no_room_for_jaw(_) => none
+    :overloaded(_) | :no_room_for_jaw(_) | :blocked_switch(_, _, _, _) => none
     :out_of_reach(arrangement, _) | :clash(arrangement, _) => arrangement
   }
 }
 
 pub fn Problem.affects(self, arrangement: Size) -> Bool {
+  if self is :blocked_switch(from, to, _, _) { return arrangement == from or arrangement == to }
   @arrangement() is none or @arrangement() == arrangement
 }
 
@@ -100,6 +116,10 @@ pub fn Problem.describe(self, plan: Plan, scenes: [Scene]) -> Text {
       "{name(plan, screen)} is out of its arm’s reach, by {miss}."
     }
     :clash(_, parts) => describe_clash(plan, parts)
+    :blocked_switch(from, to, moving, parts) => {
+      pair = "{plan.arrangements[from].name} and {plan.arrangements[to].name}"
+      "No clear way between {pair}. As {name(plan, moving)} moves, {describe_clash(plan, parts)}"
+    }
   }
 }
 

@@ -1,8 +1,6 @@
 import random
 import ./arm { Arm }
-import ./catalog
 import ./clash { Clash }
-import ./desk { Desk }
 import ./fixtures { at, example_with_pen_at, plan_with, shifting_row }
 import ./geometry { Point }
 import ./move { Hit }

@@ -1,0 +1,4 @@
+ul { display: grid; gap: 0.35rem; margin: 0.5rem 0 0; padding: 0; list-style: none; }
+li { margin: 0; padding-left: 0.6rem; border-left: 3px solid var(--border); break-inside: avoid; }
+li.danger { border-color: var(--destructive); }
+p { margin-top: 0.5rem; }
