@@ -1,45 +1,72 @@
-// Swings the arms from one arrangement to the next. It blends the joints' angles and not their
+// Plays the switch from one arrangement to the next. It blends the joints' angles and not their
 // positions, so the links keep their lengths on the way.
-import ./arm { Linkage }
 import ./editor
+import ./move { Rest, Stance }
+import ./plan { Plan }
 
+// How long it takes to move one screen, to swing them all at once, and to finish a switch that
+// another has interrupted.
+const move_milliseconds = 400.0
 const glide_milliseconds = 550.0
+const hurry_milliseconds = 150.0
 
-pub data Stance { linkage: Linkage, tilt: F64 }
+// How all the screens stand at a time in the play.
+data Keyframe { at: F64, stances: List<Stance> }
 
-var start: List<Stance> = []
-var progress = 1.0
+var keyframes: List<Keyframe> = []
+var elapsed = 0.0
 
-pub live is_gliding =
-  @progress < 1.0 and editor.draft is none and @start.size == editor.plan.screens.size
+// A change to the plan ends the play, which was worked out for this one.
+var played: Plan? = none
+live is_current = editor.draft is none and @played == editor.plan
+
+live ahead = if @is_current { @keyframes.filter(it => it.at > @elapsed) } else { [] }
+pub live is_gliding = not @ahead.is_empty()
+
+live at_rest = List.filled_by(editor.plan.screens.size, screen => {
+  rig = editor.scenes[editor.arrangement].rigs[screen]
+  Rest { rig, place: editor.plan.place(editor.arrangement, screen) }.stance()
+})
 
 // How each screen is drawn at this moment.
-pub live stances = List.filled_by(editor.plan.screens.size, screen => stance(screen))
+pub live stances = stances_now()
 
-fn stance(screen: Size) -> Stance {
-  linkage = editor.scenes[editor.arrangement].rigs[screen].linkage
-  tilt = F64(editor.plan.place(editor.arrangement, screen).tilt)
-  if not @is_gliding { return Stance { linkage, tilt } }
-
-  from = @start[screen]
-  remaining = 1.0 - @progress * @progress * (3.0 - 2.0 * @progress)
-  Stance {
-    linkage: linkage.bent_toward(from.linkage.pose, remaining),
-    tilt: tilt + (from.tilt - tilt) * remaining,
-  }
+fn stances_now() -> List<Stance> {
+  next = @ahead.first() else return @at_rest
+  last = @keyframes[@keyframes.size - @ahead.size - 1]
+  progress = (@elapsed - last.at) / (next.at - last.at)
+  remaining = 1.0 - progress * progress * (3.0 - 2.0 * progress)
+  List.filled_by(next.stances.size, it => next.stances[it].toward(last.stances[it], remaining))
 }
 
 pub action glide_to(arrangement: Size) {
   restart if running
 
-  @start = @stances
-  @progress = if Window.matches_media("(prefers-reduced-motion: reduce)") { 1.0 } else { 0.0 }
+  var frames: List<Keyframe> = [Keyframe { at: 0.0, stances: @stances }]
+  (from, unfinished) = (editor.arrangement, @ahead.map(it => it.stances))
   editor.show_arrangement(arrangement)
+  if editor.switches?.stages(from, arrangement) is some(stages) {
+    for stage in unfinished {
+      add(edit frames, stage, hurry_milliseconds / F64(unfinished.size))
+    }
+
+    for stage in stages { add(edit frames, stage, move_milliseconds) }
+  } else {
+    add(edit frames, @at_rest, glide_milliseconds)
+  }
+
+  @keyframes = if Window.matches_media("(prefers-reduced-motion: reduce)") { [] } else { frames }
+  @elapsed = 0.0
+  @played = editor.plan
   began = await Window.next_frame()
   while @is_gliding {
     now = await Window.next_frame()
-    @progress = (now - began) / glide_milliseconds
+    @elapsed = now - began
   }
 
-  @progress = 1.0
+  @keyframes = []
+}
+
+fn add(edit frames: List<Keyframe>, stances: List<Stance>, milliseconds: F64) {
+  frames.push(Keyframe { at: frames[frames.size - 1].at + milliseconds, stances })
 }

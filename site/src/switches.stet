@@ -1,5 +1,5 @@
 // How the artist gets from each arrangement to each other one.
-import ./move { Move }
+import ./move { Move, Stance }
 import ./order { Crossing, Obstruction, Order }
 import ./plan { Plan }
 import ./scene { Scene, Solved }
@@ -102,6 +102,31 @@ fn Switches.stops_between(self, from: Size, to: Size, count: Size) -> List<Size>
   }
 
   none
+}
+
+// How all the screens stand after each move, if the switch is clear or goes by way of others.
+pub fn Switches.stages(self, from: Size, to: Size) -> List<List<Stance>>? {
+  if from == to { return some([]) }
+
+  var found = List<List<Stance>>()
+  match @way(from, to) {
+    :direct(screens) => for count in 1..=screens.size {
+      found.push(@stances(from, to, screens[..count]))
+    }
+    :by_way_of(stops) => {
+      path = [from] + stops + [to]
+      for leg in 1..path.size { found.append(try @stages(path[leg - 1], path[leg])) }
+    }
+    :blocked(_) | :not_checked => return none
+  }
+
+  found
+}
+
+fn Switches.stances(self, from: Size, to: Size, moved: [Size]) -> List<Stance> {
+  moves(@solved, from, to).map(it => {
+    if moved.has(it.screen) { it.to.stance() } else { it.from.stance() }
+  })
 }
 
 pub fn Switch.describe(self, plan: Plan) -> Text {
