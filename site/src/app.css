@@ -7,9 +7,9 @@
 
 /* The reports' height is fixed, so that the stage never changes size during a drag. */
 main { display: grid; grid-template: auto minmax(0, 1fr) 12rem / minmax(0, 1fr); }
-.drawing { margin: 0; padding: 0; }
+.drawing { position: relative; margin: 0; padding: 0; }
 .reports { display: flex; border-top: 1px solid var(--border); }
-.reports > :global(.coverage) { --share: 3; }
+.reports > :global(.coverage) { --share: 4; }
 .reports > :global(section) { flex: var(--share, 2) 0 0; min-width: 0; padding: 0.75rem 1rem; overflow: auto; }
 
 @media (width < 900px) {

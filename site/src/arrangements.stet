@@ -10,12 +10,14 @@ import ./plan { max_arrangements }
 
 pub view ArrangementTabs() {
   <div class="arrangements" class.many={editor.plan.arrangements.size > 4}>
+    // The tabs don't report a press on the one that's selected, which has to end a standstill too.
     <tabs.Tabs
       id="arrangements"
       aria-label="Arrangements"
       items={List.filled_by(editor.plan.arrangements.size, index => Size(index))}
       selected={editor.arrangement}
       on.select={motion.glide_to(value)}
+      on.pointerup={if motion.standstill is not none { motion.glide_to(editor.arrangement) }}
     >
       view label(index) { <Summary index={index}/> }
     </tabs.Tabs>

@@ -10,3 +10,5 @@
 .display { opacity: 0.86; }
 .case { fill: light-dark(#232833, #0b0d12); stroke: var(--outline, var(--tone)); stroke-width: 5; }
 .glass { fill: color-mix(in oklab, var(--tone) 62%, light-dark(white, #ccc)); }
+.wanted { fill: #e0262f18; stroke: #e0262f; stroke-width: 5; stroke-dasharray: 16 12; }
+.miniature .wanted { stroke-width: 12; stroke-dasharray: 36 24; }

@@ -4,11 +4,12 @@ import ./desk { Desk, foot_radius }
 import ./frame { Frame, wall_thickness }
 import ./geometry { Point, to_degrees }
 import ./plan { Panel, Plan }
+import ./reach { Place }
 import ./rig { link_radius }
 import ./scene { Scene }
 
 // A whole arrangement, with nothing to drag.
-pub view Miniature(plan: Plan, arrangement: Size, scene: Scene) {
+pub view Miniature(plan: Plan, arrangement: Size, scene: Scene, shows_misses: Bool = false) {
   frame = Frame(plan)
 
   <svg
@@ -30,7 +31,30 @@ pub view Miniature(plan: Plan, arrangement: Size, scene: Scene) {
         />
       </g>
     }
+    for index, rig in scene.rigs key index {
+      if shows_misses and not rig.is_in_place {
+        (panel, place) = (plan.screens[index].panel, plan.place(arrangement, index))
+        <Outline panel={panel} place={place} plate={rig.linkage.plate}/>
+      }
+    }
   </svg>
+}
+
+// The dashed outline of a screen in the place that its arm can't reach.
+pub view Outline(panel: Panel, place: Place, plate: Point) {
+  (behind, ahead) = rig.extent(panel, F64(place.tilt))
+
+  <g class="wanted">
+    <line x1={plate.x} y1={plate.y} x2={place.x} y2={place.y}/>
+    <rect
+      transform="translate({place.x} {place.y}) rotate({place.turn})"
+      x={-panel.width / 2}
+      y={-behind}
+      width={panel.width}
+      height={behind + ahead}
+      rx="12"
+    />
+  </g>
 }
 
 pub view Room(desk: Desk, frame: Frame) {

@@ -40,6 +40,8 @@ fn most_pressing_first() -> List<Problem> {
 }
 
 view Finding(problem: Problem) {
+  words = problem.describe(editor.plan, editor.scenes)
+
   <li>
     if problem.arrangement() is some(index) {
       <button class="link" on.click={motion.glide_to(index)}>
@@ -47,6 +49,10 @@ view Finding(problem: Problem) {
       </button>
       " "
     }
-    {problem.describe(editor.plan, editor.scenes)}
+    if problem is :blocked_switch(from, to, _, _) {
+      <button class="link sentence" on.click={motion.show_first_hit(from, to)}>{words}</button>
+    } else {
+      {words}
+    }
   </li>
 }

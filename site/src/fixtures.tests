@@ -79,3 +79,27 @@ pub fn trading_places() -> Plan {
   screens = [(back(450), at(700, 300), at(700, 480)), (back(1150), at(900, 480), at(900, 300))]
   two_way_plan("Portrait monitor", 100, screens)
 }
+
+// As many marks, screens and arrangements as a desk can have, all clear at rest. Each screen moves
+// in every switch, and most elbows change sides.
+pub fn largest_plan() -> Plan {
+  var plan = Plan("Largest desk", Desk { width: 3000, depth: 1500, wall_gap: 300 })
+  for _ in 0..5 { plan.copy_arrangement(0) }
+  arm = Arm { upper: 400, forearm: 400, swivel_limit: 120, weight_limit: 8.00 }
+  for screen in 0..4 {
+    middle = 420 + 720 * screen
+    panel = Panel { name: "Screen {screen + 1}", width: 520, height: 320, weight: 5.00 }
+    plan.add_screen(panel, arm, at(middle, 600))
+    for index in 0..6 {
+      plan.set_place(index, screen, Place {
+        x: middle + 90 * ((index * 2) % 5 - 2),
+        y: 560 + 50 * ((index + screen) % 6),
+        turn: 12 * ((index + 2 * screen) % 5 - 2),
+        tilt: 8 * index,
+        bend: if (index + screen) % 2 == 0 { :clockwise } else { :counterclockwise },
+      })
+    }
+  }
+
+  plan
+}

@@ -1,6 +1,7 @@
 // Plays the switch from one arrangement to the next. It blends the joints' angles and not their
 // positions, so the links keep their lengths on the way.
 import ./editor
+import ./geometry { Point }
 import ./move { Rest, Stance }
 import ./plan { Plan }
 
@@ -10,18 +11,23 @@ const move_milliseconds = 400.0
 const glide_milliseconds = 550.0
 const hurry_milliseconds = 150.0
 
+// A blocked switch, stopped at its first hit.
+pub data Standstill { from: Size, to: Size, stances: List<Stance>, contact: Point }
+
 // How all the screens stand at a time in the play.
 data Keyframe { at: F64, stances: List<Stance> }
 
 var keyframes: List<Keyframe> = []
 var elapsed = 0.0
+var last_standstill: Standstill? = none
 
-// A change to the plan ends the play, which was worked out for this one.
+// A drag or a change to the plan ends a play or a standstill, which was worked out for this one.
 var played: Plan? = none
 live is_current = editor.draft is none and @played == editor.plan
 
 live ahead = if @is_current { @keyframes.filter(it => it.at > @elapsed) } else { [] }
 pub live is_gliding = not @ahead.is_empty()
+pub live standstill = if @is_current { @last_standstill } else { none }
 
 live at_rest = List.filled_by(editor.plan.screens.size, screen => {
   rig = editor.scenes[editor.arrangement].rigs[screen]
@@ -32,6 +38,7 @@ live at_rest = List.filled_by(editor.plan.screens.size, screen => {
 pub live stances = stances_now()
 
 fn stances_now() -> List<Stance> {
+  if @standstill is some(stopped) { return stopped.stances }
   next = @ahead.first() else return @at_rest
   last = @keyframes[@keyframes.size - @ahead.size - 1]
   progress = (@elapsed - last.at) / (next.at - last.at)
@@ -43,7 +50,14 @@ pub action glide_to(arrangement: Size) {
   restart if running
 
   var frames: List<Keyframe> = [Keyframe { at: 0.0, stances: @stances }]
-  (from, unfinished) = (editor.arrangement, @ahead.map(it => it.stances))
+  from = editor.arrangement
+  unfinished: List<List<Stance>> = if @standstill is none {
+    @ahead.map(it => it.stances)
+  } else {
+    [@at_rest]
+  }
+
+  @last_standstill = none
   editor.show_arrangement(arrangement)
   if editor.switches?.stages(from, arrangement) is some(stages) {
     for stage in unfinished {
@@ -65,6 +79,23 @@ pub action glide_to(arrangement: Size) {
   }
 
   @keyframes = []
+}
+
+pub action show_first_hit(from: Size, to: Size) {
+  restart if running
+
+  glide_to.stop()
+  @keyframes = []
+  editor.show_arrangement(if editor.arrangement == to { to } else { from })
+  switches = editor.switches else return
+  :blocked(first) = switches.way(from, to) else return
+  at_hit = switches.stances_at_hit(from, to, first)
+  @last_standstill = Standstill { from, to, stances: at_hit, contact: first.hit.clash.at }
+  @played = editor.plan
+
+  // Otherwise it would come back when a change was undone, or a drag canceled.
+  await until not @is_current
+  @last_standstill = none
 }
 
 fn add(edit frames: List<Keyframe>, stances: List<Stance>, milliseconds: F64) {

@@ -1,6 +1,6 @@
-import test_tabs { BrowserTab, open_tab, wait }
+import test_tabs { BrowserTab, css, open_tab, wait }
 import ./driver { arrangement_tab, drawn_lengths, drawn_plate, enter, open_plan }
-import ./fixtures { blocked_example, example_with_pen_at }
+import ./fixtures { at, blocked_example, example_with_pen_at }
 import ./geometry { Point, point }
 
 with test_tabs
@@ -99,4 +99,54 @@ test "a screen can be removed during a glide" {
   wait(100ms)
   tab.click("Remove Pen display")
   expect drawn_plate(tab, 0) == point(900, 380)
+}
+
+const blocked_switch = css(
+  ".findings button",
+  text: "No clear way between Drawing and Judging color. As Color monitor moves, Pen display hits Color monitor.",
+)
+
+// Pen display's left side is at 1130, and Color monitor's right end is 370 mm from its plate.
+test "choosing a blocked switch shows its first hit, with a marker" {
+  tab = open_plan(blocked_example())
+  tab.click(arrangement_tab(each("Drawing", "Judging color")))
+  wait(100ms)
+  tab.click(blocked_switch)
+  wait(2s)
+  [pen, color] = plates(tab) else panic("there are two screens")
+  expect pen == point(1450, 600)
+  expect color.distance(point(450, 330)) > 100.0 and color.distance(point(900, 380)) > 50.0
+  marker = tab.attribute(css(".clash"), "transform") else panic("there's a marker")
+  expect marker.starts_with("translate(113")
+  expect 755.0 < color.x < 775.0
+  expect tab.has_text(css(".partway"), "Partway from Drawing to Judging color.")
+}
+
+type Exit = button | own_tab | change
+
+test "the first hit gives way to the arrangement, and doesn't come back" {
+  tab = open_plan(blocked_example())
+  tab.click(blocked_switch)
+  expect tab.count(css(".clash")) == 1
+  match each(Exit.all) {
+    :button => tab.click("Back to Drawing")
+    :own_tab => tab.click(arrangement_tab("Drawing"))
+    :change => {
+      tab.click("Remove Pen display")
+      tab.click("Undo")
+    }
+  }
+
+  wait(1s)
+  expect plates(tab) == [point(1000, 600), point(450, 330)] and tab.count(css(".clash")) == 0
+}
+
+test "the first hit of a switch between two other arrangements is shown from the earlier" {
+  var plan = example_with_pen_at(1450, 600)
+  plan.set_place(2, 1, at(550, 1000))
+  tab = open_plan(plan)
+  tab.click(arrangement_tab("Side by side"))
+  tab.click(blocked_switch)
+  expect tab.is_visible("Its place in Drawing") and drawn_plate(tab, 0) == point(1450, 600)
+  expect tab.count(css(".wanted")) == 0
 }

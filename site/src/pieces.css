@@ -20,8 +20,6 @@ text.on-glass { fill: #0b0d12; stroke: none; }
 .overloaded { --outline: #e0262f; }
 .overloaded text { fill: var(--destructive); stroke: var(--paper); }
 
-.wanted { fill: #e0262f18; stroke: #e0262f; stroke-width: 5; stroke-dasharray: 16 12; }
-
 .knob { fill: var(--paper); }
 .knob, .turn-handle path { stroke: var(--tone); stroke-width: 4.5; stroke-linecap: round; }
 .turn-handle path { fill: none; }

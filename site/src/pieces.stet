@@ -62,18 +62,9 @@ pub view Monitor(screen: Size, linkage: Linkage, tilt: F64) {
 pub view Ghost(screen: Size, plate: Point) {
   panel = editor.plan.screens.get(screen)?.panel else return
   place = editor.plan.place(editor.arrangement, screen)
-  (behind, ahead) = rig.extent(panel, F64(place.tilt))
 
-  <g class="piece wanted" on.pointerdown={pick_up(event, screen, :screen)} on.pointermove={}>
-    <line x1={plate.x} y1={plate.y} x2={place.x} y2={place.y}/>
-    <rect
-      transform="translate({place.x} {place.y}) rotate({place.turn})"
-      x={-panel.width / 2}
-      y={-behind}
-      width={panel.width}
-      height={behind + ahead}
-      rx="12"
-    />
+  <g class="piece" on.pointerdown={pick_up(event, screen, :screen)} on.pointermove={}>
+    <figures.Outline panel={panel} place={place} plate={plate}/>
   </g>
 }
 

@@ -6,6 +6,7 @@ import widgets/dialog
 import ./editor
 import ./figures { Miniature }
 import ./plan { Plan, Screen }
+import ./switch_list { SwitchList }
 
 pub data Fitting { id: Int, screen: Text, clamp: Text, links: Text, load: Text }
 pub Fitting is fields.Fields
@@ -32,16 +33,21 @@ pub view FittingSheet(plan: Plan, on.close) {
   desk = plan.desk
 
   <dialog.Dialog class="fitting-sheet" aria-label="Fitting sheet" on.close={on.close()}>
-    <h2>{plan.title}</h2>
+    // With the focus on Close, a long sheet would open at its end.
+    <h2 tabindex="-1" autofocus>{plan.title}</h2>
     <p class="muted">
       "The desk is {desk.width} × {desk.depth} mm, and {desk.wall_gap} mm from the wall. "
       "Measure to the middle of each clamp."
     </p>
     <Fittings screens={plan.screens}/>
+    if plan.arrangements.size > 1 { <Switching/> }
+    <Key plan={plan}/>
     <div class="drawings">
       for index, scene in editor.scenes key index {
         <figure>
-          <div class="picture"><Miniature plan={plan} arrangement={index} scene={scene}/></div>
+          <div class="picture">
+            <Miniature plan={plan} arrangement={index} scene={scene} shows_misses/>
+          </div>
           <Caption plan={plan} arrangement={index}/>
         </figure>
       }
@@ -64,6 +70,32 @@ view Fittings(screens: List<Screen>) {
   live table = data_table.table(@rows, row => "{row.id}", @columns)
 
   <data_table.Table table={@table} label="Mounts" empty="This desk has no screens."/>
+}
+
+view Switching() {
+  <section class="switching">
+    <h3>"Switches"</h3>
+    <p class="muted">"Move one screen at a time, in this order. To go back, reverse the order."</p>
+    <SwitchList switches={editor.switches?.all()}/>
+  </section>
+}
+
+// The swatches are drawn, since a printer leaves backgrounds out.
+view Key(plan: Plan) {
+  <ul class="key" aria-label="Key to the pictures">
+    for index, screen in plan.screens key index {
+      <li class="tone-{index}">
+        <svg viewBox="0 0 20 12" aria-hidden="true"><rect width="20" height="12" rx="3"/></svg>
+        {screen.panel.name}
+      </li>
+    }
+    if editor.found_problems.any(it => it is :out_of_reach(_, _)) {
+      <li class="missed">
+        <svg viewBox="0 0 20 12" aria-hidden="true"><rect width="20" height="12" rx="3"/></svg>
+        "Out of reach"
+      </li>
+    }
+  </ul>
 }
 
 view Caption(plan: Plan, arrangement: Size) {

@@ -1,6 +1,6 @@
 import test_tabs { css, open_tab }
-import ./driver { enter, findings, open_plan }
-import ./fixtures { at, plan_with }
+import ./driver { arrangement_tab, enter, findings, open_plan }
+import ./fixtures { at, blocked_example, largest_plan, plan_with }
 
 with test_tabs
 
@@ -45,4 +45,50 @@ test "each back clamp that has no room is listed once, and counts in every arran
     "C Right edge, 100 mm from the back 300 + 300 + 100 mm 5.00 of 8.00 kg",
   ]
   expect tab.texts(css("figcaption p")) == jaws + jaws
+}
+
+test "the sheet lists each pair once, whichever arrangement is chosen, and says how to go back" {
+  tab = open_tab("/")
+  tab.click(arrangement_tab("Side by side"))
+  tab.click("Fitting sheet")
+  expect tab.texts(css(".switching li")) == [
+    "Drawing to Judging color: Pen display, then Color monitor.",
+    "Drawing to Side by side: Pen display, then Color monitor.",
+    "Judging color to Side by side: Color monitor, then Pen display.",
+  ]
+  expect tab.has_text(css(".switching"), "To go back, reverse the order.")
+  expect tab.count(css("dialog .danger")) == 0
+}
+
+test "the sheet shows a blocked switch as a problem of both arrangements" {
+  tab = open_plan(blocked_example())
+  tab.click("Fitting sheet")
+  expect tab.texts(css(".switching li.danger")) == ["Drawing to Judging color: blocked."]
+  problem = "No clear way between Drawing and Judging color. "
+    + "As Color monitor moves, Pen display hits Color monitor."
+  expect tab.texts(css("figcaption")) == ["Drawing {problem}", "Judging color {problem}"]
+}
+
+test "the pictures have a key, and the outline of a screen that's out of reach" {
+  tab = open_tab("/")
+  tab.click("Fitting sheet")
+  expect tab.texts(css(".key li")) == ["Pen display", "Color monitor"]
+  expect tab.texts(css(".key .tone-1")) == ["Color monitor"] and tab.count(css(".wanted")) == 0
+  tab.click("Close")
+
+  tab.click(arrangement_tab("Judging color"))
+  enter(tab, "Forward mm", "900")
+  tab.click("Fitting sheet")
+  expect tab.texts(css(".key li")) == ["Pen display", "Color monitor", "Out of reach"]
+  expect tab.count(css("dialog .wanted")) == 1
+  expect tab.attribute(css("figure:nth-of-type(2) .wanted rect"), "transform")
+    == "translate(1560 900) rotate(55)"
+}
+
+test "the longest sheet has all 15 switches, and opens at its top" {
+  tab = open_plan(largest_plan())
+  tab.resize(1280, 600)
+  tab.click("Fitting sheet")
+  expect tab.count(css(".switching li")) == 15 and not tab.has_text(css("dialog"), "not checked")
+  expect tab.bounding_box(css("dialog h2")).y > 0.0
 }

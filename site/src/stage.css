@@ -20,8 +20,21 @@ text { dominant-baseline: central; }
 .clash .glow { opacity: 0.25; }
 .clash path { stroke: white; stroke-width: 7; stroke-linecap: round; }
 
+.partway {
+  position: absolute;
+  inset: auto 0.75rem 0.5rem auto;
+  max-width: 45%;
+  margin: 0;
+  padding: 0.3rem 0.7rem;
+  border: 1px solid var(--border);
+  border-radius: 0.5rem;
+  background: var(--background);
+  overflow-wrap: anywhere;
+}
+
 @media (width < 900px) {
   #stage { height: auto; }
+  .partway { position: static; max-width: none; margin: 0.5rem; }
 }
 
 @media (width < 600px) {

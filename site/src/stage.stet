@@ -42,8 +42,25 @@ pub view Stage() {
     for index, stance in motion.stances key index {
       <pieces.Monitor screen={index} linkage={stance.linkage} tilt={stance.tilt}/>
     }
-    if not motion.is_gliding { <Overlay scene={editor.scenes[editor.arrangement]}/> }
+    if motion.standstill is some(stopped) {
+      <ClashMark at={stopped.contact}/>
+    } else if not motion.is_gliding {
+      <Overlay scene={editor.scenes[editor.arrangement]}/>
+    }
   </svg>
+  if motion.standstill is some(stopped) { <Partway from={stopped.from} to={stopped.to}/> }
+}
+
+// Says why the drawing isn't that of the chosen arrangement.
+view Partway(from: Size, to: Size) {
+  names = editor.plan.arrangements.map(it => it.name)
+
+  <p class="partway" role="status">
+    "Partway from {names[from]} to {names[to]}. "
+    <button class="link" on.click={motion.glide_to(editor.arrangement)}>
+      "Back to {names[editor.arrangement]}"
+    </button>
+  </p>
 }
 
 // What's drawn over the arms once they've come to rest.

@@ -123,6 +123,13 @@ pub fn Switches.stages(self, from: Size, to: Size) -> List<List<Stance>>? {
   found
 }
 
+// How all the screens stand at a blocked switch's first hit.
+pub fn Switches.stances_at_hit(self, from: Size, to: Size, first: Obstruction) -> List<Stance> {
+  var stances = @stances(from, to, first.moved)
+  stances[first.screen] = moves(@solved, from, to)[first.screen].stance_at(first.hit.share)
+  stances
+}
+
 fn Switches.stances(self, from: Size, to: Size, moved: [Size]) -> List<Stance> {
   moves(@solved, from, to).map(it => {
     if moved.has(it.screen) { it.to.stance() } else { it.from.stance() }
