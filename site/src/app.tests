@@ -4,7 +4,7 @@ import ./driver {
   arrangement_tab, drawn_lengths, drawn_plate, drawn_post, enter, findings, number, open_plan,
   toast,
 }
-import ./fixtures { at, plan_with, test_arm }
+import ./fixtures { at, blocked_example, plan_with, test_arm, trading_places }
 import ./geometry { point }
 import ./plan { Panel }
 import ./reach { Place }
@@ -43,6 +43,29 @@ test "placing the clamps mends a bad position, in one step that can be undone" {
   tab.click("Place the clamps")
   tab.click("Undo")
   expect (drawn_post(tab, 0), drawn_post(tab, 1)) == (point(100, 50), point(620, 50))
+}
+
+test "placing the example's clamps keeps the first choice, which blocks no switch" {
+  tab = open_tab("/")
+  tab.click("Place the clamps")
+  expect (drawn_post(tab, 0), drawn_post(tab, 1)) == (point(1310, 50), point(660, 50))
+  expect toast(tab) == "Each clamp now serves every arrangement."
+}
+
+test "placing the clamps frees a blocked switch" {
+  tab = open_plan(blocked_example())
+  expect findings(tab).size == 1
+  tab.click("Place the clamps")
+  expect (drawn_post(tab, 0), drawn_post(tab, 1)) != (point(1220, 50), point(660, 50))
+  expect tab.is_visible("No problems") and toast(tab) == "Each clamp now serves every arrangement."
+}
+
+test "if no positions free a switch, the clamps take the first choice, with a warning" {
+  tab = open_plan(trading_places())
+  tab.click("Place the clamps")
+  expect (drawn_post(tab, 0), drawn_post(tab, 1)) == (point(650, 50), point(980, 50))
+  expect toast(tab) == "Each clamp serves every arrangement, but a switch is still blocked."
+  expect tab.count(css(".toast[data-kind=warning]")) == 1
 }
 
 test "a screen that no clamp can serve is named, and nothing moves" {

@@ -3,10 +3,16 @@
 import ./clash { mounts_are_clear }
 import ./clearance
 import ./desk { Clamp, Desk, Edge, mark_spacing }
+import ./move { Move }
+import ./order { Crossing }
 import ./plan { Plan, Screen }
+import ./problems
 import ./rig { Rig }
 import ./scene { Solved }
 import ./shape { Shape }
+import ./switches { Switches }
+
+part freeing
 
 // A screen is `stranded` if no position would serve it even with the other arms gone. The desk is
 // `crowded` if each screen has positions, but none were found that go together.
@@ -16,7 +22,7 @@ pub type Outcome = placed(Plan) | stranded(screen: Size) | crowded
 const search_budget = 40_000
 
 // A position for one clamp, with the rigs that it allows in each arrangement.
-data Candidate { clamp: Clamp, rigs: Frozen<List<List<Rig>>> }
+data Candidate { screen: Size, clamp: Clamp, rigs: Frozen<List<List<Rig>>> }
 
 pub fn place_clamps(plan: Plan) -> Outcome {
   // It moves the clamps, and leaves all else as the technician entered it.
@@ -35,6 +41,40 @@ pub fn place_clamps(plan: Plan) -> Outcome {
   claim if all_mounts_work(scene.solve_all(plan)) { result is :placed(_) }
   claim if result is :stranded(screen) { screen < plan.screens.size }
 
+  // It never gives a problem to a desk that had none.
+  claim if has_no_problems(plan) { result is :placed(placed) and has_no_problems(placed) }
+
+  // Its first choice stands unless that leaves a switch blocked, and only gives way to one that
+  // doesn't.
+  claim if place_at_rest(plan) is :placed(first) {
+    result is :placed(placed) and (identical(placed, first) or is_free(placed))
+  }
+
+  outcome = place_at_rest(plan)
+  :placed(first) = outcome else return outcome
+  if is_free(first) and (has_no_problems(first) or not has_no_problems(plan)) { return outcome }
+  if is_free(plan) { return :placed(copy plan) }
+  if free_clamps(first) is some(clamps) {
+    var moved = copy plan
+    for screen, clamp in clamps { moved.set_clamp(screen, clamp.edge, clamp.offset) }
+    if is_free(moved) { return :placed(moved) }
+  }
+
+  outcome
+}
+
+// Whether each clamp serves every arrangement, and no switch is blocked.
+fn is_free(plan: Plan) -> Bool {
+  solved = scene.solve_all(plan)
+  all_mounts_work(solved) and not Switches(solved).all().any(it => it.way is :blocked(_))
+}
+
+fn has_no_problems(plan: Plan) -> Bool {
+  problems.with_switches(Switches(scene.solve_all(plan))).is_empty()
+}
+
+// The best positions for the arrangements at rest.
+fn place_at_rest(plan: Plan) -> Outcome {
   options = List.filled_by(plan.screens.size, screen => candidates(plan, screen))
   stranded = options.find_where(it => it.is_empty())
   var budget = search_budget
@@ -66,7 +106,11 @@ fn candidates(plan: Plan, screen: Size) -> List<Candidate> {
   plan.desk.marks().filter_map(clamp => {
     if not plan.desk.has_room_for_jaw(clamp.edge) { return none }
     rigs = List.filled_by(count, index => clear_rigs(plan, index, screen, clamp, obstacles[index]))
-    if rigs.any(it => it.is_empty()) { none } else { Candidate { clamp, rigs: Frozen.of(rigs) } }
+    if rigs.any(it => it.is_empty()) {
+      none
+    } else {
+      Candidate { screen, clamp, rigs: Frozen.of(rigs) }
+    }
   })
 }
 

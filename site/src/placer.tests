@@ -1,6 +1,6 @@
 import random
 import ./arm { Arm }
-import ./fixtures { at, plan_with, test_arm }
+import ./fixtures { at, blocked_example, plan_with, test_arm, trading_places }
 import ./model { TooClose }
 import ./plan { Panel }
 import ./problems
@@ -124,5 +124,55 @@ test "on a desk that the plain model can fit out, the search finds positions tha
     is_accepted = is_clear_in_model(placed(plan)) catch TooClose(_) { continue }
     expect is_accepted
     compared += 1
+  }
+}
+
+fn offsets(plan: Plan) -> List<Int> { plan.screens.map(it => Int(it.clamp.offset)) }
+
+fn first_choice(plan: Plan) -> Plan {
+  :placed(found) = place_at_rest(plan) else panic("no positions were found")
+  found
+}
+
+test "the first choice gives way to one that leaves no switch blocked" {
+  first = first_choice(blocked_example())
+  expect offsets(first) == [1220, 660] and not is_free(first)
+  expect has_no_problems(placed(blocked_example()))
+  expect free_clamps(first, budget: 0) is none
+}
+
+test "clamps that leave no switch blocked stay where they are, if the first choice blocks one" {
+  var plan = blocked_example()
+  plan.set_clamp(1, :back, 900)
+  plan.set_arm(0, Arm { ..plan.screens[0].arm, weight_limit: each<arm.Weight>(9.00, 1.00) })
+  expect placed(plan) == plan
+}
+
+test "an arrangement that's not checked needn't be joined to the others" {
+  var plan = blocked_example()
+  plan.copy_arrangement(1)
+  plan.set_place(2, 1, at(900, 600))
+  expect problems.with_switches(Switches(scene.solve_all(placed(plan))))
+    == [:clash(2, :screens(0, 1))]
+}
+
+expect offsets(placed(trading_places())) == [650, 980]
+
+test "on a desk where some positions leave no switch blocked, the search finds some" {
+  set_time_limit(120s)
+  (screens, arrangements, desks) = each(
+    (Size(1), Size(4), 10),
+    (Size(2), Size(3), 10),
+    (Size(3), Size(2), 6),
+    (Size(4), Size(2), 3),
+  )
+  var rng = random.new(12), searched = 0
+  while searched < desks {
+    var plan = model.restful_plan(edit rng, screens, arrangements)
+    if not is_free(plan) or is_free(first_choice(plan)) { continue }
+    expect has_no_problems(placed(plan))
+    for screen in 0..screens { plan.set_clamp(screen, :left, 50) }
+    expect has_no_problems(placed(plan))
+    searched += 1
   }
 }

@@ -58,7 +58,12 @@ fn place_clamps() {
   match placer.place_clamps(editor.plan) {
     :placed(plan) => {
       if not editor.replace_plan(plan) { return }
-      toasts.show("Each clamp now serves every arrangement.", kind: :success)
+      if editor.found_problems.any(it => it is :blocked_switch(_, _, _, _)) {
+        warning = "Each clamp serves every arrangement, but a switch is still blocked."
+        toasts.show(warning, kind: :warning)
+      } else {
+        toasts.show("Each clamp now serves every arrangement.", kind: :success)
+      }
     }
     :stranded(screen) => {
       editor.select_screen(screen)
