@@ -2,8 +2,8 @@
 // `place_clamps` checks what it finds.
 part of placer
 
-// Work is counted in looks at a moving screen, and this many take a few seconds.
-const work_budget = 1_000_000
+// Work is counted in looks at a moving screen, and this many take about three seconds.
+const work_budget = 2_500_000
 
 // The early passes try marks that are far apart, so as to cover the whole desk. A pass that prunes
 // drops any clamps that would be blocked even with the other arms gone. The last one doesn't, since

@@ -114,6 +114,6 @@ pub fn Move.sweep(self, obstacle: Obstacle) -> Sweep {
       :neighbor(_, other) => moving.room_to(other, left)
     }
 
-    share = if room + overshoot < left { share + (room + overshoot) / travel } else { 1.0 }
+    share = min(share + (room + overshoot) / travel, 1.0)
   }
 }
