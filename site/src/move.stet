@@ -12,6 +12,9 @@ pub data Stance { linkage: Linkage, tilt: F64 }
 
 // The joints and the tilt change steadily together. No angle wraps, so none goes through a stop.
 pub fn Stance.toward(self, other: Stance, share: F64) -> Stance {
+  // It's the same arm on the same post, so a Linkage's claims keep its lengths and its limits.
+  claim result.linkage.arm == @linkage.arm and result.linkage.post == @linkage.post
+
   Stance {
     linkage: @linkage.bent_toward(other.linkage.pose, share),
     tilt: @tilt + (other.tilt - @tilt) * share,
@@ -84,8 +87,23 @@ pub fn Move.clashes(self, moving: Rig, obstacle: Obstacle) -> List<Clash> {
   }
 }
 
-// `share` is how far through its move the screen is.
-pub data Hit { share: F64, clash: Clash }
+// How far through its move a screen is.
+pub type Share = F64 where 0.0 <= it <= 1.0
+
+pub data Hit { share: Share, clash: Clash }
+
+// At that moment of the move, the rules used at rest report that clash.
+pub spec fn Move.makes(self, hit: Hit, obstacle: Obstacle) -> Bool {
+  if @rig_at(hit.share) returns moving {
+    if @clashes(moving, obstacle) returns found {
+      any clash in found { identical(clash, hit.clash) }
+    }
+  }
+}
+
+pub spec fn Move.gets_past(self, obstacle: Obstacle) -> Bool {
+  if @sweep(obstacle) returns sweep { sweep.hit is none }
+}
 
 // `looks` counts the moments that were tested, as a measure of the work.
 pub data Sweep { hit: Hit?, looks: Int }
@@ -97,8 +115,10 @@ const overshoot = 1.0
 
 // Follows the move until it hits the obstacle, in long strides where there's plenty of room.
 pub fn Move.sweep(self, obstacle: Obstacle) -> Sweep {
+  claim if result.hit is some(hit) { @makes(hit, obstacle) }
+
   travel = @travel()
-  var share = 0.0, looks = 0
+  var share: Share = 0.0, looks = 0
   loop {
     moving = @rig_at(share)
     looks += 1

@@ -44,15 +44,19 @@ pub fn place_clamps(plan: Plan) -> Outcome {
   // It never gives a problem to a desk that had none.
   claim if has_no_problems(plan) { result is :placed(placed) and has_no_problems(placed) }
 
-  // Its first choice stands unless that leaves a switch blocked, and only gives way to one that
-  // doesn't.
+  // Its first choice only gives way to one that leaves no switch blocked.
   claim if place_at_rest(plan) is :placed(first) {
     result is :placed(placed) and (identical(placed, first) or is_free(placed))
   }
 
+  had_no_problems = has_no_problems(plan)
   outcome = place_at_rest(plan)
   :placed(first) = outcome else return outcome
-  if is_free(first) and (has_no_problems(first) or not has_no_problems(plan)) { return outcome }
+  if had_no_problems {
+    return if has_no_problems(first) { outcome } else { :placed(copy plan) }
+  }
+
+  if is_free(first) { return outcome }
   if is_free(plan) { return :placed(copy plan) }
   if free_clamps(first) is some(clamps) {
     var moved = copy plan
@@ -70,11 +74,25 @@ fn is_free(plan: Plan) -> Bool {
 }
 
 fn has_no_problems(plan: Plan) -> Bool {
-  problems.with_switches(Switches(scene.solve_all(plan))).is_empty()
+  claim if result { is_free(plan) }
+
+  checked = Switches(scene.solve_all(plan))
+  found = problems.with_switches(checked)
+  prove if found.is_empty() { problems.find(checked.solved).is_empty() }
+  prove if found.is_empty() { all_mounts_work(checked.solved) }
+  prove if found.is_empty() { not checked.all().any(it => it.way is :blocked(_)) }
+  found.is_empty()
 }
 
 // The best positions for the arrangements at rest.
 fn place_at_rest(plan: Plan) -> Outcome {
+  claim match result {
+    :placed(placed) =>
+      placed.differs_only_in_clamps(plan) and all_mounts_work(scene.solve_all(placed))
+    :stranded(screen) => screen < plan.screens.size and not all_mounts_work(scene.solve_all(plan))
+    :crowded => not all_mounts_work(scene.solve_all(plan))
+  }
+
   options = List.filled_by(plan.screens.size, screen => candidates(plan, screen))
   stranded = options.find_where(it => it.is_empty())
   var budget = search_budget

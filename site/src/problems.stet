@@ -6,7 +6,7 @@ import ./desk { jaw_room }
 import ./plan { Plan }
 import ./reach
 import ./scene { Scene, Solved, unflagged_screens_are_clear, working_mounts_serve }
-import ./switches { Switches }
+import ./switches { Switch, Switches, are_joined, is_checked }
 
 pub type Problem =
   | overloaded(screen: Size)
@@ -17,14 +17,39 @@ pub type Problem =
 
 // The problems at rest, and then the switches that are blocked.
 pub fn with_switches(switches: Switches) -> List<Problem> {
+  // No problem at rest is left out.
+  claim every problem in find(switches.solved) { result.has(problem) }
+
+  // "No problems" means that the artist can get from every arrangement to every other.
+  claim if result.is_empty() {
+    every from in 0..switches.solved.scenes.size {
+      every to in from + 1..switches.solved.scenes.size { are_joined(switches.solved, from, to) }
+    }
+  }
+
+  // Every switch that's blocked is listed.
+  claim every switch in switches.all() { lists_if_blocked(result, switch) }
+
   var found = find(switches.solved)
-  for switch in switches.all() {
+  spec at_rest = found
+  all = switches.all()
+  for done, switch in all {
+    invariant every problem in at_rest { found.has(problem) }
+    invariant every earlier in all[..done] { lists_if_blocked(found, earlier) }
+
     if switch.way is :blocked(first) {
       found.push(:blocked_switch(switch.from, switch.to, first.screen, first.hit.clash.parts))
     }
   }
 
+  prove if found.is_empty() { at_rest.is_empty() }
   found
+}
+
+spec fn lists_if_blocked(problems: [Problem], switch: Switch) -> Bool {
+  if switch.way is :blocked(first) {
+    problems.has(:blocked_switch(switch.from, switch.to, first.screen, first.hit.clash.parts))
+  }
 }
 
 // The problems at rest.
@@ -46,6 +71,9 @@ pub fn find(solved: Solved) -> List<Problem> {
   // nothing hits the wall or a neighbor.
   claim if result.is_empty() { solved.serves_every_screen() and solved.screens_are_clear() }
   claim if result.is_empty() { clearance.jaws_clear_wall(solved.plan) }
+  claim if result.is_empty() {
+    every scene in solved.scenes { is_checked(scene) }
+  }
 
   var found = List<Problem>()
   for index, screen in solved.plan.screens {
@@ -57,6 +85,7 @@ pub fn find(solved: Solved) -> List<Problem> {
 
   proof working_mounts_serve(solved)
   proof unflagged_screens_are_clear(solved)
+  proof unflagged_scenes_are_checked(solved.scenes)
   found + in_scenes(solved.scenes)
 }
 
@@ -65,6 +94,12 @@ spec fn lists_all(problems: [Problem], arrangement: Size, scene: Scene) -> Bool 
     and every screen, rig in scene.rigs {
       rig.is_in_place or problems.has(:out_of_reach(arrangement, screen))
     }
+}
+
+proof fn unflagged_scenes_are_checked(scenes: [Scene]) {
+  claim if every arrangement, scene in scenes { lists_all([], arrangement, scene) } {
+    every scene in scenes { is_checked(scene) }
+  }
 }
 
 fn in_scenes(scenes: [Scene]) -> List<Problem> {
