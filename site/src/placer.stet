@@ -76,12 +76,7 @@ fn is_free(plan: Plan) -> Bool {
 fn has_no_problems(plan: Plan) -> Bool {
   claim if result { is_free(plan) }
 
-  checked = Switches(scene.solve_all(plan))
-  found = problems.with_switches(checked)
-  prove if found.is_empty() { problems.find(checked.solved).is_empty() }
-  prove if found.is_empty() { all_mounts_work(checked.solved) }
-  prove if found.is_empty() { not checked.all().any(it => it.way is :blocked(_)) }
-  found.is_empty()
+  problems.with_switches(Switches(scene.solve_all(plan))).is_empty()
 }
 
 // The best positions for the arrangements at rest.

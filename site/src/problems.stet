@@ -31,10 +31,8 @@ pub fn with_switches(switches: Switches) -> List<Problem> {
   claim every switch in switches.all() { lists_if_blocked(result, switch) }
 
   var found = find(switches.solved)
-  spec at_rest = found
   all = switches.all()
   for done, switch in all {
-    invariant every problem in at_rest { found.has(problem) }
     invariant every earlier in all[..done] { lists_if_blocked(found, earlier) }
 
     if switch.way is :blocked(first) {
@@ -42,7 +40,6 @@ pub fn with_switches(switches: Switches) -> List<Problem> {
     }
   }
 
-  prove if found.is_empty() { at_rest.is_empty() }
   found
 }
 
