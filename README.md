@@ -20,7 +20,8 @@ been tried in Chromium.
    at once. The strips under the drawing show which arrangement cuts a band short. An empty band
    says "Every position in reach causes a clash" if some mark reaches in every arrangement, and
    "No position serves every arrangement" if none does.
-4. Print the **Fitting sheet**.
+4. Check the **Switches**, which say in what order to move the screens.
+5. Print the **Fitting sheet**.
 
 Every change is saved in the browser, though one that crashes can lose its last minute. Undo goes back
 as far as the last reload, or the last change in another tab. The browser keeps one desk, so use
@@ -52,7 +53,7 @@ page doesn't say "No problems".
 **Place the clamps** keeps the positions that are best at rest, if they leave no switch blocked.
 Otherwise it looks for others that serve every arrangement and leave none blocked, and may give up
 after a few seconds. Only then does it go back to its first choice, with a warning. It never gives a
-problem to a desk that had none.
+problem to a desk that had none. The first other positions that it tries are those that the clamps have.
 
 **The limits.** The bands and the elbows' sides go by the arrangements at rest, so a mark in a band can
 still block a switch. No other paths are tried, so flipping an elbow or adding an arrangement may free
@@ -62,7 +63,7 @@ a switch that's blocked.
 
 **Links never stretch, and no joint passes its limit** (arm.stet). It's proved that in every posed
 arm, each link is its entered length to a thousandth of a millimeter, and each joint's angle is within
-its limit. That covers arms that are out of reach or swinging between arrangements. The proof relies
+its limit. That covers arms that are out of reach or partway through a switch. The proof relies
 on a sine and cosine lying on the unit circle, which is checked on every call. That the links really
 meet at those angles is only tested.
 
@@ -120,11 +121,27 @@ own screen, and that the pose that's drawn changes no clash with a neighbor.
 **"No problems" covers every saved arrangement** (problems.stet). It's proved that the list is only
 empty if, in each of the plan's arrangements, every arm reaches its screen and all of the above hold.
 
+**"No problems" means that the artist can get from every arrangement to every other** (problems.stet,
+switches.stet, order.stet, move.stet). These are proved, for each pair from the earlier to the later:
+
+- The list is only empty if clear switches join the two, and every blocked switch is listed.
+- An order that's given moves each screen that has to move, once. Each move passed the check against
+  the wall, its own arm, and every other screen in the pose that it has at that turn. Each leg of a
+  switch by way of other arrangements has such an order, and its stops are clear at rest.
+- A hit that's reported is a clash that the rules used at rest find at that moment of that move.
+- A switch is only "not checked" if one of its arrangements has a miss or a clash at rest.
+
+**That a move which passes the check has no overlap of 3 mm or more is only tested.** The check looks at
+one moment, measures the room that's left, and skips ahead by as far as no part could use up that room
+and 1 mm more. The prover can't see how far a sine and a cosine move.
+
 **Place the clamps moves only the clamps** (placer.stet). It's proved that the plan comes back with the
 same title, desk, screens, arms and arrangements. That each arm then reaches and is clear in every
 arrangement, and that each jaw has room, is checked on every call, and it's proved that the check
 means that. It's also proved never to give up on a desk whose clamps already work. With a gap of under
 20 mm it uses only the side edges, and if it fails, its message says that back clamps need that gap.
+Two more rules are checked on every call, and it's proved that no answer gets round those checks: its
+first choice only gives way to one that blocks no switch, and a desk with no problems still has none.
 
 ### Where the proofs stop
 
@@ -138,12 +155,16 @@ They cover the calls that return, and say nothing of a panic. These are only tes
   whether something is wholly under it, and whether its own arm or clamp hits it.
 - **That a reported clash is real,** and that each elbow takes the side with the fewest.
 - **That Place the clamps finds positions when there are some.** It gives up after 40,000 tries, which
-  four very long arms can use up.
+  four very long arms can use up. Its search for positions that block no switch has a budget of its
+  own, which is a count of work and takes about three seconds. That it keeps its first choice when that
+  blocks no switch is only tested too.
+- **The path of a move,** the choice among orders and among stops, that the hit which is named is the
+  first, that a switch is only blocked if nothing joins the two, and that the way back is the reverse.
 - All that the page draws, saves and does with the pointer and keys.
 
-The clashes, the elbows, the survey and the search are tested on cases worked out by hand, and against
-a plain model (model.tests) that shares none of the page's geometry. The model gives no answer within
-2 mm of a limit.
+The clashes, the elbows, the survey, the search, the moves and their order are tested on cases worked
+out by hand, and against a plain model (model.tests) that shares none of the page's geometry. The model
+gives no answer within 2 mm of a limit at rest, or for an order with a graze or a near miss.
 
 ## What the brief left open
 
@@ -152,7 +173,12 @@ a plain model (model.tests) that shares none of the page's geometry. The model g
   screen may lean over both.
 - Links are taken to be 50 mm wide, screens 40 mm thick, and a clamp's foot 100 mm across. Clamps go on
   the back or a side edge, and a side edge always has room for the jaw.
-- A screen that's in reach is checked at its own place, which may be 1 mm from where it's drawn.
+- A screen that's in reach is checked at its own place, which may be 1 mm from where it's drawn. One
+  that's moving takes that difference with it, from its old place to its new one.
+- A move also counts as blocked while two other screens stand in a clash that an earlier move left.
+- Several stops read "by way of B, then C."
+- A switch that's interrupted by another that's clear is finished quickly first. A drag or a change
+  ends one at once. During a drag, a desk with no problems at rest reads "Clear at rest".
 - An arm's joints are its swing, its elbow and its swivel. Every head is taken to tilt from upright
   to flat.
 - A band is for one clamp, with the others where they are. It's about reach and clashes, so an
@@ -170,9 +196,9 @@ a plain model (model.tests) that shares none of the page's geometry. The model g
 ## The code
 
 It's all in site/src. The rules have no vars or views, and build on each other in this order: spans,
-geometry, shape, arm, reach, desk, plan, rig, clash, scene, and then survey, placer and problems. The
-claims' word "clear" is defined in clearance, and their lemmas are in site/src/proofs. The state is
-in editor, dragging and motion, and app.stet lays out the views.
+geometry, shape, arm, reach, desk, plan, rig, clash, scene, survey, move, order, switches, problems, and
+placer with its part freeing. The claims' word "clear" is defined in clearance, and their lemmas are
+in site/src/proofs. The state is in editor, dragging and motion, and app.stet lays out the views.
 
 The page uses Stet's look, tabs, menus, dialogs, toasts, tooltips, shortcuts, icons, uploads, undo and
 data table. It leaves out these parts:

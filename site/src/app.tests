@@ -100,6 +100,13 @@ test "the help lists the keys" {
   expect not tab.is_visible("Cancel a drag")
 }
 
+test "the help gives the limits of the switches' check" {
+  tab = open_tab("/")
+  tab.click("How it works")
+  expect tab.has_text(css("dialog"), "a mark in a band can still block a switch")
+  expect tab.has_text(css("dialog"), "flipping an elbow or adding an arrangement may free one")
+}
+
 test "the help opens at its top, even in a short window" {
   tab = open_tab("/")
   tab.resize(1280, 600)

@@ -22,8 +22,7 @@ pub view Help(on.close) {
     <h3>"What’s checked"</h3>
     <p>
       "Two things that overlap from above count as hitting, even if one could pass over the other. "
-      "An arm may fold over itself, though, and a tilted screen may lean over its own arm. "
-      "Each arrangement is checked at rest, and the moves between them aren’t."
+      "An arm may fold over itself, though, and a tilted screen may lean over its own arm."
     </p>
     <p>
       "Where a screen is out of reach, its arm is drawn as close as it can get, and its links hit "
@@ -32,6 +31,18 @@ pub view Help(on.close) {
     <p>
       "A clamp’s jaw needs {jaw_room} mm behind the desk. With a smaller gap to the wall, each clamp "
       "on the back edge is a problem, and the bands and “Place the clamps” use only the side edges."
+    </p>
+    <h3>"Switching between arrangements"</h3>
+    <p>
+      "One screen moves at a time, once, with its joints and its tilt changing steadily together. "
+      "If every order hits something, the switch goes by way of other arrangements, or else it’s "
+      "blocked. Choose that problem to see the first hit. An overlap of under 3 mm may be missed, "
+      "and an arrangement with a miss or a clash at rest isn’t checked."
+    </p>
+    <p>
+      "The bands go by the arrangements at rest, so a mark in a band can still block a switch. "
+      "“Place the clamps” looks for positions that block none. No other paths are tried, so "
+      "flipping an elbow or adding an arrangement may free one."
     </p>
     <h3>"When a band is empty"</h3>
     <p>

@@ -122,7 +122,7 @@ test "choosing a blocked switch shows its first hit, with a marker" {
   expect tab.has_text(css(".partway"), "Partway from Drawing to Judging color.")
 }
 
-type Exit = button | own_tab | change
+type Exit = button | own_tab | screen_removed | arrangement_deleted
 
 test "the first hit gives way to the arrangement, and doesn't come back" {
   tab = open_plan(blocked_example())
@@ -131,7 +131,12 @@ test "the first hit gives way to the arrangement, and doesn't come back" {
   match each(Exit.all) {
     :button => tab.click("Back to Drawing")
     :own_tab => tab.click(arrangement_tab("Drawing"))
-    :change => {
+    :arrangement_deleted => {
+      tab.click("Rename or delete this arrangement")
+      tab.click("Delete")
+      tab.click("Undo")
+    }
+    :screen_removed => {
       tab.click("Remove Pen display")
       tab.click("Undo")
     }
