@@ -158,8 +158,9 @@ They cover the calls that return, and say nothing of a panic. These are only tes
   four very long arms can use up. Its search for positions that block no switch has a budget of its
   own, which is a count of work and takes about three seconds. That it keeps its first choice when that
   blocks no switch is only tested too.
-- **The path of a move,** the choice among orders and among stops, that the hit which is named is the
-  first, that a switch is only blocked if nothing joins the two, and that the way back is the reverse.
+- **The path of a move,** and which screens have to move. So are the choice among orders and among
+  stops, that the hit which is named is the first, that a switch is only blocked if nothing joins the
+  two, and that the way back is the reverse.
 - All that the page draws, saves and does with the pointer and keys.
 
 The clashes, the elbows, the survey, the search, the moves and their order are tested on cases worked

@@ -81,7 +81,7 @@ pub fn trading_places() -> Plan {
 }
 
 // As many marks, screens and arrangements as a desk can have, all clear at rest. Each screen moves
-// in every switch, and most elbows change sides.
+// in every switch, and some elbows change sides.
 pub fn largest_plan() -> Plan {
   var plan = Plan("Largest desk", Desk { width: 3000, depth: 1500, wall_gap: 300 })
   for _ in 0..5 { plan.copy_arrangement(0) }
