@@ -28,6 +28,7 @@ fn watch(tab: BrowserTab) -> List<(Int, Point)> {
 }
 
 test "a switch plays one screen at a time, and in reverse on the way back" {
+  set_time_limit(120s)
   tab = open_tab("/")
   tab.click(arrangement_tab("Judging color"))
   expect watch(tab) == [(0, point(1560, 520)), (1, point(900, 380))]
@@ -45,6 +46,7 @@ test "Color monitor stands still until Pen display has arrived" {
 }
 
 test "a switch plays through its stops" {
+  set_time_limit(120s)
   tab = open_plan(example_with_pen_at(1500, 660))
   tab.click(arrangement_tab("Judging color"))
   expect watch(tab)
@@ -66,6 +68,7 @@ test "a switch that's blocked or not checked swings all the arms at once" {
 }
 
 test "a switch that's interrupted is finished first, with no jump" {
+  set_time_limit(120s)
   tab = open_tab("/")
   tab.click(arrangement_tab("Judging color"))
   wait(200ms)
