@@ -17,9 +17,9 @@ been tried in Chromium.
 2. In each arrangement, drag the screens into place and turn them by the round handle. A screen that
    its arm can't bring there leaves a dashed outline.
 3. Drag each clamp onto the solid band of its color, or press **Place the clamps** to move them all
-   at once. The strips under the drawing show which arrangement cuts a band short. An empty band
-   says "Every position in reach causes a clash" if some mark reaches in every arrangement, and
-   "No position serves every arrangement" if none does.
+   at once. The strips under the drawing begin with "All of them", and the rest show which
+   arrangement cuts a band short. An empty band says "Every position in reach causes a clash" if some
+   mark reaches in every arrangement, and "No position serves every arrangement" if none does.
 4. Check the **Switches**, which say in what order to move the screens.
 5. Print the **Fitting sheet**.
 
@@ -27,6 +27,23 @@ Every change is saved in the browser, though one that crashes can lose its last 
 as far as the last reload, or the last change in another tab. The browser keeps one desk, so use
 **Download** and **Open** for others. **New** and **Open** ask before they replace a desk that has
 no other copy. The ⓘ button explains the measurements and lists the keys.
+
+## A clamp that's already fitted
+
+Tick **Already fitted**, beside a clamp's position, to leave an arm that's on the desk where it is.
+While it's ticked:
+
+- The clamp has a padlock in the drawing. A drag and the arrow keys don't move it, and its two fields
+  and the buttons for its stretches are disabled.
+- **Place the clamps** places the others round it, and is disabled if every clamp is ticked. If a fitted
+  clamp doesn't serve every arrangement from where it is, the page says so and nothing moves.
+- The desk can't be made so small that the clamp would have to slide along its edge. The page says
+  which clamp to untick. One on the right edge keeps its place on that edge as the width changes.
+- The fitting sheet adds ", already fitted" after its position.
+
+Its screen and arm can still be edited, the screen can be moved or removed, and its band and strips
+still show where the clamp would work. The tick is saved and downloaded with the desk, and Undo takes
+it back. It starts unticked, also in a desk that was saved before there was such a box.
 
 ## Switching between arrangements
 
@@ -193,6 +210,8 @@ gives no answer within 2 mm of a limit at rest, or for an order with a graze or 
 - In the list of problems, a clamp's foot is called part of its arm, even one that's out of reach.
 - A desk has up to four screens and six arrangements. spans.stet has the range of each length and angle.
 - The screens under **Add screen** are typical sizes, and not real products.
+- In the drawing, a long name is cut short with "…" to about its screen's width, and ": too heavy" is
+  never cut. The names that **Add screen** gives, such as "Portrait monitor 2", are always whole.
 
 ## The code
 
