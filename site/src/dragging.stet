@@ -72,7 +72,12 @@ fn moved(screen: Size, part: Part, to: Point) -> Plan {
       editor.with_screen_at(screen, Place { ..place, x, y })
     }
     :turn_handle => editor.with_screen_at(screen, place.turned_toward(to))
-    :clamp => editor.plan.with_clamp(screen, editor.plan.desk.nearest_mark(to))
+    :clamp => {
+      var plan = copy editor.plan
+      mark = plan.desk.nearest_mark(to)
+      plan.set_clamp(screen, mark.edge, mark.offset)
+      plan
+    }
   }
 }
 

@@ -103,3 +103,22 @@ pub fn largest_plan() -> Plan {
 
   plan
 }
+
+// The example desk, as the page downloaded it before a clamp could be ticked as already fitted.
+pub const old_example = `{"title":"Matte painter’s desk",`
+  + `"desk":{"width":1800,"depth":800,"wall_gap":120},"screens":[`
+  + `{"panel":{"name":"Pen display","width":640,"height":380,"weight":7.20},`
+  + `"arm":{"upper":300,"forearm":340,"head":90,"swing_limit":180,"elbow_limit":160,`
+  + `"swivel_limit":90,"weight_limit":9.00},"clamp":{"edge":"back","offset":1330}},`
+  + `{"panel":{"name":"Color monitor","width":740,"height":440,"weight":9.80},`
+  + `"arm":{"upper":260,"forearm":300,"head":90,"swing_limit":180,"elbow_limit":160,`
+  + `"swivel_limit":90,"weight_limit":12.00},"clamp":{"edge":"back","offset":620}}],`
+  + `"arrangements":[{"name":"Drawing","places":[`
+  + `{"x":1000,"y":600,"turn":0,"tilt":60,"bend":"clockwise"},`
+  + `{"x":450,"y":330,"turn":-25,"tilt":0,"bend":"clockwise"}]},`
+  + `{"name":"Judging color","places":[`
+  + `{"x":1560,"y":520,"turn":55,"tilt":10,"bend":"clockwise"},`
+  + `{"x":900,"y":380,"turn":0,"tilt":0,"bend":"clockwise"}]},`
+  + `{"name":"Side by side","places":[`
+  + `{"x":1260,"y":440,"turn":18,"tilt":15,"bend":"clockwise"},`
+  + `{"x":550,"y":430,"turn":-15,"tilt":0,"bend":"clockwise"}]}]}`

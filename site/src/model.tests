@@ -242,7 +242,7 @@ pub fn courses(plan: Plan, from: Size, to: Size) -> List<Course> {
 
 pub fn Course.at(self, share: F64) -> Figure {
   now = List.filled_by(4, it => @from[it] * (1.0 - share) + @to[it] * share)
-  Screen { panel, arm, clamp } = @mount
+  Screen { panel, arm, clamp, .. } = @mount
   var forward = inward_of(clamp.edge), joints: List<Spot> = [@post]
   for joint, length in [Int(arm.upper), Int(arm.forearm), Int(arm.head)] {
     forward = forward * now[joint].cos() - forward.sideways() * now[joint].sin()

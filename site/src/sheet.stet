@@ -12,7 +12,7 @@ pub data Fitting { id: Int, screen: Text, clamp: Text, links: Text, load: Text }
 pub Fitting is fields.Fields
 
 fn fitting(id: Size, screen: Screen) -> Fitting {
-  Screen { panel, arm, clamp } = screen
+  Screen { panel, arm, clamp, .. } = screen
   jaw_warning = if editor.found_problems.has(:no_room_for_jaw(id)) {
     ", no room for its jaw"
   } else {
