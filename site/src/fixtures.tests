@@ -59,6 +59,18 @@ pub fn two_way_plan(preset: Str, wall_gap: Int, screens: [(Clamp, Place, Place)]
 
 pub fn back(offset: Int) -> Clamp { Clamp { edge: :back, offset } }
 
+// Two Portrait monitors stand side by side, and the second's clamp is behind the first.
+pub fn portrait_pair() -> Plan {
+  var plan = catalog.empty_plan()
+  for screen, (offset, x) in [(200, 600), (640, 950)] {
+    catalog.presets[2].add_to(edit plan)
+    plan.set_clamp(screen, :back, offset)
+    plan.set_place(0, screen, at(x, 450))
+  }
+
+  plan
+}
+
 // Its elbow swings 75 mm behind the desk on the way.
 pub fn swinging_elbow(wall_gap: Int) -> Plan {
   places = (Clamp { edge: :left, offset: 250 }, at(450, 550), Place { x: 200, y: 250, turn: -30 })

@@ -14,8 +14,9 @@ import ./switches { Switches }
 
 part freeing
 
-// A screen is `stranded` if no position would serve it even with the other arms gone. The desk is
-// `crowded` if each screen has positions, but none were found that go together.
+// A screen is `stranded` if no position that its clamp may take would serve it, even with the other
+// arms gone. The desk is `crowded` if each screen has positions, but none were found that go
+// together.
 pub type Outcome = placed(Plan) | stranded(screen: Size) | crowded
 
 // The search gives up after testing this many sets of clamps, so that the page never hangs.
@@ -27,6 +28,9 @@ data Candidate { screen: Size, clamp: Clamp, rigs: Frozen<List<List<Rig>>> }
 pub fn place_clamps(plan: Plan) -> Outcome {
   // It moves the clamps, and leaves all else as the technician entered it.
   claim if result is :placed(placed) { placed.differs_only_in_clamps(plan) }
+
+  // A clamp that's already fitted stays where it is.
+  claim if result is :placed(placed) { placed.keeps_fitted_clamps_of(plan) }
 
   // From there, each arm holds its screen in every arrangement and runs into nothing.
   claim if result is :placed(placed) {
@@ -82,18 +86,22 @@ fn has_no_problems(plan: Plan) -> Bool {
 // The best positions for the arrangements at rest.
 fn place_at_rest(plan: Plan) -> Outcome {
   claim match result {
-    :placed(placed) =>
-      placed.differs_only_in_clamps(plan) and all_mounts_work(scene.solve_all(placed))
+    :placed(placed) => placed.differs_only_in_clamps(plan)
+      and placed.keeps_fitted_clamps_of(plan)
+      and all_mounts_work(scene.solve_all(placed))
     :stranded(screen) => screen < plan.screens.size and not all_mounts_work(scene.solve_all(plan))
     :crowded => not all_mounts_work(scene.solve_all(plan))
   }
 
   options = List.filled_by(plan.screens.size, screen => candidates(plan, screen))
   stranded = options.find_where(it => it.is_empty())
+
+  // The fitted clamps go first, so that the others' room for error is measured round them.
+  in_turn = options.sorted_by(them => not them.any(it => plan.screens[it.screen].is_fitted))
   var budget = search_budget
-  if stranded is none and search(plan.desk, [], options, edit budget) is some(chosen) {
+  if stranded is none and search(plan.desk, [], in_turn, edit budget) is some(chosen) {
     var moved = copy plan
-    for screen, it in chosen { moved.set_clamp(screen, it.clamp.edge, it.clamp.offset) }
+    for it in chosen { moved.set_clamp(it.screen, it.clamp.edge, it.clamp.offset) }
     if all_mounts_work(scene.solve_all(moved)) { return :placed(moved) }
   }
 
@@ -113,10 +121,13 @@ fn all_mounts_work(solved: Solved) -> Bool {
 }
 
 // The positions from which the arm reaches every place without hitting the wall or any screen.
+// A fitted clamp has only its own to offer.
 fn candidates(plan: Plan, screen: Size) -> List<Candidate> {
   count = plan.arrangements.size
   obstacles = List.filled_by(count, index => other_footprints(plan, index, screen))
-  plan.desk.marks().filter_map(clamp => {
+  mount = plan.screens[screen]
+  marks: List<Clamp> = if mount.is_fitted { [mount.clamp] } else { plan.desk.marks() }
+  marks.filter_map(clamp => {
     if not plan.desk.has_room_for_jaw(clamp.edge) { return none }
     rigs = List.filled_by(count, index => clear_rigs(plan, index, screen, clamp, obstacles[index]))
     if rigs.any(it => it.is_empty()) {

@@ -1,6 +1,6 @@
 import random
 import ./arm { Arm }
-import ./fixtures { at, blocked_example, plan_with, test_arm, trading_places }
+import ./fixtures { at, back, blocked_example, plan_with, portrait_pair, test_arm, trading_places }
 import ./model { TooClose }
 import ./plan { Panel }
 import ./problems
@@ -173,6 +173,60 @@ test "on a desk where some positions leave no switch blocked, the search finds s
     expect has_no_problems(placed(plan))
     for screen in 0..screens { plan.set_clamp(screen, :left, 50) }
     expect has_no_problems(placed(plan))
+    searched += 1
+  }
+}
+
+test "a clamp goes to the middle of the stretch that a fitted one leaves, though that's listed later" {
+  var plan = portrait_pair()
+  expect offsets(placed(plan)) == [600, 1000]
+  plan.set_fitted(1, true)
+  expect placed(plan).screens.map(it => it.clamp) == [back(390), back(640)]
+  expect Survey(plan, 0).recommended().any(it => it.describe() == "Back edge 250–540 mm")
+}
+
+test "a fitted clamp strands its screen if it's out of reach, or has no room for its jaw" {
+  (offset, wall_gap) = each((1500, 500), (400, 19))
+  var plan = plan_with([at(1700, 500), at(400, 500)], wall_gap)
+  plan.set_clamp(1, :back, offset)
+  expect place_clamps(plan) is :placed(_)
+  plan.set_fitted(1, true)
+  expect place_clamps(plan) == :stranded(1)
+}
+
+test "two fitted clamps that are in each other's way leave the desk crowded" {
+  var plan = plan_with([at(750, 500), at(1250, 500)])
+  plan.set_clamp(0, :back, 1100)
+  plan.set_clamp(1, :back, 900)
+  for screen in 0..2 { plan.set_fitted(screen, true) }
+  expect place_clamps(plan) == :crowded
+}
+
+// Each desk starts with no problems, so there are always positions to find.
+test "whichever clamps are fitted, the others are placed round them with no switch blocked" {
+  set_time_limit(120s)
+  (screens, arrangements, desks) =
+    each((Size(2), Size(3), 8), (Size(3), Size(2), 4), (Size(4), Size(2), 2))
+  var rng = random.new(17), searched = 0
+  while searched < desks {
+    known = model.restful_plan(edit rng, screens, arrangements)
+    if not has_no_problems(known) { continue }
+    var plan = copy known
+    ticks = rng.between(1, (1 << screens) - 2)
+    for screen in 0..screens {
+      plan.set_fitted(screen, (ticks >> screen) % 2 == 1)
+      plan.set_clamp(screen, :left, 50)
+    }
+
+    found = placed(plan)
+    expect has_no_problems(found)
+    for index, screen in plan.screens {
+      if screen.is_fitted {
+        expect found.screens[index].clamp == known.screens[index].clamp
+      }
+    }
+
+    expect is_clear_in_model(found) catch TooClose(_) { continue }
     searched += 1
   }
 }

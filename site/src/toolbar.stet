@@ -44,7 +44,11 @@ pub view Toolbar() {
     <button on.click={@shows_sheet = true}>
       <Icon name={icons.clipboard_list}/>"Fitting sheet"
     </button>
-    <button class="primary" disabled={editor.plan.screens.is_empty()} on.click={place_clamps()}>
+    <button
+      class="primary"
+      disabled={editor.plan.screens.all(it => it.is_fitted)}
+      on.click={place_clamps()}
+    >
       <Icon name={icons.wand_sparkles}/>"Place the clamps"
     </button>
   </header>
@@ -68,11 +72,21 @@ fn place_clamps() {
     :stranded(screen) => {
       editor.select_screen(screen)
       name = editor.plan.screens[screen].panel.name
-      advice = "Try moving it, or a different arm."
-      report_failure("No position serves {name} in every arrangement. {advice}")
+      if editor.plan.screens[screen].is_fitted {
+        advice = "Try moving the screen, or untick “Already fitted”."
+        report_failure("{name}’s fitted clamp doesn’t serve every arrangement. {advice}")
+      } else {
+        advice = "Try moving it, or a different arm."
+        report_failure("No position serves {name} in every arrangement. {advice}")
+      }
     }
     :crowded => {
-      advice = "Try moving the screens apart."
+      advice = if editor.plan.screens.any(it => it.is_fitted) {
+        "Try moving the screens apart, or untick “Already fitted”."
+      } else {
+        "Try moving the screens apart."
+      }
+
       report_failure("No positions were found that keep the arms apart. {advice}")
     }
   }
