@@ -23,7 +23,7 @@ h2, h3, li { overflow-wrap: anywhere; }
 
 .fields { display: grid; grid-template-columns: repeat(3, minmax(0, 1fr)); gap: 0.4rem 0.5rem; margin-top: 0.4rem; }
 .fields label { gap: 0.1rem; margin: 0; font-size: 0.75rem; font-weight: 400; color: var(--muted-foreground); }
-.fields :is(input, select) { width: 100%; min-width: 0; color: var(--foreground); }
+.fields :is(input:not([type=checkbox]), select) { width: 100%; min-width: 0; color: var(--foreground); }
 .fields input { appearance: textfield; }
 .fields input::-webkit-inner-spin-button { display: none; }
 .fields .input:has(:invalid) { border-color: var(--destructive); }

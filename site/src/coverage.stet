@@ -49,6 +49,7 @@ view Recommendations(screen: Size, survey: Survey) {
   for index, stretch in stretches key index {
     <button
       class="small"
+      disabled={editor.plan.screens[screen].is_fitted}
       data-tip="Move the clamp to the middle of this stretch"
       on.click={editor.change(it => it.set_clamp(screen, stretch.edge, stretch.middle()))}
     >

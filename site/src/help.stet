@@ -19,6 +19,12 @@ pub view Help(on.close) {
       "swivels at the wrist. Measure from pivot to pivot, and the head to the back of the screen. "
       "A limit is how far a joint turns to either side of straight."
     </p>
+    <h3>"An arm that’s already on the desk"</h3>
+    <p>
+      "Enter its clamp’s position, and tick “Already fitted”. The clamp gets a padlock, and nothing "
+      "moves it until you untick it: “Place the clamps” places the others round it, and the desk "
+      "can’t be made too small for it. You can still edit its screen and arm, and move the screen."
+    </p>
     <h3>"What’s checked"</h3>
     <p>
       "Two things that overlap from above count as hitting, even if one could pass over the other. "

@@ -2,6 +2,7 @@
 import icons { Icon }
 import widgets/menus
 import widgets/tabs
+import widgets/toasts
 import ./catalog { Preset }
 import ./desk { Desk }
 import ./editor
@@ -30,7 +31,15 @@ pub view Inspector() {
 }
 
 view DeskFields(desk: Desk) {
-  fn set(changed: Desk) { editor.change(it => it.set_desk(changed)) }
+  fn set(changed: Desk) {
+    if editor.plan.fitted_beyond(changed) is some(screen) {
+      name = editor.plan.screens[screen].panel.name
+      advice = "Untick “Already fitted” first."
+      toasts.show("{name}’s fitted clamp would be off a desk that small. {advice}", kind: :warning)
+    } else {
+      editor.change(it => it.set_desk(changed))
+    }
+  }
 
   <section>
     <h2>"Desk"</h2>

@@ -3,14 +3,21 @@ import widgets/toasts
 import ./arm { Kilograms, Weight }
 import ./spans { Span }
 
-pub view Measure(label: Str, span: Span, number: Int, step: Int = 1, on.change: Int) {
+pub view Measure(
+  label: Str,
+  span: Span,
+  number: Int,
+  step: Int = 1,
+  disabled: Bool = false,
+  on.change: Int,
+) {
   fn check(entry: Int) {
     if span.low <= entry <= span.high { return on.change(entry) }
     toasts.show("“{label}” has to be from {span.low} to {span.high}.", kind: :warning)
   }
 
   <Labeled label={label} unit={span.unit}>
-    <input type="number" step={step} value={number} on.change={check(value)}/>
+    <input type="number" step={step} disabled={disabled} value={number} on.change={check(value)}/>
   </Labeled>
 }
 

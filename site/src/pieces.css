@@ -1,5 +1,6 @@
 .piece { cursor: grab; outline: none; }
 .piece:active { cursor: grabbing; }
+.piece.fitted { cursor: not-allowed; }
 .piece:hover { filter: drop-shadow(0 0 8px var(--tone)); }
 .piece:focus-visible { filter: drop-shadow(0 0 6px var(--tone)) drop-shadow(0 0 16px var(--tone)); }
 .inert { pointer-events: none; }

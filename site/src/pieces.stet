@@ -8,14 +8,15 @@ import ./geometry { Point, degree, direction, to_degrees }
 import ./rig
 
 pub view Mount(screen: Size, linkage: Linkage) {
-  name = editor.plan.screens.get(screen)?.panel.name else return
+  mount = editor.plan.screens.get(screen) else return
 
   <g class="mount tone-{screen}">
     <g
       class="piece"
+      class.fitted={mount.is_fitted}
       role="button"
       tabindex="0"
-      aria-label="Move {name}’s clamp"
+      aria-label="Move {mount.panel.name}’s clamp"
       on.pointerdown={pick_up(event, screen, :clamp)}
       on.pointermove={}
       on.focus={editor.select_screen(screen)}

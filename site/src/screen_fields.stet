@@ -12,9 +12,9 @@ pub view ScreenFields(screen: Size) {
   <PanelFields screen={screen} panel={chosen.panel}/>
   <h3>"Its arm"</h3>
   <ArmFields screen={screen} arm={chosen.arm}>
-    <ClampFields screen={screen} clamp={chosen.clamp}/>
+    <Load screen={screen} panel={chosen.panel} arm={chosen.arm}/>
+    <ClampFields screen={screen} clamp={chosen.clamp} is_fitted={chosen.is_fitted}/>
   </ArmFields>
-  <Load screen={screen} panel={chosen.panel} arm={chosen.arm}/>
 }
 
 view PanelFields(screen: Size, panel: Panel) {
@@ -95,19 +95,20 @@ view ArmFields(screen: Size, arm: Arm, children: view()) {
       number={arm.swivel_limit}
       on.change={set(Arm { ..arm, swivel_limit: value })}
     />
-    children()
     <WeightField
       label="Weight limit"
       weight={arm.weight_limit}
       on.change={set(Arm { ..arm, weight_limit: value })}
     />
+    children()
   </div>
 }
 
-view ClampFields(screen: Size, clamp: Clamp) {
+view ClampFields(screen: Size, clamp: Clamp, is_fitted: Bool) {
   <label>
     "Clamped to"
     <select
+      disabled={is_fitted}
       value={clamp.edge}
       on.change={editor.change(it => it.set_clamp(screen, value, clamp.offset))}
     >
@@ -118,9 +119,18 @@ view ClampFields(screen: Size, clamp: Clamp) {
     label="From {clamp.edge.measured_from}"
     span={spans.offset}
     step={mark_spacing}
+    disabled={is_fitted}
     number={clamp.offset}
     on.change={editor.change(it => it.set_clamp(screen, clamp.edge, value))}
   />
+  <label class="fitted">
+    "Already fitted"
+    <input
+      type="checkbox"
+      checked={is_fitted}
+      on.change={editor.change(it => it.set_fitted(screen, checked))}
+    />
+  </label>
 }
 
 view Load(screen: Size, panel: Panel, arm: Arm) {

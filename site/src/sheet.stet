@@ -12,7 +12,9 @@ pub data Fitting { id: Int, screen: Text, clamp: Text, links: Text, load: Text }
 pub Fitting is fields.Fields
 
 fn fitting(id: Size, screen: Screen) -> Fitting {
-  Screen { panel, arm, clamp, .. } = screen
+  Screen { panel, arm, clamp, is_fitted } = screen
+  position = "{clamp.edge.label}, {clamp.offset} mm from {clamp.edge.measured_from}"
+  fitted_note = if is_fitted { ", already fitted" } else { "" }
   jaw_warning = if editor.found_problems.has(:no_room_for_jaw(id)) {
     ", no room for its jaw"
   } else {
@@ -23,7 +25,7 @@ fn fitting(id: Size, screen: Screen) -> Fitting {
   Fitting {
     id,
     screen: panel.name,
-    clamp: "{clamp.edge.label}, {clamp.offset} mm from {clamp.edge.measured_from}{jaw_warning}",
+    clamp: "{position}{fitted_note}{jaw_warning}",
     links: "{arm.upper} + {arm.forearm} + {arm.head} mm",
     load: "{panel.weight} of {arm.weight_limit} kg{load_warning}",
   }

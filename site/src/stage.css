@@ -16,6 +16,10 @@ text { dominant-baseline: central; }
 .verdict-works { stroke-width: 19; }
 .verdict-blocked { stroke-width: 12; opacity: 0.3; }
 
+.padlock { fill: var(--foreground); pointer-events: none; }
+.padlock circle { fill: var(--paper); stroke: var(--tone); stroke-width: 5; }
+.padlock path { fill: none; stroke: var(--foreground); stroke-width: 6; }
+
 .clash { fill: #e0262f; pointer-events: none; }
 .clash .glow { opacity: 0.25; }
 .clash path { stroke: white; stroke-width: 7; stroke-linecap: round; }

@@ -1,4 +1,5 @@
 // The large drawing of the arrangement that's being worked on.
+import ./arm { Post }
 import ./desk { Desk }
 import ./dragging
 import ./editor
@@ -41,6 +42,11 @@ pub view Stage() {
     }
     for index, stance in motion.stances key index {
       <pieces.Monitor screen={index} linkage={stance.linkage} tilt={stance.tilt}/>
+    }
+    for index, screen in plan.screens key index {
+      if screen.is_fitted {
+        <Padlock screen={index} post={plan.desk.post(screen.clamp)}/>
+      }
     }
     if motion.standstill is some(stopped) {
       <ClashMark at={stopped.contact}/>
@@ -91,6 +97,15 @@ view Band(desk: Desk, lane: Size, stretch: Stretch) {
   }
 
   <line class="verdict-{stretch.verdict.name}" x1={x1} y1={y1} x2={x2} y2={y2}/>
+}
+
+// It's drawn after the screens, since a tilted one may lean over its own clamp.
+view Padlock(screen: Size, post: Post) {
+  <g class="padlock tone-{screen}" transform="translate({post.x} {post.y})">
+    <circle r="36"/>
+    <path d="M-11 -4 V-13 A11 11 0 0 1 11 -13 V-4"/>
+    <rect x="-18" y="-5" width="36" height="27" rx="5"/>
+  </g>
 }
 
 view ClashMark(at: Point) {

@@ -34,6 +34,13 @@ test "the marks near another clamp are blocked" {
   expect beside == Stretch { edge: :back, from: 1130, to: 1280, verdict: :blocked }
 }
 
+test "ticking a clamp as already fitted changes no band or strip" {
+  plan = plan_with([at(800, 510), at(1220, 750)])
+  var ticked = copy plan
+  ticked.set_fitted(each(Size(0), 1), true)
+  expect Survey(ticked, 0) == Survey(plan, 0)
+}
+
 test "a neighbor's jaw takes nothing from a band" {
   survey = Survey(plan_with([at(300, 510), at(1500, 510)], wall_gap: 19), 0)
   alone = Survey(plan_with([at(300, 510)], wall_gap: 19), 0)
