@@ -14,12 +14,12 @@ pub view Coverage(screen: Size) {
       <Recommendations screen={screen} survey={survey}/>
     </header>
     <div class="strips">
+      <strong>"All of them"</strong>
+      <Strip desk={desk} clamp={chosen.clamp} stretches={survey.overall}/>
       for index, stretches in survey.by_arrangement key index {
         <span>{editor.plan.arrangements[index].name}</span>
         <Strip desk={desk} clamp={chosen.clamp} stretches={stretches}/>
       }
-      <strong>"All of them"</strong>
-      <Strip desk={desk} clamp={chosen.clamp} stretches={survey.overall}/>
       <div class="edges muted">
         for edge in Edge.all {
           <span style.flex-grow={desk.length_of(edge)}>{edge.label}</span>

@@ -5,7 +5,7 @@ import ./driver {
 }
 import ./catalog
 import ./desk { Desk }
-import ./fixtures { at, plan_with, test_arm }
+import ./fixtures { at, long_name, plan_with, portrait_pair, test_arm }
 import ./geometry { point }
 import ./reach { Place }
 
@@ -23,7 +23,7 @@ test "the words, the band on the desk and the strips show the same stretch" {
   expect (number(tab, band, "x1"), number(tab, band, "x2")) == (1180.0, 1440.0)
 
   // The strips begin with the left edge's 800 mm.
-  strip = ".coverage svg:nth-of-type(4)"
+  strip = ".coverage svg:nth-of-type(1)"
   expect number(tab, "{strip} .verdict-works", "x") == 1975.0
   expect number(tab, "{strip} .verdict-works", "width") == 270.0
   expect number(tab, "{strip} line", "x1") == 2130.0
@@ -90,8 +90,22 @@ test "each arrangement's strip shows what would serve it alone" {
   plan.set_place(1, 0, at(1200, 630))
   tab = open_plan(plan)
   widths =
-    [1, 2, 3].map(row => number(tab, ".strips svg:nth-of-type({row}) .verdict-works", "width"))
+    [2, 3, 1].map(row => number(tab, ".strips svg:nth-of-type({row}) .verdict-works", "width"))
   expect widths == [970.0, 730.0, 450.0]
+}
+
+test "the strip for all six arrangements is the first, and shows on a laptop without scrolling" {
+  tab = open_plan(portrait_pair())
+  tab.resize(1366, 768)
+  tab.click(role(:tab, "Portrait monitor 2"))
+  enter(tab, "Screen name", long_name)
+  for _ in 0..5 { tab.click("Add an arrangement") }
+  expect tab.texts(css(".strips > :is(strong, span)"))[..3]
+    == ["All of them", "Drawing", "Arrangement 2"]
+  for part in ["strong", "svg:first-of-type"] {
+    box = tab.bounding_box(css(".strips > {part}"))
+    expect tab.bounding_box(css(".coverage")).y < box.y and box.y + box.height <= 768.0
+  }
 }
 
 // The wrist is 500 mm ahead of the posts and the links span 700, which allows 490 to either side.

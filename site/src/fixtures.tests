@@ -71,6 +71,8 @@ pub fn portrait_pair() -> Plan {
   plan
 }
 
+pub const long_name = "Reference monitor for the compositing supervisor, calibrated every Monday"
+
 // Its elbow swings 75 mm behind the desk on the way.
 pub fn swinging_elbow(wall_gap: Int) -> Plan {
   places = (Clamp { edge: :left, offset: 250 }, at(450, 550), Place { x: 200, y: 250, turn: -30 })
