@@ -1,7 +1,7 @@
 // Typical equipment to start from, and the desk that a first visit shows.
 import ./arm { Arm }
 import ./desk { Desk }
-import ./plan { Name, Panel, Plan }
+import ./plan { Name, Panel, Plan, max_screens }
 import ./reach { Place }
 import ./scene
 
@@ -53,6 +53,13 @@ fn unused_name(plan: Plan, wanted: Name) -> Name {
   }
 
   name
+}
+
+// Whether it's a preset's name, alone or with the number that tells it from others of its kind.
+pub fn is_ready_made(name: Str) -> Bool {
+  presets.any(it => {
+    name == it.panel.name or max_screens.any_below(copies => name == "{it.panel.name} {copies + 1}")
+  })
 }
 
 pub fn empty_plan() -> Plan {

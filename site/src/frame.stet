@@ -32,6 +32,9 @@ pub fn Frame.new(plan: Plan) -> Frame {
 pub fn Frame.width(self) -> Int { @right - @left }
 pub fn Frame.height(self) -> Int { @bottom - @top }
 
+// Words grow with the frame, so that they look the same size on any desk.
+pub fn Frame.font_size(self) -> Int { max(@width() / 72, @height() / 44) }
+
 // The nearest point at which a plate fits in the frame, so that a drag never makes it grow.
 pub fn Frame.confine(self, plate: Point) -> (Int, Int) {
   (

@@ -24,7 +24,3 @@ text.on-glass { fill: #0b0d12; stroke: none; }
 .knob { fill: var(--paper); }
 .knob, .turn-handle path { stroke: var(--tone); stroke-width: 4.5; stroke-linecap: round; }
 .turn-handle path { fill: none; }
-
-@media (width < 600px) {
-  text { font-size: 1.7em; }
-}

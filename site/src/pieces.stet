@@ -1,11 +1,16 @@
 // The things on the stage that can be picked up. Each has an empty `on.pointermove`, which keeps
 // the pointer's events coming when it leaves the stage.
+import viewport
 import ./arm { Linkage }
 import ./dragging { pick_up }
 import ./editor
 import ./figures
 import ./geometry { Point, degree, direction, to_degrees }
+import ./labels
 import ./rig
+
+// A phone's drawing is small, so its words are larger, as the captions are in stage.css.
+live font_size = F64(editor.view_frame.font_size()) * if viewport.width < 600 { 1.7 } else { 1.0 }
 
 pub view Mount(screen: Size, linkage: Linkage) {
   mount = editor.plan.screens.get(screen) else return
@@ -50,10 +55,11 @@ pub view Monitor(screen: Size, linkage: Linkage, tilt: F64) {
       // An upright screen is thin, so it can be picked up from a little way off.
       <rect class="margin" x={-panel.width / 2} y="-20" width={panel.width} height="110"/>
       <text
+        font-size={@font_size}
         class.on-glass={fits_on_glass}
         y={if fits_on_glass { (ahead - behind) / 2.0 } else { ahead + 28.0 }}
       >
-        if is_overloaded { "{panel.name}: too heavy" } else { "{panel.name}" }
+        {labels.label(panel, is_overloaded, @font_size)}
       </text>
     </g>
   </g>

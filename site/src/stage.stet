@@ -17,7 +17,7 @@ pub view Stage() {
   <svg
     id="stage"
     viewBox="{frame.left} {frame.top} {frame.width()} {frame.height()}"
-    font-size={max(frame.width() / 72, frame.height() / 44)}
+    font-size={frame.font_size()}
     role="group"
     aria-label="The desk from above"
     on.pointermove={dragging.follow(event)}
