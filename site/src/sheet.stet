@@ -64,8 +64,8 @@ pub view FittingSheet(plan: Plan, on.close) {
 view Fittings(screens: List<Screen>) {
   live rows = List.filled_by(screens.size, index => fitting(index, screens[index]))
   live columns = [
-    data_table.column("screen", "Screen", sortable: false),
-    data_table.column("clamp", "Clamp", sortable: false),
+    data_table.column("screen", "Screen", sortable: false, cell_class: "wrap"),
+    data_table.column("clamp", "Clamp", sortable: false, cell_class: "wrap"),
     data_table.column("links", "Links", sortable: false),
     data_table.column("load", "Load", sortable: false),
   ]

@@ -1,6 +1,6 @@
 import test_tabs { css, open_tab }
 import ./driver { arrangement_tab, enter, findings, open_plan }
-import ./fixtures { at, blocked_example, largest_plan, plan_with }
+import ./fixtures { at, blocked_example, largest_plan, long_name, plan_with }
 
 with test_tabs
 
@@ -91,4 +91,14 @@ test "the longest sheet has all 15 switches, and opens at its top" {
   tab.click("Fitting sheet")
   expect tab.count(css(".switching li")) == 15 and not tab.has_text(css("dialog"), "not checked")
   expect tab.bounding_box(css("dialog h2")).y > 0.0
+}
+
+test "a long name and a fitted clamp leave room on the sheet for the load" {
+  tab = open_tab("/")
+  tab.resize(each(794, 1366), 768)
+  enter(tab, "Screen name", long_name)
+  tab.click("Already fitted")
+  tab.click("Fitting sheet")
+  (sheet, load) = (tab.bounding_box(css("dialog")), tab.bounding_box(css("thead th:last-child")))
+  expect load.x + load.width <= sheet.x + sheet.width
 }
