@@ -107,6 +107,12 @@ empty band says.
 clamp. It's proved that each clamp is on the desk, and that every arrangement is solved with one arm
 for each screen, which is that screen's arm on that screen's clamp.
 
+**A clamp doesn't move while it's ticked as already fitted** (plan.stet, placer.stet). It's proved that
+no edit to a plan changes such a clamp's edge or its distance along it, that none but the box's own
+takes its tick away, and that removing a screen leaves the others as they were. It's also proved that
+Place the clamps gives it back where it was, still ticked. That the page's controls make just those
+edits is only tested. **Open**, **New** and Undo bring in a whole plan, with its own clamps and ticks.
+
 **An overloaded mount is always flagged** (problems.stet). It's proved that the list of problems has
 an overload for just those screens that weigh more than their arm's limit.
 
@@ -174,10 +180,11 @@ They cover the calls that return, and say nothing of a panic. These are only tes
 - **That Place the clamps finds positions when there are some.** It gives up after 40,000 tries, which
   four very long arms can use up. Its search for positions that block no switch has a budget of its
   own, which is a count of work and takes about three seconds. That it keeps its first choice when that
-  blocks no switch is only tested too.
+  blocks no switch is only tested too, as is its choice of positions round a fitted clamp.
 - **The path of a move,** and which screens have to move. So are the choice among orders and among
   stops, that the hit which is named is the first, that a switch is only blocked if nothing joins the
   two, and that the way back is the reverse.
+- **That a desk which was saved before the ticks still opens,** with the same answers.
 - All that the page draws, saves and does with the pointer and keys.
 
 The clashes, the elbows, the survey, the search, the moves and their order are tested on cases worked
@@ -210,8 +217,9 @@ gives no answer within 2 mm of a limit at rest, or for an order with a graze or 
 - In the list of problems, a clamp's foot is called part of its arm, even one that's out of reach.
 - A desk has up to four screens and six arrangements. spans.stet has the range of each length and angle.
 - The screens under **Add screen** are typical sizes, and not real products.
-- In the drawing, a long name is cut short with "…" to about its screen's width, and ": too heavy" is
-  never cut. The names that **Add screen** gives, such as "Portrait monitor 2", are always whole.
+- In the drawing, a long name is cut short with "…" to about its screen's width, by an estimate of its
+  letters' widths. Its first few letters and ": too heavy" always show. The names that **Add screen**
+  gives, such as "Portrait monitor 2", are always whole.
 
 ## The code
 

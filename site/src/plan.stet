@@ -34,6 +34,11 @@ pub type Plan {
   // No edit moves a fitted clamp. Removing a screen renumbers the rest, so it has its own claim.
   claim every method except [remove_screen] { @keeps_fitted_clamps_of(old self) }
 
+  // Nor does one get round that by unticking it.
+  claim every method except [remove_screen, set_fitted] {
+    every index, screen in old @screens { @screens.get(index)?.is_fitted == screen.is_fitted }
+  }
+
 pub Plan is Json
 
 pub fn Plan.new(title: Name, desk: Desk) -> Plan {
