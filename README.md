@@ -78,6 +78,9 @@ a switch that's blocked.
 
 ## The rules, and what's proved
 
+The proofs are about the desk as the page holds it. That what you type or drag gets into it, and that
+the page then shows, prints and saves the right thing, is only tested.
+
 **Links never stretch, and no joint passes its limit** (arm.stet). It's proved that in every posed
 arm, each link is its entered length to a thousandth of a millimeter, and each joint's angle is within
 its limit. That covers arms that are out of reach or partway through a switch. The proof relies
@@ -93,10 +96,9 @@ their limits. Clamps only go on 10 mm marks, and these are proved:
   in every arrangement. The arm and its clamp are clear of the wall and their neighbors, by the
   distances below. The screen itself may still hit something, since it takes up the same room
   from every mark.
-- A mark is only left out for a fault that its own arm or clamp has or causes. With the clamp there,
-  the page would report a miss for that arm, no room for its jaw, or a clash that the arm or clamp is
-  part of. Another arm's clash only counts if the desk would have fewer clashes without this arm and
-  clamp, once the other elbows had taken their best sides.
+- A mark is only left out if, with the clamp there, the page would report a fault of this arm or clamp:
+  a miss, no room for the jaw, or a clash that it's part of or causes. It causes a clash if the desk
+  would have fewer without it, once the other elbows had taken their best sides.
 
 A mark that causes another arm's clash is always left out, so a desk with no problems at rest still
 has none at rest once a clamp moves to a recommended mark. That's only tested, as are the strips for
@@ -108,10 +110,10 @@ clamp. It's proved that each clamp is on the desk, and that every arrangement is
 for each screen, which is that screen's arm on that screen's clamp.
 
 **A clamp doesn't move while it's ticked as already fitted** (plan.stet, placer.stet). It's proved that
-no edit to a plan changes such a clamp's edge or its distance along it, that none but the box's own
-takes its tick away, and that removing a screen leaves the others as they were. It's also proved that
-Place the clamps gives it back where it was, still ticked. That the page's controls make just those
-edits is only tested. **Open**, **New** and Undo bring in a whole plan, with its own clamps and ticks.
+neither an edit nor Place the clamps changes such a clamp's edge or its distance along it, and that
+only its box unticks it. **Open**, **New** and Undo bring in a whole desk, with its own clamps and ticks.
+A fitted clamp's position is rounded to a 10 mm mark like any other, so every check is for that mark,
+which may be 5 mm from the real clamp.
 
 **An overloaded mount is always flagged** (problems.stet). It's proved that the list of problems has
 an overload for just those screens that weigh more than their arm's limit.
@@ -133,6 +135,9 @@ is one that's in reach in that arrangement, but every clamp and every screen cou
   along the middle of another arm, and more than 50 mm from the outline of another's screen.
 - No screen's outline passes the wall or meets another's.
 
+Two kinds of clash are flagged too, but that's only tested: an arm or clamp that hits its own screen,
+and anything that lies wholly under a neighbor's screen.
+
 **A screen that's out of reach is always listed, and its arm's links clash with nothing** (problems.stet,
 rig.stet, clash.stet). The arm is drawn as close as it can get, but nobody would fit it that way. So
 in that arrangement the screen is checked at its own place, the dashed outline, against the wall and
@@ -145,26 +150,32 @@ own screen, and that the pose that's drawn changes no clash with a neighbor.
 empty if, in each of the plan's arrangements, every arm reaches its screen and all of the above hold.
 
 **"No problems" means that the artist can get from every arrangement to every other** (problems.stet,
-switches.stet, order.stet, move.stet). These are proved, for each pair from the earlier to the later:
+switches.stet, order.stet, move.stet). It's proved that each move that's given passed a check for hits.
+**That this check catches every overlap of 3 mm or more is only tested,** since the prover can't see how
+far a sine and a cosine move. The check looks at one moment, measures the room that's left, and skips
+ahead until some part could have used up that room and 1 mm more.
 
-- The list is only empty if clear switches join the two, and every blocked switch is listed.
+A switch is "clear" if all its moves pass that check. These are proved, for each pair of arrangements
+from the earlier to the later:
+
+- The list of problems is only empty if clear switches join the two, and every blocked switch is listed.
 - An order that's given moves each screen that has to move, once. Each move passed the check against
   the wall, its own arm, and every other screen in the pose that it has at that turn. Each leg of a
   switch by way of other arrangements has such an order, and its stops are clear at rest.
 - A hit that's reported is a clash that the rules used at rest find at that moment of that move.
 - A switch is only "not checked" if one of its arrangements has a miss or a clash at rest.
 
-**That a move which passes the check has no overlap of 3 mm or more is only tested.** The check looks at
-one moment, measures the room that's left, and skips ahead by as far as no part could use up that room
-and 1 mm more. The prover can't see how far a sine and a cosine move.
-
 **Place the clamps moves only the clamps** (placer.stet). It's proved that the plan comes back with the
-same title, desk, screens, arms and arrangements. That each arm then reaches and is clear in every
-arrangement, and that each jaw has room, is checked on every call, and it's proved that the check
-means that. It's also proved never to give up on a desk whose clamps already work. With a gap of under
-20 mm it uses only the side edges, and if it fails, its message says that back clamps need that gap.
-Two more rules are checked on every call, and it's proved that no answer gets round those checks: its
-first choice only gives way to one that blocks no switch, and a desk with no problems still has none.
+same title, desk, screens, arms and arrangements, and that it never gives up on a desk whose clamps
+already work. These are checked on every call, and it's proved that no answer skips the checks:
+
+- Each arm reaches its screen and is clear at rest, in every arrangement. A screen may still hit the
+  wall or another screen, and a switch may still be blocked.
+- Each jaw has room. So with a gap of under 20 mm it uses only the side edges.
+- Its first choice of positions only gives way to one that blocks no switch.
+- A desk with no problems still has none.
+
+If it fails on a desk with a gap of under 20 mm, its message says that back clamps need that gap.
 
 ### Where the proofs stop
 
@@ -174,8 +185,7 @@ They cover the calls that return, and say nothing of a panic. These are only tes
   checked on every call, and dropped if it misses. A test poses odd arms, often at their stops, and
   expects every place within 0.99 mm to be solved. Angles are whole hundredths of a degree, so the
   last hundredth of a millimeter can go either way.
-- **The room that a screen takes up.** That's where its outline lies once it's turned and tilted,
-  whether something is wholly under it, and whether its own arm or clamp hits it.
+- **Where a screen's outline lies,** once it's turned and tilted.
 - **That a reported clash is real,** and that each elbow takes the side with the fewest.
 - **That Place the clamps finds positions when there are some.** It gives up after 40,000 tries, which
   four very long arms can use up. Its search for positions that block no switch has a budget of its
@@ -185,7 +195,6 @@ They cover the calls that return, and say nothing of a panic. These are only tes
   stops, that the hit which is named is the first, that a switch is only blocked if nothing joins the
   two, and that the way back is the reverse.
 - **That a desk which was saved before the ticks still opens,** with the same answers.
-- All that the page draws, saves and does with the pointer and keys.
 
 The clashes, the elbows, the survey, the search, the moves and their order are tested on cases worked
 out by hand, and against a plain model (model.tests) that shares none of the page's geometry. The model
