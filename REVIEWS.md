@@ -64,3 +64,90 @@
   Files that were cut short, doubled, opened twice or edited to break a rule.
 - **Saved work.** A damaged save, full storage, a tick from a second tab, Escape during a drag, shortcuts
   behind the sheet, and 600 random steps.
+
+## 2027-01-08, a second look, at dcb6ba5
+
+The code is the same as in the review above, so its bugs are still open. All of this was seen in the
+built page, in Chromium.
+
+### Bugs, worst first
+
+**1. After a download that saved nothing, New replaces the only copy of a desk without asking.**
+
+- **Input:** Rename the example "Ines". Press Download, and have no file saved. I had the browser refuse
+  the download, and didn't try Cancel in a Save dialog. Choose New and Empty desk, and then reload.
+- **Right answer:** The page asks "Replace Ines?". README.md says that New and Open "ask before they
+  replace a desk that has no other copy".
+- **What it did:** It replaced Ines at once, and said "Undo goes back to Ines." After the reload Undo was
+  disabled, and Ines was neither in the browser nor in a file.
+
+**2. On a phone that's held sideways, the drawing can fill the window, and then the page can't be
+scrolled.**
+
+- **Input:** Open the example in touch emulation at 844 × 390. Flick up gently from the row of
+  arrangements, so that the page stops about 200 px down. Then swipe up or down on the empty floor.
+- **Right answer:** The page scrolls, to the problems and the fields or back to the toolbar. README.md
+  says that it's one scrolling column on a phone.
+- **What it did:** Only the drawing was in sight, and no swipe moved the page either way, even at the
+  window's edges. A slow swipe stops short of that, but then can't get past the drawing, as at 667 × 375.
+  A harder flick gets past, and an upright phone is fine.
+
+**3. A screen that's 2 or 3 mm out of reach can be reported as 50 mm out.** This one is minor.
+
+- **Input:** On an empty desk, add a Pen display, whose clamp goes to 800. Enter swing limit 90, across
+  1360, forward 291 and turn -10.
+- **Right answer:** It's out of reach by 3 mm at most, since forward 294 gives "No problems". README.md
+  says that the arm is drawn as close as it can get.
+- **What it did:** It said "Pen display is out of its arm’s reach, by 52 mm.", which suggests another arm
+  where a nudge would do. With the swing limit left at 180, across 920 and forward 191 gives 48 mm,
+  though 193 is in reach. About 1 to 2% of the places that I tried just outside a ready-made arm's
+  reach, at swing limits of 90 and 180, read over 12 mm.
+
+### For the owner to decide
+
+- **A recommended stretch can block a switch on a desk that had no problems,** as README.md warns. Take
+  the desk of the ticket's case 4, and put Color monitor's clamp at 900, which gives "No problems". Press
+  its one recommendation, "Back edge 400–930 mm". The clamp goes to 670, and the switch is blocked. The
+  page does list that, but the band says "Works" for the whole stretch, and by the ticket only its two
+  ends are free. Should the band show the difference?
+- **Place the clamps can block a switch that was clear.** If it can't free them all, it takes its first
+  choice even where the clamps were better as they stood. Open the desk below, which has 2 problems and
+  reads "A to B: Q, then P." After the button it has 3, and "A to B: blocked." The warning says only
+  that "a switch is still blocked". I saw this on 1 of 91 random two-screen desks that had a blocked switch.
+
+  ```json
+  {"title":"T","desk":{"width":2270,"depth":707,"wall_gap":60},"screens":[
+  {"panel":{"name":"P","width":497,"height":433,"weight":5},"clamp":{"edge":"right","offset":510},
+   "arm":{"upper":320,"forearm":287,"head":68,"swing_limit":90,"elbow_limit":180,"weight_limit":9}},
+  {"panel":{"name":"Q","width":404,"height":397,"weight":5},"clamp":{"edge":"right","offset":650},
+   "arm":{"upper":394,"forearm":352,"head":67,"elbow_limit":180,"swivel_limit":180,"weight_limit":9}}],
+  "arrangements":[
+  {"name":"A","places":[{"x":1875,"y":393,"turn":-22},
+   {"x":1548,"y":681,"turn":-16,"bend":"counterclockwise"}]},
+  {"name":"B","places":[{"x":1925,"y":359,"turn":13,"tilt":60},{"x":1687,"y":704,"turn":46,"tilt":10}]},
+  {"name":"C","places":[{"x":1733,"y":523,"turn":-17,"tilt":60,"bend":"counterclockwise"},
+   {"x":2236,"y":362,"turn":45}]}]}
+  ```
+
+- **Place the clamps froze the page for 8 to 11 seconds,** where README.md gives "a few". That was on a
+  3000 × 1500 desk with four arms, links of 550 to 800 mm, six arrangements and a switch that stayed
+  blocked. Nothing shows that it's working.
+- **A name of 27 Japanese characters is refused with only "This isn't valid."** One of 26 is taken. The
+  limit is 80 bytes, and neither the page nor README.md gives it.
+- **Correcting a slip in the desk's width doesn't bring the clamps back.** On the example, enter 1000 and
+  then 1800. Pen display's clamp has gone from 1330 to 950, with no message. Undo does bring it back.
+
+### What I tried, and found right
+
+- **The bands.** On 425 random desks, I checked all 391,406 marks with geometry of my own. Each of the
+  32,451 that were recommended reached and was clear in every arrangement, and none that plainly worked
+  was left out.
+- **The switches.** On the 389 of those desks where no graze or half turn left the answer in doubt, all
+  2,707 lines on the sheets matched my own search: the order, the stops of 140 detours, and 506 that
+  were blocked.
+- **Misses.** None of 3,603 places that were called out of reach could be reached.
+- **Input.** Typing and then dragging with a mouse, or tapping with a pen. A dashed outline dragged into
+  reach and let go outside the drawing. A decimal comma and a third decimal, which are refused with a
+  notice. The wheel over a field, and Ctrl+Z after removing the last screen.
+- **Files and paper.** Desk names with slashes and quotes, a file with a byte order mark, blocked storage,
+  and a three-page sheet with twelve problems, printed in dark mode.
