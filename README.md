@@ -23,6 +23,10 @@ been tried in Chromium.
 4. Check the **Switches**, which say in what order to move the screens.
 5. Print the **Fitting sheet**.
 
+What you type in a field is kept, or refused with a notice, whatever you tap or click next. A field
+that's left blank goes back to its value. Once a new name is typed in **Rename…**, a press outside the
+dialog doesn't close it.
+
 Every change is saved in the browser, though one that crashes can lose its last minute. Undo goes back
 as far as the last reload, or the last change in another tab. The browser keeps one desk, so use
 **Download** and **Open** for others. **New** and **Open** ask before they replace a desk that has
@@ -235,7 +239,8 @@ gives no answer within 2 mm of a limit at rest, or for an order with a graze or 
 It's all in site/src. The rules have no vars or views, and build on each other in this order: spans,
 geometry, shape, arm, reach, desk, plan, rig, clash, scene, survey, move, order, switches, problems, and
 placer with its part freeing. The claims' word "clear" is defined in clearance, and their lemmas are
-in site/src/proofs. The state is in editor, dragging and motion, and app.stet lays out the views.
+in site/src/proofs. The state is in editor, dragging and motion, entries ends the typing when a
+finger picks something up, and app.stet lays out the views.
 
 The page uses Stet's look, tabs, menus, dialogs, toasts, tooltips, shortcuts, icons, uploads, undo and
 data table. It leaves out these parts:

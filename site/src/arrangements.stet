@@ -88,7 +88,12 @@ view RenameDialog(index: Size, on.close) {
     on.close()
   }
 
-  <dialog.Dialog aria-label="Rename the arrangement" on.close={on.close()}>
+  // A press outside doesn't throw away a name that's been typed. on.cancel hears Escape.
+  <dialog.Dialog
+    aria-label="Rename the arrangement"
+    on.close={if @name == editor.plan.arrangements[index].name { on.close() }}
+    on.cancel={on.close()}
+  >
     <form on.submit={rename()}>
       <label>"Arrangement name" <input autofocus required value={edit @name}/></label>
       <footer>

@@ -1,8 +1,10 @@
 // The large drawing of the arrangement that's being worked on.
+import browser
 import ./arm { Post }
 import ./desk { Desk }
 import ./dragging
 import ./editor
+import ./entries
 import ./figures
 import ./frame { wall_thickness }
 import ./geometry { Point }
@@ -20,6 +22,7 @@ pub view Stage() {
     font-size={frame.font_size()}
     role="group"
     aria-label="The desk from above"
+    on.mount={entries.end_when_a_piece_is_touched(element)}
     on.pointermove={dragging.follow(event)}
     on.pointerdown={dragging.anchor(event)}
     on.pointerup={dragging.drop(event)}
