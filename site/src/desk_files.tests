@@ -2,6 +2,7 @@ import test_tabs { BrowserTab, css, open_tab }
 import ./driver { drawn_lengths, drawn_post, enter, findings }
 import ./fixtures { at, plan_with }
 import ./geometry { point }
+import ./plan { Name }
 
 with test_tabs
 
@@ -57,19 +58,20 @@ test "a look at the example doesn't cost the only copy of a desk" {
   expect tab.value("Desk name") == "Ines"
 }
 
+fn open_file(tab: BrowserTab, plan: Plan) {
+  tab.add_file("test.json", "application/json", json.encode(plan).bytes)
+  tab.type(css("input[type=file]"), "test.json")
+}
+
 type Way = empty | example | file
 
 fn swap_desk(tab: BrowserTab, way: Way) {
-  if way == :file {
-    tab.add_file("test.json", "application/json", json.encode(plan_with([])).bytes)
-    return tab.type(css("input[type=file]"), "test.json")
-  }
-
+  if way == :file { return open_file(tab, plan_with([])) }
   tab.click("New")
   tab.click(if way == :empty { "Empty desk" } else { "Example desk" })
 }
 
-test "however a desk is replaced, the page asks first just when it has changes that no file has" {
+test "however a changed desk is replaced, the page asks first, even after a download" {
   set_time_limit(120s)
   tab = open_tab("/")
   if each(false, true) { swap_desk(tab, each(Way.empty, Way.file)) }
@@ -82,15 +84,38 @@ test "however a desk is replaced, the page asks first just when it has changes t
 
   way = each(Way.all)
   swap_desk(tab, way)
-  expect tab.is_visible("Replace") == has_changed_since
-  if has_changed_since {
-    tab.click("Cancel")
-    expect tab.stored(:local, "plan") == before
-    swap_desk(tab, way)
-    tab.click("Replace")
-  }
+  expect tab.is_visible("Replace Ines?")
+  expect tab.is_visible(
+    "The browser keeps just one desk. To keep this one, download it, and check that the file was saved."
+  )
+  tab.click("Cancel")
+  if not has_changed_since { tab.reload() }
+  expect tab.stored(:local, "plan") == before and tab.value("Desk name") == "Ines"
+  swap_desk(tab, way)
+  tab.click("Replace")
 
   expect tab.value("Desk name") == ["New desk", "Matte painter’s desk", "Test desk"][Int(way)]
   swap_desk(tab, if way == :empty { :example } else { :empty })
   expect not tab.is_visible("Replace")
+}
+
+fn titled(title: Name) -> Plan {
+  var plan = plan_with([])
+  plan.set_title(title)
+  plan
+}
+
+test "a desk that's just as it was opened from a file is replaced without a question" {
+  tab = open_tab("/")
+  open_file(tab, titled("Ines"))
+  expect tab.value("Desk name") == "Ines"
+  tab.click("Download")
+  swap_desk(tab, :empty)
+  expect tab.value("Desk name") == "New desk"
+
+  open_file(tab, titled("Ines"))
+  enter(tab, "Gap to wall mm", "70")
+  tab.click("Download")
+  swap_desk(tab, :empty)
+  expect tab.is_visible("Replace Ines?")
 }
