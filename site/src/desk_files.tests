@@ -1,5 +1,6 @@
+import random
 import test_tabs { BrowserTab, css, open_tab }
-import ./driver { drawn_lengths, drawn_post, enter, findings }
+import ./driver { drawn_lengths, drawn_post, enter, findings, stored_plan }
 import ./fixtures { at, plan_with }
 import ./geometry { point }
 import ./plan { Name }
@@ -118,4 +119,54 @@ test "a desk that's just as it was opened from a file is replaced without a ques
   tab.click("Download")
   swap_desk(tab, :empty)
   expect tab.is_visible("Replace Ines?")
+}
+
+type Step = change_gap | download | undo | reload | replace(way: Way, is_accepted: Bool) | reopen
+
+// The only copies that the page can be sure of are its own two desks, and the file that it read.
+test "after any steps, the page asks just when the desk may have no other copy" {
+  set_time_limit(120s)
+  var rng = random.new(each(0..8)), last_opened: Plan? = none
+  tab = open_tab("/")
+  for _ in 0..30 {
+    before = stored_plan(tab)
+    swap = Step.replace(Way.all[rng.below(3)], rng.chance(0.7))
+    often: List<Step> = [:change_gap, :download, swap]
+    match (often + often + [swap, :undo, :reload, :reopen])[rng.below(10)] {
+      :change_gap => enter(tab, "Gap to wall mm", ["100", "120", "500"][rng.below(3)])
+      :download => tab.click("Download")
+      :undo => if tab.is_enabled("Undo") { tab.click("Undo") }
+      :reload => {
+        tab.reload()
+        last_opened = none
+      }
+      :reopen => {
+        open_file(tab, before)
+        last_opened = before
+      }
+      :replace(way, is_accepted) => {
+        wanted = [catalog.empty_plan(), catalog.example_plan(), plan_with([])][Int(way)]
+        has_copy =
+          before == last_opened or [catalog.empty_plan(), catalog.example_plan()].has(before)
+        swap_desk(tab, way)
+        asks = tab.is_visible("Replace")
+        expect asks == (wanted != before and not has_copy)
+        if asks {
+          tab.click(if is_accepted { "Replace" } else { "Cancel" })
+        }
+
+        expect stored_plan(tab) == if asks and not is_accepted { before } else { wanted }
+        if way == :file and stored_plan(tab) == wanted { last_opened = wanted }
+      }
+    }
+  }
+}
+
+test "a yes for one desk doesn't replace another that a second tab has put in its place" {
+  (tab, other) = (open_tab("/"), open_tab("/"))
+  enter(tab, "Desk name", "Ines")
+  swap_desk(tab, each(Way.all))
+  enter(other, "Desk name", "Omar")
+  tab.click("Replace")
+  expect stored_plan(tab).title == "Omar" and tab.is_visible("Replace Omar?")
 }

@@ -1,6 +1,7 @@
 // Helpers for page tests, which read the drawing back in millimeters.
 import json
 import test_tabs { BrowserTab, css, open_blank_tab }
+import ./catalog
 import ./geometry { Point, point }
 import ./plan { Plan }
 
@@ -9,6 +10,10 @@ pub fn open_plan(plan: Plan) -> BrowserTab {
   tab.store(:local, "plan", json.encode(plan))
   tab.visit("/")
   tab
+}
+
+pub fn stored_plan(tab: BrowserTab) -> Plan {
+  json.decode<Plan>(tab.stored(:local, "plan") else return catalog.example_plan())
 }
 
 pub fn number(tab: BrowserTab, selector: Str, attribute: Str) -> F64 {

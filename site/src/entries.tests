@@ -1,8 +1,6 @@
 // An entry that's typed and then left, without Enter, by a press on something else.
-import json
 import test_tabs { BrowserTab, css, open_blank_tab, role }
-import ./driver { arrangement_tab, drag, findings, toast }
-import ./plan { Plan }
+import ./driver { arrangement_tab, drag, findings, stored_plan, toast }
 
 with test_tabs
 
@@ -139,7 +137,7 @@ test "an entry is saved, whatever is pressed next" {
   tab = open_touch_screen()
   tab.type("Across mm", "1010")
   each(Pointer.all).make(tab, each(presses()))
-  expect json.decode<Plan>(tab.stored(:local, "plan") else "").place(0, 0).x == 1010
+  expect stored_plan(tab).place(0, 0).x == 1010
 }
 
 test "an entry that won't do gets a notice, whatever is pressed next" {
