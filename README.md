@@ -29,8 +29,13 @@ dialog doesn't close it.
 
 Every change is saved in the browser, though one that crashes can lose its last minute. Undo goes back
 as far as the last reload, or the last change in another tab. The browser keeps one desk, so use
-**Download** and **Open** for others. **New** and **Open** ask before they replace a desk that has
-no other copy. The ⓘ button explains the measurements and lists the keys.
+**Download** and **Open** for others. The ⓘ button explains the measurements and lists the keys.
+
+**New** and **Open** ask before they replace a desk, unless it's the unchanged example, the unchanged
+empty desk, or just as it was last opened from a file since the page was loaded. A download doesn't
+count as another copy, since the page can't know whether the file was saved. Opening a file that holds
+the desk that's already open does count. If another tab changes the desk while the question is up, the
+page asks again.
 
 ## A clamp that's already fitted
 

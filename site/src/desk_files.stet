@@ -11,7 +11,8 @@ import ./catalog
 import ./editor
 import ./plan { Plan }
 
-// The desk that was last downloaded, or opened from a file.
+// The desk that was last opened from a file. A download doesn't count, since the page can't know
+// whether the file was saved.
 var on_file: Plan? = none
 
 pub view DeskFiles() {
@@ -42,26 +43,34 @@ pub view DeskFiles() {
 action switch_to(plan: Plan, is_from_file: Bool = false) {
   queue if running
 
-  if plan == editor.plan { return toasts.show("That desk is already open.") }
-  if not await may_replace(editor.plan) { return }
+  replaced = copy editor.plan
+  if plan == replaced {
+    toasts.show("That desk is already open.")
+  } else {
+    if not await may_replace(replaced) { return }
+
+    // Another tab may have changed the desk while the question was up.
+    if editor.plan != replaced { return switch_to(plan, is_from_file) }
+    if not editor.replace_plan(plan) { return }
+    toasts.show("Opened {plan.title}. Undo goes back to {replaced.title}.")
+  }
+
   if is_from_file { @on_file = plan }
-  news = "Opened {plan.title}. Undo goes back to {editor.plan.title}."
-  if editor.replace_plan(plan) { toasts.show(news) }
 }
 
 // Undo brings a replaced desk back, but not after a reload or a change in another tab. So this asks
-// if there's no other copy.
+// if there may be no other copy.
 fn may_replace(plan: Plan) -> Bool {
   if plan == @on_file or plan == catalog.example_plan() or plan == catalog.empty_plan() {
     return true
   }
 
-  detail = "The browser keeps just one desk. To keep your changes to this one, download it first."
+  detail = "The browser keeps just one desk. "
+    + "To keep this one, download it, and check that the file was saved."
   await dialog.confirm("Replace {plan.title}?", detail, accept: "Replace", is_destructive: true)
 }
 
 fn download(plan: Plan) {
-  @on_file = plan
   Files.download(File([json.encode(plan)], "{plan.title}.json"))
 }
 
