@@ -12,6 +12,13 @@ pub fn open_plan(plan: Plan) -> BrowserTab {
   tab
 }
 
+pub fn open_touch_screen() -> BrowserTab {
+  tab = open_blank_tab()
+  tab.add_touch_screen()
+  tab.visit("/")
+  tab
+}
+
 pub fn stored_plan(tab: BrowserTab) -> Plan {
   json.decode<Plan>(tab.stored(:local, "plan") else return catalog.example_plan())
 }
@@ -63,6 +70,12 @@ pub fn drag(tab: BrowserTab, from: (Int, Int), to: (Int, Int)) {
   grab(tab, from.0, from.1)
   move_to(tab, to.0, to.1)
   tab.pointer_up()
+}
+
+pub fn touch(tab: BrowserTab, from: (Int, Int), to: (Int, Int)? = none) {
+  tab.finger_down(css("#stage"), F64(from.0), F64(from.1))
+  if to is some((x, y)) { tab.finger_move(css("#stage"), F64(x), F64(y)) }
+  tab.finger_up()
 }
 
 pub fn enter(tab: BrowserTab, field: Str, text: Str) {

@@ -1,21 +1,8 @@
 // An entry that's typed and then left, without Enter, by a press on something else.
-import test_tabs { BrowserTab, css, open_blank_tab, role }
-import ./driver { arrangement_tab, drag, findings, stored_plan, toast }
+import test_tabs { BrowserTab, css, role }
+import ./driver { arrangement_tab, drag, findings, open_touch_screen, stored_plan, toast, touch }
 
 with test_tabs
-
-fn open_touch_screen() -> BrowserTab {
-  tab = open_blank_tab()
-  tab.add_touch_screen()
-  tab.visit("/")
-  tab
-}
-
-fn touch(tab: BrowserTab, from: (Int, Int), to: (Int, Int)? = none) {
-  tab.finger_down(css("#stage"), F64(from.0), F64(from.1))
-  if to is some((x, y)) { tab.finger_move(css("#stage"), F64(x), F64(y)) }
-  tab.finger_up()
-}
 
 const color_monitor = (450, 345)
 
