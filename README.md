@@ -23,6 +23,9 @@ been tried in Chromium.
 4. Check the **Switches**, which say in what order to move the screens.
 5. Print the **Fitting sheet**.
 
+A finger that starts on a screen, a clamp or the turn handle drags it, and one that starts anywhere else
+scrolls the page. The drawing never fills the window, so there's always at least 40 px to swipe on.
+
 What you type in a field is kept, or refused with a notice, whatever you tap or click next. A field
 that's left blank goes back to its value. Once a new name is typed in **Rename…**, a press outside the
 dialog doesn't close it.

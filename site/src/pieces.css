@@ -1,4 +1,5 @@
-.piece { cursor: grab; outline: none; }
+/* A finger drags a piece, and scrolls the page from anywhere else. An inline <g> ignores touch-action. */
+.piece { display: block; touch-action: none; cursor: grab; outline: none; }
 .piece:active { cursor: grabbing; }
 .piece.fitted { cursor: not-allowed; }
 .piece:hover { filter: drop-shadow(0 0 8px var(--tone)); }

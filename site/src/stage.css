@@ -5,7 +5,6 @@
   min-height: 0;
   background: var(--paper);
   user-select: none;
-  touch-action: none;
 }
 
 text { dominant-baseline: central; }
@@ -37,7 +36,8 @@ text { dominant-baseline: central; }
 }
 
 @media (width < 900px) {
-  #stage { height: auto; }
+  /* Screens can cover all of the floor, so over 40 px of the page always shows above or below. */
+  #stage { height: auto; max-height: calc(100svh - 90px); }
   .partway { position: static; max-width: none; margin: 0.5rem; }
 }
 

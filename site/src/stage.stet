@@ -16,6 +16,7 @@ import ./survey { Stretch }
 pub view Stage() {
   (plan, frame) = (editor.plan, editor.view_frame)
 
+  // on.touchmove keeps a drag from scrolling in a browser that ignores the pieces' touch-action.
   <svg
     id="stage"
     viewBox="{frame.left} {frame.top} {frame.width()} {frame.height()}"
@@ -27,6 +28,7 @@ pub view Stage() {
     on.pointerdown={dragging.anchor(event)}
     on.pointerup={dragging.drop(event)}
     on.pointercancel={dragging.cancel(event)}
+    on.touchmove={if editor.draft is not none { event.prevent_default() }}
   >
     <figures.Room desk={plan.desk} frame={frame}/>
     <Captions desk={plan.desk}/>
