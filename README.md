@@ -158,6 +158,10 @@ markers, the elbows' sides, the bands and the sheet all go by this rule. It's pr
 listed, that the screen is checked at its own place, that the arm is never said to hit the wall or its
 own screen, and that the pose that's drawn changes no clash with a neighbor.
 
+The miss is the distance from the arm as it's drawn, with any degrees that it's out. It's at most 2 mm
+more than the distance to the nearest place where that arm, from that clamp, holds the screen at the same
+turn, if there is one. That's only tested, on odd arms and against every pose of whole degrees.
+
 **"No problems" covers every saved arrangement** (problems.stet). It's proved that the list is only
 empty if, in each of the plan's arrangements, every arm reaches its screen and all of the above hold.
 

@@ -97,12 +97,16 @@ fn Goal.best_of(self, poses: [Pose]) -> Linkage? {
 // The closest pose if the swing and the swivel had no limits. The law of cosines gives the elbow,
 // and the bent arm then swings to point at the wrist's place.
 fn Goal.free_pose(self) -> Pose {
-  shoulder = @post.point()
-  (upper, forearm, span) = (F64(@arm.upper), F64(@arm.forearm), shoulder.distance(@wrist))
+  (upper, forearm, span) = (F64(@arm.upper), F64(@arm.forearm), @post.point().distance(@wrist))
   cosine = (span * span - upper * upper - forearm * forearm) / (2.0 * upper * forearm)
   elbow = @nearest_elbow(@side * from_radians(cosine.clamp(-1.0, 1.0).acos()))
-  unswung = Point { y: upper } + direction(elbow) * forearm
-  facing_pose(@post, @place, unswung.angle_to(@wrist - shoulder) - @post.heading, elbow)
+  facing_pose(@post, @place, aimed_swing(@arm, @post, @wrist, elbow), elbow)
+}
+
+// The swing that points a bent arm at the wrist's place.
+fn aimed_swing(arm: Arm, post: Post, wrist: Point, elbow: Int) -> Int {
+  unswung = Point { y: F64(arm.upper) } + direction(elbow) * F64(arm.forearm)
+  unswung.angle_to(wrist - post.point()) - post.heading
 }
 
 // If the free pose passes a limit, the closest that doesn't has the swing or the swivel at a stop.
@@ -153,8 +157,9 @@ fn facing_pose(post: Post, place: Place, swing: Int, elbow: Angle) -> Pose {
   Pose { swing: wrapped(swing), elbow, swivel }
 }
 
-// For a place that's out of reach, this finds a pose that comes close. It tries a coarse grid of
-// angles, and then ever finer ones round the best so far.
+// For a place that's out of reach, this finds a pose that comes close, perhaps by giving up some of
+// the turn. It tries a coarse grid of angles, and then ever finer ones round the best so far. That
+// can settle on the wrong side, so the nearest pose that keeps the turn is worked out too.
 pub fn closest(arm: Arm, post: Post, place: Place) -> Linkage {
   claim result.arm == arm and result.post == post
 
@@ -163,7 +168,49 @@ pub fn closest(arm: Arm, post: Post, place: Place) -> Linkage {
     best = best_near(arm, post, place, best, step, 2)
   }
 
-  Linkage(arm, post, best)
+  var found = Linkage(arm, post, best)
+  for pose in boundary_poses(arm, post, place) {
+    linkage = Linkage(arm, post, pose)
+    if miss(linkage, place) < miss(found, place) - least_gain { found = linkage }
+  }
+
+  found
+}
+
+// The elbow's two sides often come equally close, and mustn't be swapped over a rounding error.
+const least_gain = 0.2
+
+// Of the poses that keep the turn, the nearest to a place that's out of reach is among these. It
+// has the elbow straight or a joint at a stop. So has a second joint, or else what's still free to
+// move points at its place.
+fn boundary_poses(arm: Arm, post: Post, place: Place) -> List<Pose> {
+  (shoulder, wrist) = (post.point(), wanted_wrist(arm, place))
+  swings = [-arm.swing_limit * degree, arm.swing_limit * degree]
+
+  // With the swivel at a stop, the swing and the elbow add up to one of these.
+  turn = place.turn * degree - post.heading
+  sums = [turn - arm.swivel_limit * degree, turn + arm.swivel_limit * degree]
+
+  var angles = List<(Int, Int)>()
+  for elbow in [-arm.elbow_limit * degree, 0, arm.elbow_limit * degree] {
+    angles.push((aimed_swing(arm, post, wrist, elbow), elbow))
+    for swing in swings { angles.push((swing, elbow)) }
+    for sum in sums { angles.push((sum - elbow, elbow)) }
+  }
+
+  for swing in swings {
+    upper = post.heading + swing
+    angles.push((swing, shoulder.along(upper, arm.upper).heading_to(wrist) - upper))
+    for sum in sums { angles.push((swing, sum - swing)) }
+  }
+
+  for sum in sums {
+    elbow = wrist.along(post.heading + sum + half_turn, arm.forearm)
+    swing = shoulder.heading_to(elbow) - post.heading
+    angles.push((swing, sum - swing))
+  }
+
+  angles.map(((swing, elbow)) => facing_pose(post, place, swing, wrapped(elbow)))
 }
 
 fn best_near(arm: Arm, post: Post, place: Place, start: Pose, step: Int, steps: Int) -> Pose {
