@@ -102,3 +102,15 @@ test "a long name and a fitted clamp leave room on the sheet for the load" {
   (sheet, load) = (tab.bounding_box(css("dialog")), tab.bounding_box(css("thead th:last-child")))
   expect load.x + load.width <= sheet.x + sheet.width
 }
+
+test "a long name with no spaces keeps each warning within its picture's width" {
+  tab = open_tab("/")
+  tab.resize(794, 1123)
+  enter(tab, "Screen name", "EIZO_ColorEdge_PROMINENCE_CG3146_grading_suite_2_left")
+  enter(tab, "Weight kg", "11")
+  tab.click("Fitting sheet")
+  tab.set_printing(each(true, false))
+  expect tab.count(css("figcaption .danger")) == 3
+  expect not tab.overflows_horizontally(css("figure"))
+  expect not tab.overflows_horizontally(css("dialog"))
+}
