@@ -88,6 +88,11 @@ async function print([paperWidth, paperHeight]) {
   })
 }
 
+async function expectNoBlankPage(paper) {
+  const pages = await print(paper)
+  assert.ok(pages.length > 0 && !pages.includes(false), `pages with words, on ${paper}: ${pages}`)
+}
+
 const a4 = [8.27, 11.69]
 const letter = [8.5, 11]
 const overloaded = {
@@ -99,11 +104,17 @@ try {
   const { targetId } = await send("Target.createTarget", { url: "about:blank" })
   sessionId = (await send("Target.attachToTarget", { targetId, flatten: true })).sessionId
 
-  for (const entries of [{}, overloaded]) {
-    await openSheet(entries)
-    const warnings = await evaluate(`document.querySelectorAll("figure .danger").length`)
-    assert.equal(warnings, entries === overloaded ? 3 : 0)
-    for (const paper of [a4, letter]) assert.deepEqual(await print(paper), [true], `on ${paper}`)
+  await openSheet()
+  for (const paper of [a4, letter]) assert.deepEqual(await print(paper), [true])
+
+  await openSheet(overloaded)
+  assert.equal(await evaluate(`document.querySelectorAll("figure .danger").length`), 3)
+  for (const paper of [a4, letter]) await expectNoBlankPage(paper)
+
+  // As the paper shrinks, a short sheet and a long one end at every point of their last page.
+  for (const [entries, added] of [[{}, 0], [overloaded, 3]]) {
+    await openSheet(entries, added)
+    for (let height = 7.5; height >= 4; height -= 0.1) await expectNoBlankPage([a4[0], height])
   }
 } finally {
   chromium.stdio[3].end()

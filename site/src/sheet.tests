@@ -1,6 +1,8 @@
 import test_tabs { css, open_tab }
+import ./desk { Desk }
 import ./driver { arrangement_tab, enter, findings, open_plan }
 import ./fixtures { at, blocked_example, largest_plan, long_name, plan_with }
+import ./plan { Panel }
 
 with test_tabs
 
@@ -113,4 +115,37 @@ test "a long name with no spaces keeps each warning within its picture's width" 
   expect tab.count(css("figcaption .danger")) == 3
   expect not tab.overflows_horizontally(css("figure"))
   expect not tab.overflows_horizontally(css("dialog"))
+}
+
+// Every name is as wide as one can be, and each kind of note and warning shows.
+fn widest_plan() -> Plan {
+  var plan = largest_plan()
+  plan.set_title("W".repeat(80))
+  plan.set_desk(Desk { ..plan.desk, wall_gap: 10 })
+  plan.set_place(0, 0, at(400, 1400))
+  for index in 0..plan.arrangements.size { plan.rename_arrangement(index, "W".repeat(80)) }
+  for index in 0..plan.screens.size {
+    plan.set_panel(index, Panel {
+      ..plan.screens[index].panel,
+      name: "W".repeat(80),
+      weight: 99.99,
+    })
+
+    plan.set_fitted(index, true)
+  }
+
+  plan
+}
+
+test "nothing on the sheet spills out of its box or is cut off, on paper or on any screen" {
+  set_time_limit(120s)
+  tab = open_plan(widest_plan())
+  tab.click("Fitting sheet")
+  for (width, is_printing) in [
+    (718, true), (1366, false), (794, false), (660, false), (390, false),
+  ] {
+    tab.resize(width, 800)
+    tab.set_printing(is_printing)
+    expect not tab.overflows_horizontally(css("dialog, dialog :not(svg, svg *, .sr-only)"))
+  }
 }
