@@ -8,6 +8,7 @@ been tried in Chromium.
 
     stet run --watch    # serves the page, and needs Node 22.15 or later
     stet test           # runs the tests, some of them in Chromium
+    stet test --scripts # also prints the fitting sheet to PDF, and checks its pages
     stet prove          # proves the claims
     stet release        # writes the site to site/dist
 
@@ -21,7 +22,7 @@ been tried in Chromium.
    arrangement cuts a band short. An empty band says "Every position in reach causes a clash" if some
    mark reaches in every arrangement, and "No position serves every arrangement" if none does.
 4. Check the **Switches**, which say in what order to move the screens.
-5. Print the **Fitting sheet**.
+5. Print the **Fitting sheet**. Long names wrap, on paper and on the screen, and no page is blank.
 
 A finger that starts on a screen, a clamp or the turn handle drags it, and one that starts anywhere else
 scrolls the page. The drawing never fills the window, so there's always at least 40 px to swipe on.

@@ -15,3 +15,9 @@ main { display: grid; grid-template: auto minmax(0, 1fr) 12rem / minmax(0, 1fr);
 @media (width < 900px) {
   .app, main, .reports { display: block; height: auto; }
 }
+
+/* A dialog is printed in place of the page, which would otherwise still take up its sheets of paper. */
+@media print {
+  .app:has(> :global(dialog[open])) { display: block; height: auto; min-height: 0; }
+  .app:has(> :global(dialog[open])) > :global(:not(dialog)) { display: none; }
+}

@@ -1,4 +1,5 @@
 .fitting-sheet { width: min(56rem, 100vw - 2rem); max-width: none; }
+figcaption, .fitting-sheet :global(td.wrap) { overflow-wrap: anywhere; }
 h2 { font-size: 1.3rem; }
 .drawings { display: grid; grid-template-columns: repeat(auto-fill, minmax(14rem, 1fr)); gap: 1rem; margin-top: 0.5rem; }
 .switching { margin-top: 1.25rem; }
@@ -13,6 +14,7 @@ figcaption { margin-top: 0.4rem; color: var(--foreground); }
 figcaption p { margin: 0.2rem 0 0; }
 
 @media print {
-  .fitting-sheet { width: auto; }
+  /* Padding at its end could spill onto a page of its own. */
+  .fitting-sheet { width: auto; padding-bottom: 0; }
   footer { display: none; }
 }
