@@ -36,8 +36,8 @@ text { dominant-baseline: central; }
 }
 
 @media (width < 900px) {
-  /* Screens can cover all of the floor, so over 40 px of the page always shows above or below. */
-  #stage { height: auto; max-height: calc(100svh - 90px); }
+  /* Screens can cover all of the floor, so over 40 px is left to swipe on: beside, above or below. */
+  #stage { height: auto; max-width: max(100% - 44px, (100svh - 90px) * var(--aspect)); }
   .partway { position: static; max-width: none; margin: 0.5rem; }
 }
 

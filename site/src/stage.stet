@@ -21,6 +21,7 @@ pub view Stage() {
     id="stage"
     viewBox="{frame.left} {frame.top} {frame.width()} {frame.height()}"
     font-size={frame.font_size()}
+    style.--aspect={F64(frame.width()) / F64(frame.height())}
     role="group"
     aria-label="The desk from above"
     on.mount={entries.end_when_a_piece_is_touched(element)}

@@ -68,13 +68,13 @@ fn covered_desk() -> Plan {
   plan
 }
 
-// Whether a swipe from each corner of a 40 px square, at the left, moves the page and not the
+// Whether a swipe from each corner of a 40 px square moves the page and not the
 // screen.
-fn scrolls_page(tab: BrowserTab, y: F64, top: F64, down: F64) -> Bool {
+fn scrolls_page(tab: BrowserTab, x: F64, y: F64, top: F64, down: F64) -> Bool {
   place = tab.value("Forward mm")
   [(1.0, 1.0), (39.0, 1.0), (1.0, 39.0), (39.0, 39.0)].all(((right, below)) => {
     scroll_to(tab, top)
-    swipe(tab, right, y + below, down)
+    swipe(tab, x + right, y + below, down)
     is_good = scrolled(tab) != top and tab.value("Forward mm") == place
     tab.cancel_touch()
     is_good
@@ -94,7 +94,9 @@ test "wherever the drawing is in the window, some area of 40 px each way scrolls
     wanted = stage.y + (stage.height - F64(height)) * share
     top = wanted.round().clamp(0.0, page.height.floor() - F64(height))
     swipes = [(0.0, 50.0), (F64(height - 40), -50.0), (50.0, -50.0)]
-    expect swipes.any(((y, down)) => scrolls_page(tab, y, top, down))
+    expect [F64(width - 40), 0.0].any(
+      x => swipes.any(((y, down)) => scrolls_page(tab, x, y, top, down))
+    )
   }
 
   expect tab.is_disabled("Undo")
@@ -103,22 +105,29 @@ test "wherever the drawing is in the window, some area of 40 px each way scrolls
 test "a finger that starts on any piece drags it, and doesn't scroll the page" {
   tab = open_touch_screen()
   tab.resize(844, 390)
-  (from, to, field, value) = each(
-    ((450, 345), (450, 545), "Forward mm", "530"),
-    ((1330, 50), (1790, 400), "From the back mm", "400"),
-    ((1000, 870), (1200, 600), "Turn °", "-90"),
+  (top, from, to, field, value) = each(
+    (150.0, (450, 345), (450, 545), "Forward mm", "530"),
+    (150.0, (1330, 50), (1790, 400), "From the back mm", "400"),
+    (250.0, (1000, 870), (1200, 600), "Turn °", "-90"),
   )
-  scroll_to(tab, 150.0)
+  scroll_to(tab, top)
   slide(tab, [from, to])
-  expect tab.value(field) == value and scrolled(tab) == 150.0
+  expect tab.value(field) == value and scrolled(tab) == top
 }
 
 test "so does one on an outline, even once that has come into reach and gone" {
   tab = open_touch_screen()
   tab.resize(844, 390)
   enter(tab, "Across mm", "300")
-  scroll_to(tab, 150.0)
+  scroll_to(tab, 250.0)
   slide(tab, [(100, 700), (900, 700), (900, 500)])
   expect (tab.value("Across mm"), tab.value("Forward mm")) == ("1100", "400")
-  expect tab.count(css(".wanted")) == 0 and scrolled(tab) == 150.0
+  expect tab.count(css(".wanted")) == 0 and scrolled(tab) == 250.0
+}
+
+test "the drawing gives up width only where it could fill the window, and then just a strip" {
+  tab = open_touch_screen()
+  (width, height, strip) = each((390, 844, 0.0), (844, 390, 44.0))
+  tab.resize(width, height)
+  expect tab.bounding_box(css(".drawing")).width - tab.bounding_box(css("#stage")).width == strip
 }
