@@ -1,7 +1,7 @@
 .fitting-sheet { width: min(56rem, 100vw - 2rem); max-width: none; }
 figcaption, .fitting-sheet :global(td.wrap) { overflow-wrap: anywhere; }
 h2 { font-size: 1.3rem; }
-.drawings { display: grid; grid-template-columns: repeat(auto-fill, minmax(14rem, 1fr)); gap: 1rem; margin-top: 0.5rem; }
+.drawings { display: grid; grid-template-columns: repeat(auto-fill, minmax(min(14rem, 100%), 1fr)); gap: 1rem; margin-top: 0.5rem; }
 .switching { margin-top: 1.25rem; }
 .switching p { margin: 0.2rem 0 0; }
 .key { display: flex; flex-wrap: wrap; gap: 0.2rem 1.25rem; margin: 1.25rem 0 0; padding: 0; list-style: none; break-after: avoid; }

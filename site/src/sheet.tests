@@ -142,7 +142,7 @@ test "nothing on the sheet spills out of its box or is cut off, on paper or on a
   tab = open_plan(widest_plan())
   tab.click("Fitting sheet")
   for (width, is_printing) in [
-    (718, true), (1366, false), (794, false), (660, false), (390, false),
+    (718, true), (1366, false), (794, false), (660, false), (390, false), (300, false),
   ] {
     tab.resize(width, 800)
     tab.set_printing(is_printing)
