@@ -10,7 +10,7 @@ import path from "node:path"
 import { setTimeout as sleep } from "node:timers/promises"
 import { inflateSync } from "node:zlib"
 
-const { SITE, PORT, URL, SKIP_FILE, CHROME, CHROME_PATH } = process.env
+const { SITE, SKIP_FILE, CHROME, CHROME_PATH } = process.env
 
 const program = [CHROME, CHROME_PATH, "chromium", "chromium-browser", "google-chrome"]
   .find(name => name && spawnSync(name, ["--version"]).status === 0)
@@ -24,7 +24,8 @@ const server = http.createServer((request, response) => {
   const type = { ".js": "text/javascript", ".css": "text/css" }[path.extname(file)] ?? "text/html"
   if (!fs.existsSync(file)) return response.writeHead(404).end()
   response.writeHead(200, { "content-type": type }).end(fs.readFileSync(file))
-}).listen(PORT, "127.0.0.1")
+}).listen(0, "127.0.0.1")
+await once(server, "listening")
 
 // Chromium won't start as root with its own sandbox.
 const profile = fs.mkdtempSync(path.join(os.tmpdir(), "printing-"))
@@ -61,7 +62,7 @@ async function until(expression) {
 // Opens the sheet of the example desk, after making some entries and adding some arrangements.
 async function openSheet(entries = {}, added = 0) {
   await evaluate("localStorage.clear(); document.body.replaceChildren()")
-  await send("Page.navigate", { url: URL })
+  await send("Page.navigate", { url: `http://127.0.0.1:${server.address().port}/` })
   await until(`document.querySelector("#stage") !== null`)
   const find = (tag, label) => `[...document.querySelectorAll("${tag}")].find(it =>
     (it.ariaLabel ?? (it.closest("label") ?? it).textContent).startsWith("${label}"))`
