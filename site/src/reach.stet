@@ -180,9 +180,9 @@ pub fn closest(arm: Arm, post: Post, place: Place) -> Linkage {
 // The elbow's two sides often come equally close, and mustn't be swapped over a rounding error.
 const least_gain = 0.2
 
-// Of the poses that keep the turn, the nearest to a place that's out of reach is among these. It
-// has the elbow straight or a joint at a stop. So has a second joint, or else what's still free to
-// move points at its place.
+// Of the poses that keep the turn, the nearest to a place that's out of reach is among these. One
+// joint is fixed, at a stop or with the elbow straight. Either a second is fixed too, or the part
+// that's still free points at its place.
 fn boundary_poses(arm: Arm, post: Post, place: Place) -> List<Pose> {
   (shoulder, wrist) = (post.point(), wanted_wrist(arm, place))
   swings = [-arm.swing_limit * degree, arm.swing_limit * degree]
