@@ -31,8 +31,8 @@ What you type in a field is kept, or refused with a notice, whatever you tap or 
 that's left blank goes back to its value. Once a new name is typed in **Rename…**, a press outside the
 dialog doesn't close it.
 
-Every change is saved in the browser, though one that crashes can lose its last minute. Undo goes back
-as far as the last reload, or the last change in another tab. The browser keeps one desk, so use
+Every change is saved in the browser, though one that crashes can lose its last minute. The browser
+keeps one desk, so use
 **Download** and **Open** for others. The ⓘ button explains the measurements and lists the keys.
 
 **New** and **Open** ask before they replace a desk, unless it's the unchanged example, the unchanged
@@ -88,6 +88,16 @@ problem to a desk that had none. The first other positions that it tries are tho
 **The limits.** The bands and the elbows' sides go by the arrangements at rest, so a mark in a band can
 still block a switch. No other paths are tried, so flipping an elbow or adding an arrangement may free
 a switch that's blocked.
+
+## Limits
+
+- A desk has up to four screens and six arrangements. spans.stet has the range of each length and angle.
+- A name has at most 80 bytes, which is 26 Japanese characters.
+- Undo keeps 1,000 steps, and none from before the last reload or the last change in another tab.
+- A smaller desk slides the unticked clamps, and they don't slide back when it grows again. Undo brings
+  them back.
+- When Place the clamps can't free every switch, its first choice may block one that was clear.
+- With four very long arms, Place the clamps can freeze the page for 8 to 11 seconds.
 
 ## The rules, and what's proved
 
@@ -241,7 +251,6 @@ gives no answer within 2 mm of a limit at rest, or for an order with a graze or 
 - The other bands make no allowance for links that are out of reach, so they can shrink once those
   are in reach. A screen that's out of reach isn't checked against its own clamp.
 - In the list of problems, a clamp's foot is called part of its arm, even one that's out of reach.
-- A desk has up to four screens and six arrangements. spans.stet has the range of each length and angle.
 - The screens under **Add screen** are typical sizes, and not real products.
 - In the drawing, a long name is cut short with "…" to about its screen's width, by an estimate of its
   letters' widths. Its first few letters and ": too heavy" always show. The names that **Add screen**
