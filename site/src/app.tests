@@ -1,10 +1,9 @@
 import test_tabs { css, open_tab, wait }
-import ./arm { Arm }
 import ./driver {
   arrangement_tab, drawn_lengths, drawn_plate, drawn_post, enter, findings, number, open_plan,
   toast,
 }
-import ./fixtures { at, blocked_example, plan_with, test_arm, trading_places }
+import ./fixtures { at, blocked_example, plan_with, rigid_arm, trading_places }
 import ./geometry { point }
 import ./plan { Panel }
 import ./reach { Place }
@@ -81,7 +80,7 @@ test "a crowded desk's message mentions the wall just when the gap is too narrow
   (wall_gap, ending) = each((19, " Back clamps need a 20 mm gap to the wall."), (20, ""))
   var plan = plan_with([400, 490].map(y => Place { x: 750, y, turn: -90 }), wall_gap)
   for screen in 0..2 {
-    plan.set_arm(screen, Arm { ..test_arm, swing_limit: 0, elbow_limit: 0, swivel_limit: 0 })
+    plan.set_arm(screen, rigid_arm)
     plan.set_panel(screen, Panel { ..plan.screens[screen].panel, width: 100 })
   }
 

@@ -7,22 +7,22 @@ import ./scene
 
 pub data Preset { panel: Panel, arm: Arm }
 
-const pen_display = Preset {
+pub const pen_display = Preset {
   panel: Panel { name: "Pen display", width: 640, height: 380, weight: 7.20 },
   arm: Arm { upper: 300, forearm: 340, head: 90, weight_limit: 9.00 },
 }
 
-const color_monitor = Preset {
+pub const color_monitor = Preset {
   panel: Panel { name: "Color monitor", width: 740, height: 440, weight: 9.80 },
   arm: Arm { upper: 260, forearm: 300, head: 90, weight_limit: 12.00 },
 }
 
-const portrait_monitor = Preset {
+pub const portrait_monitor = Preset {
   panel: Panel { name: "Portrait monitor", width: 330, height: 540, weight: 4.10 },
   arm: Arm { upper: 220, forearm: 260, weight_limit: 8.00 },
 }
 
-const laptop_tray = Preset {
+pub const laptop_tray = Preset {
   panel: Panel { name: "Laptop tray", width: 360, height: 260, weight: 2.90 },
   arm: Arm { upper: 220, forearm: 260, weight_limit: 5.00 },
 }

@@ -3,9 +3,9 @@ import ./arm { Arm }
 import ./driver {
   drag, drawn_plate, drawn_post, enter, findings, grab, move_to, number, open_plan, toast,
 }
-import ./catalog
+import ./catalog { portrait_monitor }
 import ./desk { Desk }
-import ./fixtures { at, long_name, plan_with, portrait_pair, test_arm }
+import ./fixtures { at, long_name, plan_with, portrait_pair, rigid_arm, test_arm }
 import ./geometry { point }
 import ./reach { Place }
 
@@ -54,7 +54,7 @@ test "an empty band blames clashes just when one mark reaches in every arrangeme
     (810, "No position serves every arrangement"),
   )
   var plan = plan_with([at(800, 750), at(990, 600)])
-  plan.set_arm(0, Arm { ..test_arm, swing_limit: 0, elbow_limit: 0, swivel_limit: 0 })
+  plan.set_arm(0, rigid_arm)
   plan.copy_arrangement(0)
   plan.set_place(1, 0, at(second_x, 750))
   plan.set_place(1, 1, at(1300, 500))
@@ -210,7 +210,7 @@ const jaw_problem = "Portrait monitor’s clamp needs a 20 mm gap to the wall."
 fn open_portrait(wall_gap: Int, across: Int, offset: Int) -> BrowserTab {
   var plan = catalog.empty_plan()
   plan.set_desk(Desk { ..plan.desk, wall_gap })
-  plan.add_screen(catalog.presets[2].panel, catalog.presets[2].arm, at(across, 490))
+  plan.add_screen(portrait_monitor.panel, portrait_monitor.arm, at(across, 490))
   plan.set_clamp(0, :back, offset)
   open_plan(plan)
 }

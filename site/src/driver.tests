@@ -2,7 +2,7 @@
 import json
 import test_tabs { BrowserTab, css, open_blank_tab }
 import ./catalog
-import ./geometry { Point, point }
+import ./geometry { Point }
 import ./plan { Plan }
 
 pub fn open_plan(plan: Plan) -> BrowserTab {

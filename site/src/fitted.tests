@@ -1,9 +1,8 @@
 // What the page does with a clamp that's ticked as already fitted.
 import test_tabs { BrowserTab, css, open_blank_tab, open_tab, role }
-import ./arm { Arm }
 import ./catalog
 import ./driver { drag, drawn_lengths, drawn_plate, drawn_post, enter, findings, open_plan, toast }
-import ./fixtures { at, blocked_example, old_example, plan_with, portrait_pair, test_arm }
+import ./fixtures { at, blocked_example, old_example, plan_with, portrait_pair, rigid_arm }
 import ./geometry { point }
 
 with test_tabs
@@ -212,7 +211,7 @@ test "a fitted clamp that's out of reach is named, and nothing moves" {
 // A's rigid arm only reaches from 750, which is 50 mm from B's clamp.
 test "a desk that a fitted clamp leaves crowded suggests unticking it" {
   var plan = plan_with([at(750, 750), at(1250, 400)])
-  plan.set_arm(0, Arm { ..test_arm, swing_limit: 0, elbow_limit: 0, swivel_limit: 0 })
+  plan.set_arm(0, rigid_arm)
   plan.set_clamp(1, :back, 800)
   plan.set_fitted(1, true)
   tab = open_plan(plan)

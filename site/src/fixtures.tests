@@ -1,9 +1,12 @@
-// Equipment with round numbers, so that the tests' answers can be worked out by hand.
+// The equipment and desks that tests share. Their numbers are round, so that the answers can be
+// worked out by hand.
 import ./arm { Arm }
-import ./catalog
+import ./catalog { Preset }
 import ./desk { Clamp, Desk }
+import ./move { Move }
 import ./plan { Panel, Plan }
 import ./reach { Place }
+import ./scene
 
 pub const test_arm = Arm {
   upper: 300,
@@ -12,6 +15,9 @@ pub const test_arm = Arm {
   elbow_limit: 180,
   weight_limit: 8.00,
 }
+
+// It only reaches the place that's 700 mm straight in from its post.
+pub const rigid_arm = Arm { ..test_arm, swing_limit: 0, elbow_limit: 0, swivel_limit: 0 }
 
 // Each screen is 400 mm wide, is named by a letter, and is clamped straight behind its place.
 pub fn plan_with(places: [Place], wall_gap: Int = 500) -> Plan {
@@ -25,6 +31,12 @@ pub fn plan_with(places: [Place], wall_gap: Int = 500) -> Plan {
 }
 
 pub fn at(x: Int, y: Int) -> Place { Place { x, y } }
+
+// Each screen's move in the switch from one arrangement to another.
+pub fn moves_of(plan: Plan, from: Size = 0, to: Size = 1) -> List<Move> {
+  (before, after) = (scene.solve(plan, from).rigs, scene.solve(plan, to).rigs)
+  List.filled_by(plan.screens.size, it => Move(plan, it, from, before[it], to, after[it]))
+}
 
 // The example desk, with Pen display square to the artist in Judging color.
 pub fn example_with_pen_at(x: Int, y: Int) -> Plan {
@@ -40,15 +52,18 @@ pub fn blocked_example() -> Plan {
   plan
 }
 
+// The one problem of that desk.
+pub const no_clear_way = "No clear way between Drawing and Judging color. "
+  + "As Color monitor moves, Pen display hits Color monitor."
+
 // A new desk with arrangements A and B. Each screen has a clamp, and its places in those two.
-pub fn two_way_plan(preset: Str, wall_gap: Int, screens: [(Clamp, Place, Place)]) -> Plan {
+pub fn two_way_plan(preset: Preset, wall_gap: Int, screens: [(Clamp, Place, Place)]) -> Plan {
   var plan = Plan("New desk", Desk { width: 1600, depth: 800, wall_gap })
   plan.copy_arrangement(0)
   plan.rename_arrangement(0, "A")
   plan.rename_arrangement(1, "B")
-  kind = catalog.presets.first_where(it => it.panel.name == preset) else panic("no such screen")
   for screen, (clamp, in_a, in_b) in screens {
-    kind.add_to(edit plan)
+    preset.add_to(edit plan)
     plan.set_clamp(screen, clamp.edge, clamp.offset)
     plan.set_place(0, screen, in_a)
     plan.set_place(1, screen, in_b)
@@ -63,7 +78,7 @@ pub fn back(offset: Int) -> Clamp { Clamp { edge: :back, offset } }
 pub fn portrait_pair() -> Plan {
   var plan = catalog.empty_plan()
   for screen, (offset, x) in [(200, 600), (640, 950)] {
-    catalog.presets[2].add_to(edit plan)
+    catalog.portrait_monitor.add_to(edit plan)
     plan.set_clamp(screen, :back, offset)
     plan.set_place(0, screen, at(x, 450))
   }
@@ -76,7 +91,7 @@ pub const long_name = "Reference monitor for the compositing supervisor, calibra
 // Its elbow swings 75 mm behind the desk on the way.
 pub fn swinging_elbow(wall_gap: Int) -> Plan {
   places = (Clamp { edge: :left, offset: 250 }, at(450, 550), Place { x: 200, y: 250, turn: -30 })
-  two_way_plan("Pen display", wall_gap, [places])
+  two_way_plan(catalog.pen_display, wall_gap, [places])
 }
 
 // Three screens stand edge to edge, and shift 200 mm to the right.
@@ -85,13 +100,13 @@ pub fn shifting_row() -> Plan {
     (back(offset), at(x, 450), at(x + 200, 450))
   })
 
-  two_way_plan("Portrait monitor", 100, screens)
+  two_way_plan(catalog.portrait_monitor, 100, screens)
 }
 
 // Each screen's new place overlaps the other's old one.
 pub fn trading_places() -> Plan {
   screens = [(back(450), at(700, 300), at(700, 480)), (back(1150), at(900, 480), at(900, 300))]
-  two_way_plan("Portrait monitor", 100, screens)
+  two_way_plan(catalog.portrait_monitor, 100, screens)
 }
 
 // As many marks, screens and arrangements as a desk can have, all clear at rest. Each screen moves

@@ -1,6 +1,6 @@
 import test_tabs { BrowserTab, css, open_tab, wait }
 import ./driver { arrangement_tab, drawn_lengths, drawn_plate, enter, open_plan }
-import ./fixtures { at, blocked_example, example_with_pen_at }
+import ./fixtures { at, blocked_example, example_with_pen_at, no_clear_way }
 import ./geometry { Point, point }
 
 with test_tabs
@@ -104,10 +104,7 @@ test "a screen can be removed during a glide" {
   expect drawn_plate(tab, 0) == point(900, 380)
 }
 
-const blocked_switch = css(
-  ".findings button",
-  text: "No clear way between Drawing and Judging color. As Color monitor moves, Pen display hits Color monitor.",
-)
+const blocked_switch = css(".findings button", text: no_clear_way)
 
 // Pen display's left side is at 1130, and Color monitor's right end is 370 mm from its plate.
 test "choosing a blocked switch shows its first hit, with a marker" {

@@ -1,14 +1,9 @@
 import random
 import ./arm { Arm, Pose, Post }
 import ./clash { Parts }
-import ./fixtures { at, plan_with }
+import ./fixtures { at, moves_of, plan_with }
 import ./model { TooClose }
 import ./reach { Tilt }
-import ./scene
-
-fn move_of(plan: Plan, screen: Size) -> Move {
-  Move(plan, screen, 0, scene.solve(plan, 0).rigs[screen], 1, scene.solve(plan, 1).rigs[screen])
-}
 
 test "a joint goes the long way round, and not through its stop" {
   arm = Arm { upper: 300, forearm: 300, weight_limit: 8.00 }
@@ -24,9 +19,9 @@ test "a joint goes the long way round, and not through its stop" {
 test "a screen that only tilts still moves" {
   var plan = plan_with([at(1000, 500)])
   plan.copy_arrangement(0)
-  expect move_of(plan, 0).is_still()
+  expect moves_of(plan)[0].is_still()
   plan.set_place(1, 0, Place { x: 1000, y: 500, tilt: 1 })
-  expect not move_of(plan, 0).is_still()
+  expect not moves_of(plan)[0].is_still()
 }
 
 // Its arm is at full stretch, and leaves the plate 0.75 mm short of its place.
@@ -35,7 +30,7 @@ test "a screen that's a hair short of its place sets off from that place" {
   plan.set_clamp(0, :back, 1000)
   plan.copy_arrangement(0)
   plan.set_place(1, 0, Place { x: 1030, y: 750, tilt: 30 })
-  move = move_of(plan, 0)
+  move = moves_of(plan)[0]
   expect move.from.rig.is_in_place and move.from.slack().y > 0.7
   expect (move.rig_at(1e-6).footprint.rearmost().y - 750.5).abs() < 0.01
 }
@@ -78,7 +73,7 @@ test "an overlap of 3 mm with the wall is caught however brief it is, and a near
     })
 
     needed = 1000.0 - (spare.min() else panic("there are steps"))
-    move = move_of(plan, 0)
+    move = moves_of(plan)[0]
     if needed < 3.0 or move.sweep(:wall_and_itself(plan.desk)).hit is not none { continue }
     narrow = Desk { ..plan.desk, wall_gap: (needed - 3.0).floor().to_int_clamped() }
     wide = Desk { ..plan.desk, wall_gap: (needed + 0.6).ceil().to_int_clamped() }
@@ -113,13 +108,13 @@ test "in the plain model, a hit is real, and nothing overlaps by 3 mm before it"
   for round in 0..rounds {
     plan = model.restful_plan(edit rng, screens, arrangements: 2)
     courses = model.courses(plan, 0, 1) catch TooClose(_) { continue }
-    screen = round % screens
+    (moves, screen) = (moves_of(plan), round % screens)
     var obstacles: List<Obstacle> = [:wall_and_itself(plan.desk)]
     if screens == 2 {
-      obstacles.push(:neighbor(1 - screen, move_of(plan, 1 - screen).from.rig))
+      obstacles.push(:neighbor(1 - screen, moves[1 - screen].from.rig))
     }
 
-    hit = obstacles.filter_map(it => move_of(plan, screen).sweep(it).hit).min_by(it => it.share)
+    hit = obstacles.filter_map(it => moves[screen].sweep(it).hit).min_by(it => it.share)
     for step in 0..=100 {
       share = (hit?.share else 1.0) * F64(step) / 100.0
       posed = List.filled_by(screens, it => courses[it].at(if it == screen { share } else { 0.0 }))
@@ -148,9 +143,9 @@ test "the strides skip no clash that lasts for 2 mm of travel" {
   var rng = random.new(9)
   for _ in 0..150 {
     plan = model.restful_plan(edit rng, screens: 2, arrangements: 2)
-    move = move_of(plan, 0)
+    [move, neighbor] = moves_of(plan) else panic("there are two screens")
     steps = move.travel().ceil().to_int_clamped()
-    obstacles: List<Obstacle> = [:wall_and_itself(plan.desk), :neighbor(1, move_of(plan, 1).to.rig)]
+    obstacles: List<Obstacle> = [:wall_and_itself(plan.desk), :neighbor(1, neighbor.to.rig)]
     for obstacle in obstacles {
       until = move.sweep(obstacle).hit?.share else 1.0
       var run = 0

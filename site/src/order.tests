@@ -2,20 +2,15 @@ import random
 import ./catalog
 import ./clash { Parts }
 import ./fixtures {
-  at, example_with_pen_at, plan_with, shifting_row, swinging_elbow, trading_places,
+  at, example_with_pen_at, moves_of, plan_with, shifting_row, swinging_elbow, trading_places,
 }
 import ./model { Course, TooClose }
 import ./plan { Plan }
 import ./scene
 
 fn order_of(plan: Plan, from: Size = 0, to: Size = 1) -> Order {
-  (before, after) = (scene.solve(plan, from), scene.solve(plan, to))
-  expect before.clashes.is_empty() and after.clashes.is_empty()
-  moves = List.filled_by(plan.screens.size, screen => {
-    Move(plan, screen, from, before.rigs[screen], to, after.rigs[screen])
-  })
-
-  Crossing(plan.desk, moves).best_order()
+  expect [from, to].all(it => scene.solve(plan, it).clashes.is_empty())
+  Crossing(plan.desk, moves_of(plan, from, to)).best_order()
 }
 
 fn blame(order: Order) -> (Size, Parts)? {
@@ -54,10 +49,7 @@ test "a move is blocked while two other screens stand in a clash" {
   plan.set_desk(Desk { ..plan.desk, width: 3000 })
   plan.add_screen(plan.screens[0].panel, plan.screens[0].arm, at(2500, 450))
   plan.set_place(1, 2, at(2600, 450))
-  crossing = Crossing(plan.desk, List.filled_by(3, screen => {
-    Move(plan, screen, 0, scene.solve(plan, 0).rigs[screen], 1, scene.solve(plan, 1).rigs[screen])
-  }))
-
+  crossing = Crossing(plan.desk, moves_of(plan))
   after_first = crossing.extended(Order {}, 0)
   expect crossing.extended(after_first, 2).blocked_moves == 2
   expect crossing.best_order().screens == [0, 1, 2] and crossing.best_order().blocked_moves == 2

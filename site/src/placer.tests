@@ -1,6 +1,6 @@
 import random
 import ./arm { Arm }
-import ./fixtures { at, back, blocked_example, plan_with, portrait_pair, test_arm, trading_places }
+import ./fixtures { at, back, blocked_example, plan_with, portrait_pair, rigid_arm, trading_places }
 import ./model { TooClose }
 import ./plan { Panel }
 import ./problems
@@ -33,16 +33,14 @@ expect place_clamps(plan_with([at(400, 500), at(1000, 790)])) == :stranded(1)
 
 test "two rigid arms that need the same bit of edge leave the desk crowded" {
   var plan = plan_with([at(100, 750), reach.Place { x: 750, y: 100, turn: -90 }])
-  for screen in 0..2 {
-    plan.set_arm(screen, Arm { ..test_arm, swing_limit: 0, elbow_limit: 0, swivel_limit: 0 })
-  }
+  for screen in 0..2 { plan.set_arm(screen, rigid_arm) }
 
   expect place_clamps(plan) == :crowded
 }
 
 test "a wide screen's rigid arm can pass close by a narrow screen" {
   var plan = plan_with([at(1000, 750), at(1100, 500)])
-  plan.set_arm(0, Arm { ..test_arm, swing_limit: 0, elbow_limit: 0, swivel_limit: 0 })
+  plan.set_arm(0, rigid_arm)
   plan.set_panel(1, Panel { ..plan.screens[1].panel, width: 100 })
   expect placed(plan).screens[0].clamp == Clamp { edge: :back, offset: 1000 }
 }

@@ -1,7 +1,7 @@
 import ./arm { Arm, JointLimit }
 import ./catalog
 import ./desk { Clamp }
-import ./fixtures { at, plan_with, test_arm }
+import ./fixtures { at, plan_with, rigid_arm, test_arm }
 import ./reach { Place }
 
 fn sentences(plan: Plan) -> List<Text> {
@@ -29,7 +29,7 @@ test "a miss is measured, in the arrangement that has it" {
 
 test "a miss includes the turn that the joints can't give" {
   var plan = plan_with([Place { x: 500, y: 800, turn: 30 }])
-  plan.set_arm(0, Arm { ..test_arm, swing_limit: 0, elbow_limit: 0, swivel_limit: 0 })
+  plan.set_arm(0, rigid_arm)
   expect sentences(plan) == ["A is out of its arm’s reach, by 50 mm and 30°."]
 }
 
@@ -38,7 +38,7 @@ expect sentences(plan_with([at(990, 600), at(800, 750)])) == ["B’s arm hits A.
 // A Pen display on an empty desk, with its clamp on the back edge at 800.
 fn pen_display_at(swing_limit: JointLimit, place: Place) -> Plan {
   var plan = catalog.empty_plan()
-  catalog.presets[0].add_to(edit plan)
+  catalog.pen_display.add_to(edit plan)
   plan.set_arm(0, Arm { ..plan.screens[0].arm, swing_limit })
   plan.set_place(0, 0, place)
   plan

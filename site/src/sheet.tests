@@ -1,7 +1,7 @@
 import test_tabs { css, open_tab }
 import ./desk { Desk }
 import ./driver { arrangement_tab, enter, findings, open_plan }
-import ./fixtures { at, blocked_example, largest_plan, long_name, plan_with }
+import ./fixtures { at, blocked_example, largest_plan, long_name, no_clear_way, plan_with }
 import ./plan { Panel }
 
 with test_tabs
@@ -66,9 +66,7 @@ test "the sheet shows a blocked switch as a problem of both arrangements" {
   tab = open_plan(blocked_example())
   tab.click("Fitting sheet")
   expect tab.texts(css(".switching li.danger")) == ["Drawing to Judging color: blocked."]
-  problem = "No clear way between Drawing and Judging color. "
-    + "As Color monitor moves, Pen display hits Color monitor."
-  expect tab.texts(css("figcaption")) == ["Drawing {problem}", "Judging color {problem}"]
+  expect tab.texts(css("figcaption")) == ["Drawing {no_clear_way}", "Judging color {no_clear_way}"]
 }
 
 test "the pictures have a key, and the outline of a screen that's out of reach" {

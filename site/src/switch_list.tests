@@ -1,11 +1,10 @@
 import test_tabs { BrowserTab, css, open_tab }
 import ./driver { arrangement_tab, enter, findings, grab, listed_switches, move_to, open_plan }
-import ./fixtures { at, blocked_example, example_with_pen_at, plan_with, swinging_elbow }
+import ./fixtures {
+  at, blocked_example, example_with_pen_at, no_clear_way, plan_with, swinging_elbow,
+}
 
 with test_tabs
-
-const no_clear_way = "No clear way between Drawing and Judging color. "
-  + "As Color monitor moves, Pen display hits Color monitor."
 
 fn counts(tab: BrowserTab) -> List<Text> { tab.texts(css(".arrangements small")) }
 
