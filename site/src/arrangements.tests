@@ -1,16 +1,11 @@
 import test_tabs { BrowserTab, css, open_tab, wait }
-import ./driver { arrangement_tab, drawn_plate, enter, number, open_plan }
+import ./driver { arrangement_tab, choose_for_arrangement, drawn_plate, enter, number, open_plan }
 import ./fixtures { plan_with }
 import ./geometry { point }
 
 with test_tabs
 
 fn names(tab: BrowserTab) -> List<Text> { tab.texts(css(".arrangements strong")) }
-
-fn choose(tab: BrowserTab, item: Str) {
-  tab.click("Rename or delete this arrangement")
-  tab.click(item)
-}
 
 test "a new arrangement starts from the one that's shown, and counts until it's deleted" {
   tab = open_tab("/")
@@ -20,7 +15,7 @@ test "a new arrangement starts from the one that's shown, and counts until it's 
   expect tab.value("Across mm") == "1560"
   enter(tab, "Across mm", "100")
   expect tab.is_visible("No position serves every arrangement")
-  choose(tab, "Delete")
+  choose_for_arrangement(tab, "Delete")
   expect names(tab) == ["Drawing", "Judging color", "Side by side"]
   expect tab.is_visible("Back edge 1180–1440 mm")
   expect drawn_plate(tab, 0) == point(1260, 440)
@@ -28,21 +23,21 @@ test "a new arrangement starts from the one that's shown, and counts until it's 
 
 test "a name changes only when it's confirmed, and can't be blank" {
   tab = open_tab("/")
-  choose(tab, "Rename…")
+  choose_for_arrangement(tab, "Rename…")
   enter(tab, "Arrangement name", "  ")
   tab.type("Arrangement name", "Inking")
   tab.click("Cancel")
   expect names(tab)[0] == "Drawing"
-  choose(tab, "Rename…")
+  choose_for_arrangement(tab, "Rename…")
   enter(tab, "Arrangement name", "Sculpting")
   expect names(tab) == ["Sculpting", "Judging color", "Side by side"]
 }
 
 test "a name that's typed for one arrangement doesn't go to another, if another tab deletes it" {
   (first, second) = (open_tab("/"), open_tab("/"))
-  choose(first, "Rename…")
+  choose_for_arrangement(first, "Rename…")
   first.type("Arrangement name", "Inking")
-  choose(second, "Delete")
+  choose_for_arrangement(second, "Delete")
   first.click("Rename")
   expect names(first) == ["Judging color", "Side by side"]
 }

@@ -1,7 +1,8 @@
-import test_tabs { BrowserTab, css, open_tab, role }
+import test_tabs { BrowserTab, css, open_tab }
 import ./arm { Arm }
 import ./driver {
-  drag, drawn_plate, drawn_post, enter, findings, grab, move_to, number, open_plan, toast,
+  band, drag, drawn_plate, drawn_post, enter, enter_place, findings, grab, move_to, number,
+  open_plan, select_screen, toast,
 }
 import ./catalog { portrait_monitor }
 import ./desk { Desk }
@@ -11,16 +12,14 @@ import ./reach { Place }
 
 with test_tabs
 
-fn recommended(tab: BrowserTab) -> List<Text> { tab.texts(css(".coverage button")) }
-
 // For drawing, the pen display's wrist is 460 mm ahead of the posts and its links span 640. So it's
 // reached from 445 mm to either side of 1000, and the last mark that works is 1440. For judging
 // color, its swivel stops with the elbow at (1439, 190), which puts the post at 1173 or beyond.
 test "the words, the band on the desk and the strips show the same stretch" {
   tab = open_tab("/")
-  band = "#stage .lane.tone-0 .verdict-works"
-  expect recommended(tab) == ["Back edge 1180–1440 mm"]
-  expect (number(tab, band, "x1"), number(tab, band, "x2")) == (1180.0, 1440.0)
+  drawn = "#stage .lane.tone-0 .verdict-works"
+  expect band(tab) == ["Back edge 1180–1440 mm"]
+  expect (number(tab, drawn, "x1"), number(tab, drawn, "x2")) == (1180.0, 1440.0)
 
   // The strips begin with the left edge's 800 mm.
   strip = ".coverage svg:nth-of-type(1)"
@@ -42,7 +41,7 @@ test "the last mark of a stretch works, the next doesn't, and its button mends t
 test "nothing is recommended when two arrangements are too far apart" {
   tab = open_tab("/")
   drag(tab, (1000, 600), (400, 680))
-  expect recommended(tab) == []
+  expect band(tab) == []
   expect tab.count(css("#stage .lane.tone-0 .verdict-works")) == 0
   expect tab.is_visible("No position serves every arrangement")
 }
@@ -59,14 +58,14 @@ test "an empty band blames clashes just when one mark reaches in every arrangeme
   plan.set_place(1, 0, at(second_x, 750))
   plan.set_place(1, 1, at(1300, 500))
   tab = open_plan(plan)
-  expect recommended(tab) == [] and tab.texts(css(".coverage .badge")) == [words]
+  expect band(tab) == [] and tab.texts(css(".coverage .badge")) == [words]
 }
 
 test "a screen's band follows it during a drag, and the others come back at the drop" {
   tab = open_tab("/")
   grab(tab, 1000, 600)
   move_to(tab, 1050, 600)
-  expect recommended(tab) == ["Back edge 1180–1490 mm"] and tab.count(css(".lane")) == 1
+  expect band(tab) == ["Back edge 1180–1490 mm"] and tab.count(css(".lane")) == 1
   tab.pointer_up()
   expect tab.count(css(".lane")) == 2
 }
@@ -78,7 +77,7 @@ test "a side edge's stretch is drawn beside that edge, and in its part of the st
     (1370, 90, "Right edge 50–560 mm", 2024, 2845),
   )
   tab = open_plan(plan_with([Place { x, y: 200, turn }]))
-  expect recommended(tab).has(words)
+  expect band(tab).has(words)
   expect tab.count(css(".lane .verdict-works[x1='{band_x}'][x2='{band_x}'][y1='50'][y2='560']"))
     == 1
   expect tab.count(css(".coverage .verdict-works[x='{strip_x}'][width='520']")) == 2
@@ -97,7 +96,7 @@ test "each arrangement's strip shows what would serve it alone" {
 test "the strip for all six arrangements is the first, and shows on a laptop without scrolling" {
   tab = open_plan(portrait_pair())
   tab.resize(1366, 768)
-  tab.click(role(:tab, "Portrait monitor 2"))
+  select_screen(tab, "Portrait monitor 2")
   enter(tab, "Screen name", long_name)
   for _ in 0..5 { tab.click("Add an arrangement") }
   expect tab.texts(css(".strips > :is(strong, span)"))[..3]
@@ -113,7 +112,7 @@ test "a place that needs the swing at its stop gets the all clear, and leaves no
   var plan = plan_with([at(1000, 630)])
   plan.set_arm(0, Arm { ..test_arm, forearm: 400, head: 80, swing_limit: 53, elbow_limit: 160 })
   tab = open_plan(plan)
-  expect tab.is_visible("No problems") and recommended(tab) == ["Back edge 510–1490 mm"]
+  expect tab.is_visible("No problems") and band(tab) == ["Back edge 510–1490 mm"]
 }
 
 // The elbow is 212 mm to the side and 112 mm in front of the screen.
@@ -130,8 +129,8 @@ test "a stretch isn't recommended if the neighbor's elbow could only make way in
   var plan = plan_with([at(400, 650), Place { x: 1000, y: 250, turn: -30 }], wall_gap: 100)
   plan.set_clamp(1, :back, 500)
   tab = open_plan(plan)
-  expect findings(tab) == [] and not recommended(tab).is_empty()
-  for words in recommended(tab) {
+  expect findings(tab) == [] and not band(tab).is_empty()
+  for words in band(tab) {
     tab.click(words)
     expect findings(tab) == []
   }
@@ -141,17 +140,17 @@ test "a neighbor's clash that this arm doesn't cause takes nothing from its band
   tab = open_tab("/")
   enter(tab, "Gap to wall mm", "40")
   expect findings(tab) == ["Drawing: Color monitor’s arm hits the wall."]
-  expect recommended(tab) == ["Back edge 1180–1440 mm"]
+  expect band(tab) == ["Back edge 1180–1440 mm"]
 }
 
 // The band of a screen, which this selects.
 fn band_of(tab: BrowserTab, screen: Str) -> List<Text> {
-  tab.click(role(:tab, screen))
-  recommended(tab)
+  select_screen(tab, screen)
+  band(tab)
 }
 
 fn move_clamp(tab: BrowserTab, screen: Str, offset: Int) {
-  tab.click(role(:tab, screen))
+  select_screen(tab, screen)
   enter(tab, "From the left mm", "{offset}")
 }
 
@@ -174,10 +173,7 @@ test "a clamp that's too far from its screen leaves the other screen's band alon
 test "a screen that's out of reach hits what's at its dashed outline" {
   tab = open_tab("/")
   move_clamp(tab, "Color monitor", 1700)
-  for (field, text) in [("Across mm", "400"), ("Forward mm", "650"), ("Turn °", "0")] {
-    enter(tab, field, text)
-  }
-
+  enter_place(tab, across: 400, forward: 650, turn: 0)
   missed = misses("Color monitor")
   expect faults(tab)
     == [missed[0], "Drawing: Pen display hits Color monitor.", missed[1], missed[2]]
@@ -218,13 +214,13 @@ fn open_portrait(wall_gap: Int, across: Int, offset: Int) -> BrowserTab {
 test "a gap of exactly 20 mm is enough for a clamp's jaw" {
   tab = open_portrait(wall_gap: 20, across: 350, offset: 300)
   expect tab.is_visible("No problems")
-  expect recommended(tab) == ["Left edge 50–620 mm", "Back edge 50–660 mm"]
+  expect band(tab) == ["Left edge 50–620 mm", "Back edge 50–660 mm"]
 }
 
 test "with a gap of 19 mm, a clamp has to move to a side edge" {
   tab = open_portrait(wall_gap: 20, across: 350, offset: 300)
   enter(tab, "Gap to wall mm", "19")
-  expect findings(tab) == [jaw_problem] and recommended(tab) == ["Left edge 50–620 mm"]
+  expect findings(tab) == [jaw_problem] and band(tab) == ["Left edge 50–620 mm"]
   expect tab.count(css(".lane .verdict-blocked[x1='50'][x2='660'][y1='-24']")) == 1
 
   tab.click("Fitting sheet")
@@ -247,5 +243,5 @@ test "against the wall, a screen that only the back edge reaches has no band" {
   expect toast(tab).ends_with("Back clamps need a 20 mm gap to the wall.")
 
   enter(tab, "Gap to wall mm", "20")
-  expect recommended(tab) == ["Back edge 490–1110 mm"]
+  expect band(tab) == ["Back edge 490–1110 mm"]
 }

@@ -1,11 +1,13 @@
 import random
 import test_tabs { BrowserTab, css, open_tab }
-import ./driver { drawn_lengths, drawn_post, enter, findings, stored_plan }
+import ./driver { choose_new, drawn_lengths, drawn_post, enter, findings, open_file, stored_plan }
 import ./fixtures { at, plan_with }
 import ./geometry { point }
 import ./plan { Name }
 
 with test_tabs
+
+fn open_as_file(tab: BrowserTab, plan: Plan) { open_file(tab, json.encode(plan).bytes) }
 
 test "a desk that's downloaded opens again in another browser" {
   tab = open_tab("/")
@@ -16,16 +18,13 @@ test "a desk that's downloaded opens again in another browser" {
   expect file.name == "Ines.json"
 
   other = open_tab("/", browser: "laptop")
-  other.add_file(file.name, "application/json", file.body)
-  other.type(css("input[type=file]"), file.name)
+  open_file(other, file.body)
   expect other.value("Desk name") == "Ines" and drawn_lengths(other, 0)[1] == 355.0
 }
 
 test "a desk that's against the wall opens with its clamp where it was" {
   tab = open_tab("/")
-  file = json.encode(plan_with([at(700, 600)], wall_gap: 0))
-  tab.add_file("flush.json", "application/json", file.bytes)
-  tab.type(css("input[type=file]"), "flush.json")
+  open_as_file(tab, plan_with([at(700, 600)], wall_gap: 0))
   if each(false, true) { tab.reload() }
   expect drawn_post(tab, 0) == point(700, 50)
   expect findings(tab) == ["A’s clamp needs a 20 mm gap to the wall."]
@@ -33,16 +32,14 @@ test "a desk that's against the wall opens with its clamp where it was" {
 
 test "a file that isn't a desk changes nothing" {
   tab = open_tab("/")
-  tab.add_file("notes.json", "application/json", `{"title":"Notes"}`.bytes)
-  tab.type(css("input[type=file]"), "notes.json")
+  open_file(tab, `{"title":"Notes"}`.bytes)
   expect tab.has_text(css(".toast"), "isn’t a desk") and tab.is_disabled("Undo")
 }
 
 test "Undo brings back the desk that a new one replaced" {
   tab = open_tab("/")
   enter(tab, "Desk name", "Ines")
-  tab.click("New")
-  tab.click("Empty desk")
+  choose_new(tab, "Empty desk")
   tab.click("Replace")
   expect tab.has_text(css(".toast"), "Opened New desk. Undo goes back to Ines.")
   expect tab.count(css("#stage .display")) == 0 and tab.is_disabled("Place the clamps")
@@ -53,23 +50,16 @@ test "Undo brings back the desk that a new one replaced" {
 test "a look at the example doesn't cost the only copy of a desk" {
   tab = open_tab("/")
   enter(tab, "Desk name", "Ines")
-  tab.click("New")
-  tab.click("Example desk")
+  choose_new(tab, "Example desk")
   tab.reload()
   expect tab.value("Desk name") == "Ines"
-}
-
-fn open_file(tab: BrowserTab, plan: Plan) {
-  tab.add_file("test.json", "application/json", json.encode(plan).bytes)
-  tab.type(css("input[type=file]"), "test.json")
 }
 
 type Way = empty | example | file
 
 fn swap_desk(tab: BrowserTab, way: Way) {
-  if way == :file { return open_file(tab, plan_with([])) }
-  tab.click("New")
-  tab.click(if way == :empty { "Empty desk" } else { "Example desk" })
+  if way == :file { return open_as_file(tab, plan_with([])) }
+  choose_new(tab, if way == :empty { "Empty desk" } else { "Example desk" })
 }
 
 test "however a changed desk is replaced, the page asks first, even after a download" {
@@ -108,13 +98,13 @@ fn titled(title: Name) -> Plan {
 
 test "a desk that's just as it was opened from a file is replaced without a question" {
   tab = open_tab("/")
-  open_file(tab, titled("Ines"))
+  open_as_file(tab, titled("Ines"))
   expect tab.value("Desk name") == "Ines"
   tab.click("Download")
   swap_desk(tab, :empty)
   expect tab.value("Desk name") == "New desk"
 
-  open_file(tab, titled("Ines"))
+  open_as_file(tab, titled("Ines"))
   enter(tab, "Gap to wall mm", "70")
   tab.click("Download")
   swap_desk(tab, :empty)
@@ -141,7 +131,7 @@ test "after any steps, the page asks just when the desk may have no other copy" 
         last_opened = none
       }
       :reopen => {
-        open_file(tab, before)
+        open_as_file(tab, before)
         last_opened = before
       }
       :replace(way, is_accepted) => {

@@ -1,7 +1,7 @@
 import test_tabs { css, open_tab, wait }
 import ./driver {
   arrangement_tab, drag, drawn_lengths, drawn_link, drawn_plate, drawn_post, findings, grab,
-  move_to,
+  move_to, tab_counts,
 }
 
 with test_tabs
@@ -29,7 +29,7 @@ test "a screen that's dragged out of reach leaves an outline, and the arm doesn'
   expect drawn_plate(tab, 0) == point(946, 652)
   expect tab.attribute(css(".wanted rect"), "transform") == "translate(850 780) rotate(0)"
   expect findings(tab) == ["Drawing: Pen display is out of its arm’s reach, by 160 mm."]
-  expect tab.texts(css(".arrangements small")) == ["1 problem", "Clear", "Clear"]
+  expect tab_counts(tab) == ["1 problem", "Clear", "Clear"]
 }
 
 test "the handle turns the screen toward the pointer" {

@@ -1,13 +1,17 @@
-// Helpers for page tests, which read the drawing back in millimeters.
+// What page tests share: ways to open the page, to read it back and to work it. A point of the
+// drawing is in millimeters.
 import json
-import test_tabs { BrowserTab, css, open_blank_tab }
+import test_tabs { BrowserTab, css, open_blank_tab, role }
 import ./catalog
 import ./geometry { Point }
 import ./plan { Plan }
 
-pub fn open_plan(plan: Plan) -> BrowserTab {
+pub fn open_plan(plan: Plan) -> BrowserTab { open_saved(json.encode(plan)) }
+
+// Opens the page in a browser that has this text as its saved desk.
+pub fn open_saved(text: Str) -> BrowserTab {
   tab = open_blank_tab()
-  tab.store(:local, "plan", json.encode(plan))
+  tab.store(:local, "plan", text)
   tab.visit("/")
   tab
 }
@@ -17,6 +21,17 @@ pub fn open_touch_screen() -> BrowserTab {
   tab.add_touch_screen()
   tab.visit("/")
   tab
+}
+
+pub fn open_file(tab: BrowserTab, contents: [u8]) {
+  tab.add_file("desk.json", "application/json", contents)
+  tab.type(css("input[type=file]"), "desk.json")
+}
+
+// Another tab changes the saved desk's text. One that's asleep, because it's frozen or in the
+// browser's back and forward cache, isn't told.
+pub fn save_elsewhere(tab: BrowserTab, from: Str, to: Str, is_asleep: Bool) {
+  tab.store(:local, "plan", tab.stored(:local, "plan")?.replace(from, to), is_heard: not is_asleep)
 }
 
 pub fn stored_plan(tab: BrowserTab) -> Plan {
@@ -51,6 +66,15 @@ pub fn findings(tab: BrowserTab) -> List<Text> { tab.texts(css("main .findings l
 
 pub fn listed_switches(tab: BrowserTab) -> List<Text> { tab.texts(css("main .switches li")) }
 
+// What each arrangement's tab says of its problems.
+pub fn tab_counts(tab: BrowserTab) -> List<Text> { tab.texts(css(".arrangements small")) }
+
+// The stretches that are recommended for the selected screen.
+pub fn band(tab: BrowserTab) -> List<Text> { tab.texts(css(".coverage button")) }
+
+// Its swing, its elbow, its swivel and its distance from the eyes.
+pub fn readings(tab: BrowserTab) -> List<Text> { tab.texts(css(".readings dd")) }
+
 // The words of the one toast that shows, without its close button.
 pub fn toast(tab: BrowserTab) -> Text {
   [shown] = tab.texts(css(".toast")) else panic("there should be one toast")
@@ -81,4 +105,27 @@ pub fn touch(tab: BrowserTab, from: (Int, Int), to: (Int, Int)? = none) {
 pub fn enter(tab: BrowserTab, field: Str, text: Str) {
   tab.type(field, text)
   tab.press("enter")
+}
+
+pub fn enter_place(tab: BrowserTab, across: Int, forward: Int, turn: Int) {
+  enter(tab, "Across mm", "{across}")
+  enter(tab, "Forward mm", "{forward}")
+  enter(tab, "Turn °", "{turn}")
+}
+
+pub fn select_screen(tab: BrowserTab, name: Str) { tab.click(role(:tab, name)) }
+
+pub fn add_preset(tab: BrowserTab, preset: Str) {
+  tab.click("Add screen")
+  tab.click(role(:menuitem, preset))
+}
+
+pub fn choose_new(tab: BrowserTab, item: Str) {
+  tab.click("New")
+  tab.click(item)
+}
+
+pub fn choose_for_arrangement(tab: BrowserTab, item: Str) {
+  tab.click("Rename or delete this arrangement")
+  tab.click(item)
 }

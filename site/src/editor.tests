@@ -1,5 +1,5 @@
-import test_tabs { css, open_blank_tab, open_tab }
-import ./driver { drag, drawn_link, drawn_plate, enter, grab, move_to }
+import test_tabs { css, open_tab }
+import ./driver { drag, drawn_link, drawn_plate, enter, grab, move_to, open_saved, save_elsewhere }
 import ./geometry { point }
 
 with test_tabs
@@ -49,17 +49,15 @@ test "another tab's change ends a drag, and isn't overwritten by the drop" {
   drag(tab, (1000, 600), (1100, 600))
   grab(tab, 1100, 600)
   move_to(tab, 1200, 600)
-  tab.store(:local, "plan", tab.stored(:local, "plan")?.replace(`"x":450`, `"x":400`))
+  save_elsewhere(tab, `"x":450`, `"x":400`, is_asleep: false)
   tab.pointer_up()
   expect (drawn_plate(tab, 0), drawn_plate(tab, 1)) == (point(1100, 600), point(400, 330))
 }
 
-// A tab that's frozen, or in the browser's back and forward cache, isn't told of other tabs' saves.
 test "a tab that has been asleep doesn't erase what another did meanwhile" {
   tab = open_tab("/")
   tab.press("]")
-  newer = tab.stored(:local, "plan")?.replace(`"x":450`, `"x":400`)
-  tab.store(:local, "plan", newer, is_heard: false)
+  save_elsewhere(tab, `"x":450`, `"x":400`, is_asleep: true)
   tab.press("]")
   tab.reload()
   expect drawn_plate(tab, 1) == point(400, 330)
@@ -70,8 +68,8 @@ type Step = type_length | drag_screen | nudge_clamp | place_clamps | add_arrange
 test "no step saves over a desk that this tab hasn't shown" {
   tab = open_tab("/")
   for key in ["]", "]", "ctrl+z"] { tab.press(key) }
-  newer = tab.stored(:local, "plan")?.replace(`"x":450`, `"x":400`)
-  tab.store(:local, "plan", newer, is_heard: false)
+  save_elsewhere(tab, `"x":450`, `"x":400`, is_asleep: true)
+  newer = tab.stored(:local, "plan")
   match each(Step.all) {
     :type_length => enter(tab, "Forearm mm", "350")
     :drag_screen => drag(tab, (1000, 600), (1100, 600))
@@ -96,9 +94,7 @@ test "changes go on, and can be undone, while the browser has no room to save th
 }
 
 test "a saved plan that's damaged gives way to the example" {
-  tab = open_blank_tab()
-  tab.store(:local, "plan", `{"title":"Half a`)
-  tab.visit("/")
+  tab = open_saved(`{"title":"Half a`)
   expect tab.has_text(css(".toast"), "couldn’t be read")
   expect drawn_plate(tab, 0) == point(1000, 600)
 }

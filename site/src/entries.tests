@@ -1,6 +1,9 @@
 // An entry that's typed and then left, without Enter, by a press on something else.
 import test_tabs { BrowserTab, css, role }
-import ./driver { arrangement_tab, drag, findings, open_touch_screen, stored_plan, toast, touch }
+import ./driver {
+  arrangement_tab, choose_for_arrangement, drag, findings, open_touch_screen, stored_plan, toast,
+  touch,
+}
 
 with test_tabs
 
@@ -138,8 +141,7 @@ test "an entry that won't do gets a notice, whatever is pressed next" {
 test "a new name for an arrangement outlasts a press outside its dialog, but not Escape" {
   tab = open_touch_screen()
   is_changed = each(true, false)
-  tab.click("Rename or delete this arrangement")
-  tab.click("Rename…")
+  choose_for_arrangement(tab, "Rename…")
   if is_changed { tab.type("Arrangement name", "Inking") }
   tab.point_at(css("dialog"), -50.0, -50.0)
   tab.pointer_down()

@@ -1,14 +1,17 @@
 // What the page does with a clamp that's ticked as already fitted.
-import test_tabs { BrowserTab, css, open_blank_tab, open_tab, role }
+import test_tabs { BrowserTab, css, open_tab }
 import ./catalog
-import ./driver { drag, drawn_lengths, drawn_plate, drawn_post, enter, findings, open_plan, toast }
+import ./driver {
+  add_preset, drag, drawn_lengths, drawn_plate, drawn_post, enter, findings, open_file, open_plan,
+  open_saved, save_elsewhere, select_screen, toast,
+}
 import ./fixtures { at, blocked_example, old_example, plan_with, portrait_pair, rigid_arm }
 import ./geometry { point }
 
 with test_tabs
 
 fn toggle(tab: BrowserTab, screen: Str) {
-  tab.click(role(:tab, screen))
+  select_screen(tab, screen)
   tab.click("Already fitted")
 }
 
@@ -16,7 +19,7 @@ fn toggle(tab: BrowserTab, screen: Str) {
 fn ticks(tab: BrowserTab) -> List<Bool> {
   var found = List<Bool>()
   for index, name in tab.texts(css(".screen-name")) {
-    tab.click(role(:tab, name))
+    select_screen(tab, name)
     found.push(tab.is_checked("Already fitted"))
     expect tab.count(css(".padlock.tone-{index}")) == if found[index] { 1 } else { 0 }
   }
@@ -82,10 +85,10 @@ test "a tick outlasts a reload and can be undone, and Place the clamps needs a c
 
 test "a misplaced clamp is placed round a fitted one" {
   tab = open_tab("/")
-  tab.click(role(:tab, "Color monitor"))
+  select_screen(tab, "Color monitor")
   enter(tab, "From the left mm", "900")
   tab.click("Already fitted")
-  tab.click(role(:tab, "Pen display"))
+  select_screen(tab, "Pen display")
   enter(tab, "From the left mm", "300")
   expect findings(tab).size == 3
   tab.click("Place the clamps")
@@ -107,19 +110,15 @@ test "a download keeps its ticks, and one from before there were any opens with 
   toggle(tab, "Portrait monitor 2")
   tab.click("Download")
   other = open_tab("/", browser: "laptop")
-  other.add_file("new.json", "application/json", tab.downloads()[0].body)
-  other.type(css("input[type=file]"), "new.json")
+  open_file(other, tab.downloads()[0].body)
   expect ticks(other) == [false, true] and back_offsets(other) == (200.0, 640.0)
 
-  other.add_file("old.json", "application/json", old_example.bytes)
-  other.type(css("input[type=file]"), "old.json")
+  open_file(other, old_example.bytes)
   expect ticks(other) == [false, false] and back_offsets(other) == (1330.0, 620.0)
 }
 
 test "a desk that the browser saved before there were ticks gives the same answers" {
-  tab = open_blank_tab()
-  tab.store(:local, "plan", old_example.replace("Matte painter’s desk", "Ines"))
-  tab.visit("/")
+  tab = open_saved(old_example.replace("Matte painter’s desk", "Ines"))
   expect tab.value("Desk name") == "Ines" and tab.is_visible("Back edge 1180–1440 mm")
   expect ticks(tab) == [false, false] and tab.is_visible("No problems")
   tab.click("Place the clamps")
@@ -129,13 +128,12 @@ test "a desk that the browser saved before there were ticks gives the same answe
 test "a tick stays with its screen as others come and go" {
   tab = open_tab("/")
   toggle(tab, "Color monitor")
-  tab.click("Add screen")
-  tab.click(role(:menuitem, "Laptop tray"))
+  add_preset(tab, "Laptop tray")
   expect ticks(tab) == [false, true, false]
-  tab.click(role(:tab, "Pen display"))
+  select_screen(tab, "Pen display")
   tab.click("Remove Pen display")
   expect ticks(tab) == [true, false] and drawn_post(tab, 0) == point(620, 50)
-  tab.click(role(:tab, "Color monitor"))
+  select_screen(tab, "Color monitor")
   tab.click("Remove Color monitor")
   expect ticks(tab) == [false]
 }
@@ -156,8 +154,7 @@ test "a desk that's too small for a fitted clamp is refused, with the reason" {
 test "a tab that missed another's tick can't move that clamp" {
   tab = open_tab("/")
   tab.press("]")
-  newer = tab.stored(:local, "plan")?.replace(`"is_fitted":false`, `"is_fitted":true`)
-  tab.store(:local, "plan", newer, is_heard: false)
+  save_elsewhere(tab, `"is_fitted":false`, `"is_fitted":true`, is_asleep: true)
   tab.press_in("Move Pen display’s clamp", "right")
   expect back_offsets(tab) == (1330.0, 620.0) and ticks(tab) == [true, true]
 }

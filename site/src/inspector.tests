@@ -1,5 +1,8 @@
-import test_tabs { css, open_tab, role }
-import ./driver { drag, drawn_lengths, drawn_plate, drawn_post, enter, findings, number, open_plan }
+import test_tabs { css, open_tab }
+import ./driver {
+  add_preset, drag, drawn_lengths, drawn_plate, drawn_post, enter, findings, number, open_plan,
+  select_screen, tab_counts,
+}
 import ./fixtures { at, plan_with }
 import ./geometry { point }
 
@@ -18,7 +21,7 @@ test "moving the desk toward the wall catches an elbow" {
 
 test "each length that's entered is drawn" {
   tab = open_tab("/")
-  tab.click(role(:tab, "Color monitor"))
+  select_screen(tab, "Color monitor")
   entries = [
     ("Upper link mm", "310"), ("Forearm mm", "270"), ("Head mm", "60"), ("Width mm", "500"),
   ]
@@ -38,7 +41,7 @@ test "an overloaded arm is flagged in the list, on the plan, in its fields and o
   expect findings(tab) == ["Pen display weighs 9.25 kg, which overloads its 9.00 kg arm."]
   expect tab.texts(css(".load")) == ["Overloaded by 0.25 kg"]
   expect tab.texts(css(".overloaded text")) == ["Pen display: too heavy"]
-  expect tab.texts(css(".arrangements small")) == ["1 problem", "1 problem", "1 problem"]
+  expect tab_counts(tab) == ["1 problem", "1 problem", "1 problem"]
   enter(tab, "Weight limit kg", "9.25")
   expect findings(tab) == [] and tab.count(css(".overloaded")) == 0
 }
@@ -86,10 +89,7 @@ test "screens come and go with their arms, from none to four" {
   expect drawn_plate(tab, 0) == point(450, 330)
   tab.click("Remove Color monitor")
   expect tab.count(css("#stage .links")) == 0 and tab.has_text(css("aside"), "no screens yet")
-  for _ in 0..4 {
-    tab.click("Add screen")
-    tab.click(role(:menuitem, "Portrait monitor"))
-  }
+  for _ in 0..4 { add_preset(tab, "Portrait monitor") }
 
   expect tab.is_disabled("Add screen") and tab.value("Screen name") == "Portrait monitor 4"
   expect [".display", ".links", ".foot"].all(part => tab.count(css("#stage {part}")) == 4)

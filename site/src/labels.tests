@@ -1,6 +1,6 @@
-import test_tabs { css, role }
+import test_tabs { css }
 import ./desk { Desk }
-import ./driver { enter, open_plan }
+import ./driver { enter, open_plan, select_screen }
 import ./fixtures { long_name, portrait_pair }
 import ./plan { Name }
 
@@ -31,7 +31,7 @@ test "a long name is cut in the drawing, clear of its neighbor's, and is whole o
   tab = open_plan(portrait_pair())
   tab.resize(each(390, 1366), 768)
   tab.click("Place the clamps")
-  tab.click(role(:tab, "Portrait monitor 2"))
+  select_screen(tab, "Portrait monitor 2")
   enter(tab, "Screen name", long_name)
   [whole, cut] = tab.texts(css(".monitor text")) else panic("there should be two names")
   expect whole == "Portrait monitor" and cut.starts_with("Reference") and cut.ends_with("…")

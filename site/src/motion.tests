@@ -1,5 +1,7 @@
 import test_tabs { BrowserTab, css, open_tab, wait }
-import ./driver { arrangement_tab, drawn_lengths, drawn_plate, enter, open_plan }
+import ./driver {
+  arrangement_tab, choose_for_arrangement, drawn_lengths, drawn_plate, enter, open_plan,
+}
 import ./fixtures { at, blocked_example, example_with_pen_at, no_clear_way }
 import ./geometry { Point, point }
 
@@ -132,8 +134,7 @@ test "the first hit gives way to the arrangement, and doesn't come back" {
     :button => tab.click("Back to Drawing")
     :own_tab => tab.click(arrangement_tab("Drawing"))
     :arrangement_deleted => {
-      tab.click("Rename or delete this arrangement")
-      tab.click("Delete")
+      choose_for_arrangement(tab, "Delete")
       tab.click("Undo")
     }
     :screen_removed => {

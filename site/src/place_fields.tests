@@ -1,11 +1,9 @@
-import test_tabs { BrowserTab, css }
-import ./driver { drag, drawn_link, drawn_plate, enter, findings, number, open_plan }
+import test_tabs { css }
+import ./driver { drag, drawn_link, drawn_plate, enter, findings, number, open_plan, readings }
 import ./fixtures { at, plan_with }
 import ./geometry { point }
 
 with test_tabs
-
-fn readings(tab: BrowserTab) -> List<Text> { tab.texts(css(".readings dd")) }
 
 // The post, the elbow and the wrist make two triangles of 180, 240 and 300 mm.
 test "the joints' angles are read out, and a flipped elbow stays flipped as the screen moves" {

@@ -1,6 +1,6 @@
 import test_tabs { css, open_tab }
 import ./desk { Desk }
-import ./driver { arrangement_tab, enter, findings, open_plan }
+import ./driver { arrangement_tab, enter, findings, open_plan, tab_counts }
 import ./fixtures { at, blocked_example, largest_plan, long_name, no_clear_way, plan_with }
 import ./plan { Panel }
 
@@ -38,7 +38,7 @@ test "each back clamp that has no room is listed once, and counts in every arran
   tab = open_plan(plan)
   jaws = ["A", "B"].map(name => "{name}’s clamp needs a 20 mm gap to the wall.")
   expect findings(tab) == jaws
-  expect tab.texts(css(".arrangements small")) == ["2 problems", "2 problems"]
+  expect tab_counts(tab) == ["2 problems", "2 problems"]
 
   tab.click("Fitting sheet")
   expect tab.texts(css("tbody tr")) == [

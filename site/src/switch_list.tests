@@ -1,21 +1,13 @@
-import test_tabs { BrowserTab, css, open_tab }
-import ./driver { arrangement_tab, enter, findings, grab, listed_switches, move_to, open_plan }
+import test_tabs { open_tab }
+import ./driver {
+  arrangement_tab, band, choose_for_arrangement, enter, enter_place, findings, grab,
+  listed_switches, move_to, open_plan, readings, tab_counts,
+}
 import ./fixtures {
   at, blocked_example, example_with_pen_at, no_clear_way, plan_with, swinging_elbow,
 }
 
 with test_tabs
-
-fn counts(tab: BrowserTab) -> List<Text> { tab.texts(css(".arrangements small")) }
-
-fn put_pen_display(tab: BrowserTab, across: Str, forward: Str) {
-  tab.click(arrangement_tab("Judging color"))
-  enter(tab, "Across mm", across)
-  enter(tab, "Forward mm", forward)
-  enter(tab, "Turn °", "0")
-}
-
-fn elbow(tab: BrowserTab) -> Text { tab.texts(css(".readings dd"))[1] }
 
 test "the switches are listed from the chosen arrangement, in that direction" {
   tab = open_tab("/")
@@ -34,8 +26,9 @@ test "the switches are listed from the chosen arrangement, in that direction" {
 
 test "a switch by way of another arrangement is no problem" {
   tab = open_tab("/")
-  put_pen_display(tab, "1500", "660")
-  expect elbow(tab) == "63°" and tab.is_visible("No problems")
+  tab.click(arrangement_tab("Judging color"))
+  enter_place(tab, across: 1500, forward: 660, turn: 0)
+  expect readings(tab)[1] == "63°" and tab.is_visible("No problems")
   expect listed_switches(tab)[0] == "Judging color to Drawing: by way of Side by side."
   enter(tab, "Forward mm", "680")
   expect listed_switches(tab)[0] == "Judging color to Drawing: Color monitor, then Pen display."
@@ -43,16 +36,16 @@ test "a switch by way of another arrangement is no problem" {
 
 test "a blocked switch is one problem of both arrangements, which the bands take no notice of" {
   tab = open_tab("/")
-  put_pen_display(tab, "1450", "600")
-  expect elbow(tab) == "84°"
+  tab.click(arrangement_tab("Judging color"))
+  enter_place(tab, across: 1450, forward: 600, turn: 0)
+  expect readings(tab)[1] == "84°"
   tab.click(arrangement_tab("Side by side"))
-  tab.click("Rename or delete this arrangement")
-  tab.click("Delete")
-  expect findings(tab) == [no_clear_way] and counts(tab) == ["1 problem", "1 problem"]
+  choose_for_arrangement(tab, "Delete")
+  expect findings(tab) == [no_clear_way] and tab_counts(tab) == ["1 problem", "1 problem"]
   expect listed_switches(tab) == ["Judging color to Drawing: blocked."]
-  expect tab.texts(css(".coverage button")) == ["Back edge 1010–1440 mm"]
+  expect band(tab) == ["Back edge 1010–1440 mm"]
   tab.focus("Move Color monitor")
-  expect tab.texts(css(".coverage button")) == ["Back edge 400–930 mm"]
+  expect band(tab) == ["Back edge 400–930 mm"]
 
   enter(tab, "From the left mm", "900")
   tab.click(arrangement_tab("Drawing"))
@@ -66,7 +59,7 @@ test "a blocked switch doesn't count in a third arrangement" {
   plan.copy_arrangement(2)
   tab = open_plan(plan)
   expect findings(tab).size == 3 and findings(tab)[0] == no_clear_way
-  expect counts(tab) == ["1 problem", "1 problem", "1 problem", "1 problem"]
+  expect tab_counts(tab) == ["1 problem", "1 problem", "1 problem", "1 problem"]
 }
 
 test "a switch that's not checked adds no problem" {
@@ -96,7 +89,7 @@ test "during a drag, the page gives no all clear and no old answer" {
   expect tab.is_visible("No problems")
   move_to(tab, 620, 50)
   expect not tab.is_visible("No problems") and listed_switches(tab) == []
-  expect counts(tab) == ["Clear at rest", "Clear at rest"]
+  expect tab_counts(tab) == ["Clear at rest", "Clear at rest"]
   tab.pointer_up()
   expect findings(tab) == [no_clear_way]
 }
