@@ -3,6 +3,7 @@ import ./arm { Arm, Pose, Post }
 import ./clash { Parts }
 import ./fixtures { at, moves_of, plan_with }
 import ./model { TooClose }
+import ./random_desks
 import ./reach { Tilt }
 
 test "a joint goes the long way round, and not through its stop" {
@@ -64,7 +65,7 @@ test "no point goes farther than a move's travel allows" (
 test "an overlap of 3 mm with the wall is caught however brief it is, and a near miss is let by" {
   var rng = random.new(7), compared = 0
   while compared < 60 {
-    var plan = model.restful_plan(edit rng, screens: 1, arrangements: 2)
+    var plan = random_desks.restful_plan(edit rng, screens: 1, arrangements: 2)
     plan.set_desk(Desk { ..plan.desk, wall_gap: 1000 })
     course = model.courses(plan, 0, 1)[0] catch TooClose(_) { continue }
     spare = List.filled_by(1001, step => {
@@ -106,7 +107,7 @@ test "in the plain model, a hit is real, and nothing overlaps by 3 mm before it"
   (screens, rounds) = each((Size(1), 2500), (Size(2), 300))
   var rng = random.new(8), seen = List<Parts>(), clear = 0
   for round in 0..rounds {
-    plan = model.restful_plan(edit rng, screens, arrangements: 2)
+    plan = random_desks.restful_plan(edit rng, screens, arrangements: 2)
     courses = model.courses(plan, 0, 1) catch TooClose(_) { continue }
     (moves, screen) = (moves_of(plan), round % screens)
     var obstacles: List<Obstacle> = [:wall_and_itself(plan.desk)]
@@ -142,7 +143,7 @@ test "the strides skip no clash that lasts for 2 mm of travel" {
   set_time_limit(120s)
   var rng = random.new(9)
   for _ in 0..150 {
-    plan = model.restful_plan(edit rng, screens: 2, arrangements: 2)
+    plan = random_desks.restful_plan(edit rng, screens: 2, arrangements: 2)
     [move, neighbor] = moves_of(plan) else panic("there are two screens")
     steps = move.travel().ceil().to_int_clamped()
     obstacles: List<Obstacle> = [:wall_and_itself(plan.desk), :neighbor(1, neighbor.to.rig)]

@@ -6,6 +6,7 @@ import ./fixtures {
 }
 import ./model { Course, TooClose }
 import ./plan { Plan }
+import ./random_desks
 import ./scene
 
 fn order_of(plan: Plan, from: Size = 0, to: Size = 1) -> Order {
@@ -107,7 +108,7 @@ test "the order and its blocked moves are those of the plain model" {
   (screens, desks) = each((Size(2), 60), (Size(3), 16), (Size(4), 4))
   var rng = random.new(10), compared = 0, clear = 0, reordered = 0
   while compared < desks {
-    plan = model.restful_plan(edit rng, screens, arrangements: 2)
+    plan = random_desks.restful_plan(edit rng, screens, arrangements: 2)
     expected = modeled_order(plan) catch TooClose(_) { continue }
     order = order_of(plan)
     expect (order.screens, order.blocked_moves) == expected

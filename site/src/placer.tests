@@ -4,6 +4,7 @@ import ./fixtures { at, back, blocked_example, plan_with, portrait_pair, rigid_a
 import ./model { TooClose }
 import ./plan { Panel }
 import ./problems
+import ./random_desks
 import ./reach
 import ./survey { Survey }
 
@@ -112,7 +113,8 @@ test "on a desk that the plain model can fit out, the search finds positions tha
     each((Size(2), false), (Size(3), false), (Size(4), false), (Size(2), true))
   var rng = random.new(3), compared = 0
   while compared < 8 {
-    var plan = model.crowded_plan(edit rng, screens, arrangements: if screens == 2 { 3 } else { 1 })
+    var plan =
+      random_desks.crowded_plan(edit rng, screens, arrangements: if screens == 2 { 3 } else { 1 })
     if is_by_wall { plan.set_desk(Desk { ..plan.desk, wall_gap: rng.below(20) }) }
 
     // Few of these desks are clear, and the page rules the rest out far faster than the model.
@@ -166,7 +168,7 @@ test "on a desk where some positions leave no switch blocked, the search finds s
   )
   var rng = random.new(12), searched = 0
   while searched < desks {
-    var plan = model.restful_plan(edit rng, screens, arrangements)
+    var plan = random_desks.restful_plan(edit rng, screens, arrangements)
     if not is_free(plan) or is_free(first_choice(plan)) { continue }
     expect has_no_problems(placed(plan))
     for screen in 0..screens { plan.set_clamp(screen, :left, 50) }
@@ -207,7 +209,7 @@ test "whichever clamps are fitted, the others are placed round them with no swit
     each((Size(2), Size(3), 8), (Size(3), Size(2), 4), (Size(4), Size(2), 2))
   var rng = random.new(17), searched = 0
   while searched < desks {
-    known = model.restful_plan(edit rng, screens, arrangements)
+    known = random_desks.restful_plan(edit rng, screens, arrangements)
     if not has_no_problems(known) { continue }
     var plan = copy known
     ticks = rng.between(1, (1 << screens) - 2)

@@ -5,6 +5,7 @@ import ./arm { Arm }
 import ./geometry { Point, point }
 import ./model { TooClose }
 import ./plan { Panel }
+import ./random_desks
 import ./reach { Place, bend_of }
 
 fn clashing(plan: Plan) -> List<Parts> { solve(plan, 0).clashes.map(it => it.parts) }
@@ -146,8 +147,8 @@ test "the elbows and the clashes are those of the plain model" {
   has_misplaced_clamps = each(false, true)
   var rng = random.new(1), seen = List<Parts>(), compared = 0, clear = 0, flipped = 0, missed = 0
   for round in 0..1000 {
-    var plan = model.crowded_plan(edit rng, screens: 1 + round % 4, arrangements: 1)
-    if has_misplaced_clamps { model.misplace_clamps(edit plan, edit rng) }
+    var plan = random_desks.crowded_plan(edit rng, screens: 1 + round % 4, arrangements: 1)
+    if has_misplaced_clamps { random_desks.misplace_clamps(edit plan, edit rng) }
     expected = model.layout(plan, 0) catch TooClose(_) { continue }
     Scene { rigs, clashes } = solve(plan, 0)
     expect Set.of(clashes.map(it => it.parts)) == Set.of(expected.clashes)

@@ -4,6 +4,7 @@ import ./clash { Parts }
 import ./fixtures { at, plan_with, test_arm }
 import ./model { TooClose }
 import ./problems
+import ./random_desks
 
 fn works(found: [Stretch]) -> List<Text> {
   found.filter(it => it.verdict == :works).map(it => "{it.edge.name} {it.from}-{it.to}")
@@ -103,7 +104,7 @@ test "a desk with no problems has none after a clamp moves to a mark that's reco
   set_time_limit(120s)
   var rng = random.new(5), tried = 0
   while tried < 1000 {
-    plan = model.crowded_plan(edit rng, screens: 2 + tried % 2, arrangements: 1)
+    plan = random_desks.crowded_plan(edit rng, screens: 2 + tried % 2, arrangements: 1)
     if has_problems(plan) { continue }
     for screen in 0..plan.screens.size {
       for stretch in Survey(plan, screen).recommended() {
@@ -142,8 +143,9 @@ test "at every mark, the strips and the band have the plain model's verdict" {
   mischief = each(Mischief.all)
   var rng = random.new(2), seen = List<Verdict>(), skipped = 0
   for round in 0..30 {
-    var plan = model.crowded_plan(edit rng, screens: 2 + round % 2, arrangements: 1 + round % 3)
-    if mischief == :misplaced_clamps { model.misplace_clamps(edit plan, edit rng) }
+    var plan =
+      random_desks.crowded_plan(edit rng, screens: 2 + round % 2, arrangements: 1 + round % 3)
+    if mischief == :misplaced_clamps { random_desks.misplace_clamps(edit plan, edit rng) }
     if mischief == :narrow_gap { plan.set_desk(Desk { ..plan.desk, wall_gap: round }) }
     screen = rng.below(plan.screens.size)
     survey = Survey(plan, screen)
