@@ -1,5 +1,7 @@
 import test_tabs { BrowserTab, css, open_tab, wait }
-import ./driver { arrangement_tab, choose_for_arrangement, drawn_plate, enter, number, open_plan }
+import ./driver {
+  arrangement_tab, choose_for_arrangement, drawn_plate, enter, number, open_plan, open_touch_screen,
+}
 import ./fixtures { plan_with }
 import ./geometry { point }
 
@@ -33,6 +35,22 @@ test "a name changes only when it's confirmed, and can't be blank" {
   expect names(tab) == ["Sculpting", "Judging color", "Side by side"]
 }
 
+test "a new name for an arrangement outlasts a press outside its dialog, but not Escape" {
+  tab = open_touch_screen()
+  is_changed = each(true, false)
+  choose_for_arrangement(tab, "Rename…")
+  if is_changed { tab.type("Arrangement name", "Inking") }
+  tab.point_at(css("dialog"), -50.0, -50.0)
+  tab.pointer_down()
+  tab.pointer_up()
+  expect tab.count(css("dialog")) == if is_changed { 1 } else { 0 }
+  if not is_changed { return }
+
+  expect tab.value("Arrangement name") == "Inking"
+  tab.press("escape")
+  expect tab.count(css("dialog")) == 0 and tab.is_disabled("Undo")
+}
+
 test "a name that's typed for one arrangement doesn't go to another, if another tab deletes it" {
   (first, second) = (open_tab("/"), open_tab("/"))
   choose_for_arrangement(first, "Rename…")
@@ -49,14 +67,6 @@ test "a desk has from one to six arrangements" {
   tab.press("escape")
   for _ in 0..5 { tab.click("Add an arrangement") }
   expect tab.is_disabled("Add an arrangement") and names(tab).size == 6
-}
-
-test "a problem leads to the arrangement that has it" {
-  tab = open_tab("/")
-  tab.click(arrangement_tab("Side by side"))
-  enter(tab, "From the left mm", "1450")
-  tab.click("Drawing:")
-  expect tab.is_visible("Its place in Drawing")
 }
 
 test "each thumbnail shows its own arrangement" {

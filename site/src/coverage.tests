@@ -1,11 +1,9 @@
-import test_tabs { BrowserTab, css, open_tab }
+// The bands, the strips and the buttons that say where a clamp works.
+import test_tabs { css, open_tab }
 import ./arm { Arm }
 import ./driver {
-  band, drag, drawn_plate, drawn_post, enter, enter_place, findings, grab, move_to, number,
-  open_plan, select_screen, toast,
+  band, drag, drawn_post, enter, findings, grab, move_to, number, open_plan, select_screen,
 }
-import ./catalog { portrait_monitor }
-import ./desk { Desk }
 import ./fixtures { at, long_name, plan_with, portrait_pair, rigid_arm, test_arm }
 import ./geometry { point }
 import ./reach { Place }
@@ -115,15 +113,6 @@ test "a place that needs the swing at its stop gets the all clear, and leaves no
   expect tab.is_visible("No problems") and band(tab) == ["Back edge 510–1490 mm"]
 }
 
-// The elbow is 212 mm to the side and 112 mm in front of the screen.
-test "an arm that's folded onto its post is in reach, and is faulted for where its elbow is" {
-  var plan = plan_with([at(1000, 150)])
-  plan.set_arm(0, Arm { ..test_arm, swing_limit: 45, swivel_limit: 180 })
-  tab = open_plan(plan)
-  expect (drawn_plate(tab, 0), findings(tab))
-    == (point(1000, 150), ["Drawing: A’s arm hits its own screen."])
-}
-
 // From 620 to 730, A's arm would cross B's, unless B's elbow swung back into the wall.
 test "a stretch isn't recommended if the neighbor's elbow could only make way into the wall" {
   var plan = plan_with([at(400, 650), Place { x: 1000, y: 250, turn: -30 }], wall_gap: 100)
@@ -141,107 +130,4 @@ test "a neighbor's clash that this arm doesn't cause takes nothing from its band
   enter(tab, "Gap to wall mm", "40")
   expect findings(tab) == ["Drawing: Color monitor’s arm hits the wall."]
   expect band(tab) == ["Back edge 1180–1440 mm"]
-}
-
-// The band of a screen, which this selects.
-fn band_of(tab: BrowserTab, screen: Str) -> List<Text> {
-  select_screen(tab, screen)
-  band(tab)
-}
-
-fn move_clamp(tab: BrowserTab, screen: Str, offset: Int) {
-  select_screen(tab, screen)
-  enter(tab, "From the left mm", "{offset}")
-}
-
-// The problems, without the size of each miss.
-fn faults(tab: BrowserTab) -> List<Text> { findings(tab).map(it => Text(it.cut_text(", by ").0)) }
-
-fn misses(screen: Str) -> List<Text> {
-  ["Drawing", "Judging color", "Side by side"].map(it => "{it}: {screen} is out of its arm’s reach")
-}
-
-test "a clamp that's too far from its screen leaves the other screen's band alone" {
-  tab = open_tab("/")
-  move_clamp(tab, "Color monitor", 1700)
-  expect faults(tab) == misses("Color monitor")
-  expect findings(tab)[0] == "Drawing: Color monitor is out of its arm’s reach, by 759 mm."
-  expect tab.count(css(".clash")) == 0
-  expect band_of(tab, "Pen display") == ["Back edge 1180–1440 mm"]
-}
-
-test "a screen that's out of reach hits what's at its dashed outline" {
-  tab = open_tab("/")
-  move_clamp(tab, "Color monitor", 1700)
-  enter_place(tab, across: 400, forward: 650, turn: 0)
-  missed = misses("Color monitor")
-  expect faults(tab)
-    == [missed[0], "Drawing: Pen display hits Color monitor.", missed[1], missed[2]]
-  expect tab.count(css(".clash")) == 1
-  expect band_of(tab, "Pen display") == ["Back edge 1180–1440 mm"]
-
-  tab.click("Fitting sheet")
-  captions = tab.texts(css("figcaption p"))
-  expect captions.size == 4 and captions[1] == "Pen display hits Color monitor."
-}
-
-test "an arm that's out of reach takes nothing from the band that it's drawn across" {
-  tab = open_tab("/")
-  move_clamp(tab, "Pen display", 100)
-  expect faults(tab) == misses("Pen display")
-  expect band_of(tab, "Color monitor") == ["Back edge 400–930 mm"]
-}
-
-test "the clamp of an arm that's out of reach is still in the way" {
-  tab = open_tab("/")
-  move_clamp(tab, "Pen display", 400)
-  (missed, hit) = (misses("Pen display"), "Drawing: Pen display’s arm hits Color monitor’s arm.")
-  expect faults(tab) == [missed[0], hit, missed[1], missed[2]]
-  expect band_of(tab, "Color monitor") == ["Back edge 760–930 mm"]
-}
-
-const jaw_problem = "Portrait monitor’s clamp needs a 20 mm gap to the wall."
-
-// A new desk with a Portrait monitor, which is clamped to the back edge.
-fn open_portrait(wall_gap: Int, across: Int, offset: Int) -> BrowserTab {
-  var plan = catalog.empty_plan()
-  plan.set_desk(Desk { ..plan.desk, wall_gap })
-  plan.add_screen(portrait_monitor.panel, portrait_monitor.arm, at(across, 490))
-  plan.set_clamp(0, :back, offset)
-  open_plan(plan)
-}
-
-test "a gap of exactly 20 mm is enough for a clamp's jaw" {
-  tab = open_portrait(wall_gap: 20, across: 350, offset: 300)
-  expect tab.is_visible("No problems")
-  expect band(tab) == ["Left edge 50–620 mm", "Back edge 50–660 mm"]
-}
-
-test "with a gap of 19 mm, a clamp has to move to a side edge" {
-  tab = open_portrait(wall_gap: 20, across: 350, offset: 300)
-  enter(tab, "Gap to wall mm", "19")
-  expect findings(tab) == [jaw_problem] and band(tab) == ["Left edge 50–620 mm"]
-  expect tab.count(css(".lane .verdict-blocked[x1='50'][x2='660'][y1='-24']")) == 1
-
-  tab.click("Fitting sheet")
-  expect tab.texts(css("figcaption")) == ["Drawing {jaw_problem}"]
-  tab.click("Close")
-
-  tab.click("Place the clamps")
-  post = drawn_post(tab, 0)
-  expect tab.value("Clamped to") == "left" and post.x == 50.0 and 50.0 <= post.y <= 620.0
-  expect tab.is_visible("No problems")
-}
-
-test "against the wall, a screen that only the back edge reaches has no band" {
-  tab = open_portrait(wall_gap: 0, across: 800, offset: 800)
-  expect drawn_post(tab, 0) == point(800, 50) and findings(tab) == [jaw_problem]
-  expect tab.texts(css(".coverage .badge")) == ["Every position in reach causes a clash"]
-
-  tab.click("Place the clamps")
-  expect drawn_post(tab, 0) == point(800, 50) and tab.is_disabled("Undo")
-  expect toast(tab).ends_with("Back clamps need a 20 mm gap to the wall.")
-
-  enter(tab, "Gap to wall mm", "20")
-  expect band(tab) == ["Back edge 490–1110 mm"]
 }

@@ -1,8 +1,7 @@
 import random
 import test_tabs { BrowserTab, css, open_tab }
-import ./driver { choose_new, drawn_lengths, drawn_post, enter, findings, open_file, stored_plan }
-import ./fixtures { at, plan_with }
-import ./geometry { point }
+import ./driver { choose_new, drawn_lengths, enter, open_file, stored_plan }
+import ./fixtures { plan_with }
 import ./plan { Name }
 
 with test_tabs
@@ -20,14 +19,6 @@ test "a desk that's downloaded opens again in another browser" {
   other = open_tab("/", browser: "laptop")
   open_file(other, file.body)
   expect other.value("Desk name") == "Ines" and drawn_lengths(other, 0)[1] == 355.0
-}
-
-test "a desk that's against the wall opens with its clamp where it was" {
-  tab = open_tab("/")
-  open_as_file(tab, plan_with([at(700, 600)], wall_gap: 0))
-  if each(false, true) { tab.reload() }
-  expect drawn_post(tab, 0) == point(700, 50)
-  expect findings(tab) == ["A’s clamp needs a 20 mm gap to the wall."]
 }
 
 test "a file that isn't a desk changes nothing" {

@@ -1,9 +1,10 @@
 // An entry that's typed and then left, without Enter, by a press on something else.
-import test_tabs { BrowserTab, css, role }
+import test_tabs { BrowserTab, css, open_tab, role }
 import ./driver {
-  arrangement_tab, choose_for_arrangement, drag, findings, open_touch_screen, stored_plan, toast,
-  touch,
+  arrangement_tab, drag, drawn_lengths, drawn_plate, findings, open_touch_screen, stored_plan,
+  toast, touch,
 }
+import ./geometry { point }
 
 with test_tabs
 
@@ -36,6 +37,14 @@ test "an entry stays with its own screen when a finger taps another" {
   expect tab.value(field) == others
   tab.tap(css(".screen-tabs [role=tab]:first-child"))
   expect tab.value(field) == text
+}
+
+test "an entry that's left unfinished goes to its own screen when another is picked up" {
+  tab = open_tab("/")
+  tab.type("Forearm mm", "400")
+  drag(tab, (450, 350), (460, 350))
+  expect (drawn_lengths(tab, 0)[1], drawn_lengths(tab, 1)[1]) == (400.0, 300.0)
+  expect tab.value("Forearm mm") == "300" and drawn_plate(tab, 1) == point(460, 330)
 }
 
 test "a weight of 0 is refused with its notice when a finger taps another screen" {
@@ -136,20 +145,4 @@ test "an entry that won't do gets a notice, whatever is pressed next" {
   tab.type("Forearm mm", "1.5")
   each(Pointer.all).make(tab, each(presses()))
   expect is_refused(tab, "Forearm mm")
-}
-
-test "a new name for an arrangement outlasts a press outside its dialog, but not Escape" {
-  tab = open_touch_screen()
-  is_changed = each(true, false)
-  choose_for_arrangement(tab, "Rename…")
-  if is_changed { tab.type("Arrangement name", "Inking") }
-  tab.point_at(css("dialog"), -50.0, -50.0)
-  tab.pointer_down()
-  tab.pointer_up()
-  expect tab.count(css("dialog")) == if is_changed { 1 } else { 0 }
-  if not is_changed { return }
-
-  expect tab.value("Arrangement name") == "Inking"
-  tab.press("escape")
-  expect tab.count(css("dialog")) == 0 and tab.is_disabled("Undo")
 }

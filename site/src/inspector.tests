@@ -1,6 +1,6 @@
 import test_tabs { css, open_tab }
 import ./driver {
-  add_preset, drag, drawn_lengths, drawn_plate, drawn_post, enter, findings, number, open_plan,
+  add_preset, drawn_lengths, drawn_plate, drawn_post, enter, findings, number, open_plan,
   select_screen, tab_counts,
 }
 import ./fixtures { at, plan_with }
@@ -65,14 +65,6 @@ test "a number that's out of range is told its range" {
   )
   enter(tab, field, text)
   expect tab.has_text(css(".toast"), advice) and tab.is_disabled("Undo")
-}
-
-test "an entry that's left unfinished goes to its own screen when another is picked up" {
-  tab = open_tab("/")
-  tab.type("Forearm mm", "400")
-  drag(tab, (450, 350), (460, 350))
-  expect (drawn_lengths(tab, 0)[1], drawn_lengths(tab, 1)[1]) == (400.0, 300.0)
-  expect tab.value("Forearm mm") == "300" and drawn_plate(tab, 1) == point(460, 330)
 }
 
 test "a typed clamp position goes to the nearest mark on the desk" {

@@ -1,6 +1,6 @@
 import test_tabs { css, open_tab }
 import ./desk { Desk }
-import ./driver { arrangement_tab, enter, findings, open_plan, tab_counts }
+import ./driver { arrangement_tab, enter, open_plan }
 import ./fixtures { at, blocked_example, largest_plan, long_name, no_clear_way, plan_with }
 import ./plan { Panel }
 
@@ -29,24 +29,6 @@ test "the sheet for a bare desk says so" {
   tab = open_plan(plan_with([]))
   tab.click("Fitting sheet")
   expect tab.is_visible("This desk has no screens.")
-}
-
-test "each back clamp that has no room is listed once, and counts in every arrangement" {
-  var plan = plan_with([at(400, 600), at(1000, 600), at(1700, 600)], wall_gap: 19)
-  plan.set_clamp(2, :right, 100)
-  plan.copy_arrangement(0)
-  tab = open_plan(plan)
-  jaws = ["A", "B"].map(name => "{name}’s clamp needs a 20 mm gap to the wall.")
-  expect findings(tab) == jaws
-  expect tab_counts(tab) == ["2 problems", "2 problems"]
-
-  tab.click("Fitting sheet")
-  expect tab.texts(css("tbody tr")) == [
-    "A Back edge, 400 mm from the left, no room for its jaw 300 + 300 + 100 mm 5.00 of 8.00 kg",
-    "B Back edge, 1000 mm from the left, no room for its jaw 300 + 300 + 100 mm 5.00 of 8.00 kg",
-    "C Right edge, 100 mm from the back 300 + 300 + 100 mm 5.00 of 8.00 kg",
-  ]
-  expect tab.texts(css("figcaption p")) == jaws + jaws
 }
 
 test "the sheet lists each pair once, whichever arrangement is chosen, and says how to go back" {

@@ -68,8 +68,7 @@ fn covered_desk() -> Plan {
   plan
 }
 
-// Whether a swipe from each corner of a 40 px square moves the page and not the
-// screen.
+// Whether a swipe from each corner of a 40 px square moves the page and not the screen.
 fn scrolls_page(tab: BrowserTab, x: F64, y: F64, top: F64, down: F64) -> Bool {
   place = tab.value("Forward mm")
   [(1.0, 1.0), (39.0, 1.0), (1.0, 39.0), (39.0, 39.0)].all(((right, below)) => {
