@@ -1,6 +1,6 @@
 import random
 import test_tabs { BrowserTab, css, open_tab }
-import ./driver { choose_new, drawn_lengths, enter, open_file, stored_plan }
+import ./driver { choose_new, drawn_lengths, enter, open_file, stored_plan, toast }
 import ./fixtures { plan_with }
 import ./plan { Name }
 
@@ -36,6 +36,13 @@ test "Undo brings back the desk that a new one replaced" {
   expect tab.count(css("#stage .display")) == 0 and tab.is_disabled("Place the clamps")
   tab.click("Undo")
   expect tab.value("Desk name") == "Ines" and tab.count(css("#stage .display")) == 2
+}
+
+test "the desk that's already open isn't opened again" {
+  tab = open_tab("/")
+  choose_new(tab, "Example desk")
+  expect toast(tab) == "That desk is already open."
+  expect not tab.is_visible("Replace") and tab.is_disabled("Undo")
 }
 
 test "a look at the example doesn't cost the only copy of a desk" {

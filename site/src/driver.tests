@@ -81,6 +81,11 @@ pub fn toast(tab: BrowserTab) -> Text {
   shown.replace(" ×", "")
 }
 
+// Whether there's a notice that this field's text isn't a valid value.
+pub fn is_refused(tab: BrowserTab, field: Str) -> Bool {
+  tab.texts(css("[role=alert]")).any(it => it.starts_with("{field}: "))
+}
+
 pub fn arrangement_tab(name: Str) -> Text { css(".arrangements [role=tab]", showing: name) }
 
 pub fn move_to(tab: BrowserTab, x: Int, y: Int) { tab.point_at(css("#stage"), F64(x), F64(y)) }

@@ -1,5 +1,9 @@
 import test_tabs { css, open_tab }
-import ./driver { drag, drawn_link, drawn_plate, enter, grab, move_to, open_saved, save_elsewhere }
+import ./driver {
+  drag, drawn_link, drawn_plate, enter, grab, move_to, open_plan, open_saved, readings,
+  save_elsewhere, stored_plan,
+}
+import ./fixtures { plan_with }
 import ./geometry { point }
 
 with test_tabs
@@ -17,6 +21,30 @@ test "a whole drag is one step to undo, and a click is none" {
   expect drawn_plate(tab, 0) == point(1150, 600) and tab.is_disabled("Redo")
 }
 
+test "each nudge and each flip is one step to undo" {
+  tab = open_tab("/")
+  tab.press_in("Move Pen display", "right")
+  tab.press("shift+up")
+  expect (tab.value("Across mm"), tab.value("Forward mm")) == ("1010", "550")
+  expect readings(tab)[1] == "71°"
+  tab.click("Flip the elbow")
+  expect readings(tab)[..3] == ["76°", "-71°", "-5°"]
+  for _ in 0..3 {
+    expect stored_plan(tab) != catalog.example_plan()
+    tab.click("Undo")
+  }
+
+  expect stored_plan(tab) == catalog.example_plan() and tab.is_disabled("Undo")
+}
+
+test "Undo keeps 1,000 steps" {
+  set_time_limit(120s)
+  tab = open_plan(plan_with([]))
+  for gap in 0..=1000 { enter(tab, "Gap to wall mm", "{gap}") }
+  for _ in 0..1000 { tab.click("Undo") }
+  expect tab.value("Gap to wall mm") == "0" and tab.is_disabled("Undo")
+}
+
 test "Undo in the middle of a drag takes back only that drag" {
   tab = open_tab("/")
   drag(tab, (1000, 600), (1100, 600))
@@ -26,6 +54,19 @@ test "Undo in the middle of a drag takes back only that drag" {
   move_to(tab, 1250, 600)
   tab.pointer_up()
   expect drawn_plate(tab, 0) == point(1100, 600)
+}
+
+test "a key that moves the screen in the middle of a drag ends it, and both are one step" {
+  (key, across, turn) = each(("]", "1100", "5"), ("right", "1110", "0"))
+  tab = open_tab("/")
+  grab(tab, 1000, 600)
+  move_to(tab, 1100, 600)
+  tab.press(key)
+  move_to(tab, 1200, 600)
+  tab.pointer_up()
+  expect (tab.value("Across mm"), tab.value("Turn °")) == (across, turn)
+  tab.click("Undo")
+  expect stored_plan(tab) == catalog.example_plan() and tab.is_disabled("Undo")
 }
 
 test "changes and their undoing outlast a reload" {

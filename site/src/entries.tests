@@ -1,8 +1,8 @@
 // An entry that's typed and then left, without Enter, by a press on something else.
 import test_tabs { BrowserTab, css, open_tab, role }
 import ./driver {
-  arrangement_tab, drag, drawn_lengths, drawn_plate, findings, open_touch_screen, stored_plan,
-  toast, touch,
+  arrangement_tab, drag, drawn_lengths, drawn_plate, findings, is_refused, open_touch_screen,
+  stored_plan, toast, touch,
 }
 import ./geometry { point }
 
@@ -55,10 +55,6 @@ test "a weight of 0 is refused with its notice when a finger taps another screen
   expect toast(tab) == "“Weight” has to be over 0 and under 100 kg."
   tab.tap(role(:tab, "Pen display"))
   expect tab.value("Weight kg") == "7.20"
-}
-
-fn is_refused(tab: BrowserTab, field: Str) -> Bool {
-  tab.texts(css("[role=alert]")).any(it => it.starts_with("{field}: "))
 }
 
 const entries: List<(Text, Text)> = [

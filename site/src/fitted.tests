@@ -137,17 +137,33 @@ test "a tick stays with its screen as others come and go" {
   expect ticks(tab) == [false]
 }
 
+const too_small =
+  "Pen display’s fitted clamp would be off a desk that small. Untick “Already fitted” first."
+
 test "a desk that's too small for a fitted clamp is refused, with the reason" {
   tab = open_tab("/")
   toggle(tab, "Pen display")
   enter(tab, "Desk width mm", "1379")
   tab.focus("Desk depth mm")
-  expect toast(tab)
-    == "Pen display’s fitted clamp would be off a desk that small. Untick “Already fitted” first."
+  expect toast(tab) == too_small
   expect tab.value("Desk width mm") == "1800" and back_offsets(tab) == (1330.0, 620.0)
   enter(tab, "Desk width mm", "1380")
   expect tab.attribute(css("#stage .desk"), "width") == "1380"
   expect back_offsets(tab) == (1330.0, 620.0)
+}
+
+test "a fitted clamp on the right edge goes with that edge, and sets the least depth" {
+  tab = open_tab("/")
+  tab.type("Clamped to", "Right edge")
+  enter(tab, "From the back mm", "400")
+  tab.click("Already fitted")
+  enter(tab, "Desk width mm", "1500")
+  expect (tab.value("Clamped to"), tab.value("From the back mm")) == ("right", "400")
+  expect tab.attribute(css(".padlock"), "transform") == "translate(1450 400)"
+  enter(tab, "Desk depth mm", "449")
+  expect toast(tab) == too_small and tab.attribute(css("#stage .desk"), "height") == "800"
+  enter(tab, "Desk depth mm", "450")
+  expect tab.attribute(css("#stage .desk"), "height") == "450"
 }
 
 test "a tab that missed another's tick can't move that clamp" {

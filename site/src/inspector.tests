@@ -1,7 +1,7 @@
 import test_tabs { css, open_tab }
 import ./driver {
-  add_preset, drawn_lengths, drawn_plate, drawn_post, enter, findings, number, open_plan,
-  select_screen, tab_counts,
+  add_preset, drawn_lengths, drawn_plate, drawn_post, enter, findings, is_refused, number,
+  open_plan, select_screen, stored_plan, tab_counts,
 }
 import ./fixtures { at, plan_with }
 import ./geometry { point }
@@ -32,6 +32,14 @@ test "each length that's entered is drawn" {
   enter(tab, "Desk width mm", "1200")
   enter(tab, "Desk depth mm", "700")
   expect number(tab, "#stage .desk", "height") == 700.0 and drawn_post(tab, 0) == point(1150, 50)
+}
+
+test "a clamp that a smaller desk slides stays there as the desk grows, until that's undone" {
+  tab = open_tab("/")
+  for width in ["1000", "1800"] { enter(tab, "Desk width mm", width) }
+  expect (drawn_post(tab, 0), drawn_post(tab, 1)) == (point(950, 50), point(620, 50))
+  for _ in 0..2 { tab.click("Undo") }
+  expect drawn_post(tab, 0) == point(1330, 50)
 }
 
 test "an overloaded arm is flagged in the list, on the plan, in its fields and on every tab" {
@@ -65,6 +73,17 @@ test "a number that's out of range is told its range" {
   )
   enter(tab, field, text)
   expect tab.has_text(css(".toast"), advice) and tab.is_disabled("Undo")
+}
+
+test "a name has at most 80 bytes" {
+  (letter, most) = each(("あ", 26), ("a", 80))
+  tab = open_tab("/")
+  for count in [most, most + 1] {
+    tab.type("Screen name", letter.repeat(count))
+    tab.focus("Desk width mm")
+    expect is_refused(tab, "Screen name") == (count > most)
+    expect stored_plan(tab).screens[0].panel.name == letter.repeat(most)
+  }
 }
 
 test "a typed clamp position goes to the nearest mark on the desk" {

@@ -1,6 +1,9 @@
 // What the page does with a screen that its arm can't bring to its place.
 import test_tabs { BrowserTab, css, open_tab }
-import ./driver { band, enter, enter_place, findings, select_screen }
+import ./driver {
+  add_preset, band, choose_new, drawn_post, enter, enter_place, findings, readings, select_screen,
+}
+import ./geometry { point }
 
 with test_tabs
 
@@ -20,6 +23,22 @@ fn faults(tab: BrowserTab) -> List<Text> { findings(tab).map(it => Text(it.cut_t
 
 fn misses_of(screen: Str) -> List<Text> {
   ["Drawing", "Judging color", "Side by side"].map(it => "{it}: {screen} is out of its arm’s reach")
+}
+
+test "a miss is measured from the nearest pose, with one joint at its stop or with two" {
+  (field, limit, (across, forward, turn), miss, angles) = each(
+    ("Elbow limit ±°", "90", (800, 400, 0), 193, "-49° 90° -41°"),
+    ("Swivel limit ±°", "20", (1100, 500, 30), 106, "-85° 95° 20°"),
+    ("Swing limit ±°", "30", (1300, 300, 0), 100, "-30° -60° 90°"),
+  )
+  tab = open_tab("/")
+  choose_new(tab, "Empty desk")
+  add_preset(tab, "Pen display")
+  expect drawn_post(tab, 0) == point(800, 50)
+  enter(tab, field, limit)
+  enter_place(tab, across, forward, turn)
+  expect findings(tab) == ["Drawing: Pen display is out of its arm’s reach, by {miss} mm."]
+  expect readings(tab)[..3].join(" ") == angles
 }
 
 test "a clamp that's too far from its screen leaves the other screen's band alone" {

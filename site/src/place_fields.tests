@@ -1,5 +1,7 @@
 import test_tabs { css }
-import ./driver { drag, drawn_link, drawn_plate, enter, findings, number, open_plan, readings }
+import ./driver {
+  drag, drawn_link, drawn_plate, enter, findings, grab, move_to, number, open_plan, readings,
+}
 import ./fixtures { at, plan_with }
 import ./geometry { point }
 
@@ -22,6 +24,18 @@ test "an elbow that can't flip says why" {
   tab = open_plan(plan)
   tab.click("Flip the elbow")
   expect tab.has_text(css(".toast"), "Bent the other way") and tab.is_disabled("Undo")
+}
+
+// At 1000, 150 the elbow can only bend one way.
+test "a flip in the middle of a drag keeps the drag, and one that's refused cancels it" {
+  (to, kept) = each(((700, 510), point(700, 510)), ((1000, 150), point(640, 510)))
+  tab = open_plan(plan_with([at(640, 510)]))
+  grab(tab, 640, 510)
+  move_to(tab, to.0, to.1)
+  tab.press_in("Flip the elbow", "enter")
+  move_to(tab, 800, 500)
+  tab.pointer_up()
+  expect drawn_plate(tab, 0) == kept
 }
 
 test "a joint stops at the limit that's entered" {

@@ -1,3 +1,4 @@
+import json
 import random
 import ./arm { Arm }
 import ./fixtures { at, back, blocked_example, plan_with, portrait_pair, rigid_arm, trading_places }
@@ -157,6 +158,27 @@ test "an arrangement that's not checked needn't be joined to the others" {
 }
 
 expect offsets(placed(trading_places())) == [650, 980]
+
+const partly_blocked = `{"title":"T","desk":{"width":2270,"depth":707,"wall_gap":60},"screens":[`
+  + `{"panel":{"name":"P","width":497,"height":433,"weight":5},`
+  + `"clamp":{"edge":"right","offset":510},"arm":{"upper":320,"forearm":287,"head":68,`
+  + `"swing_limit":90,"elbow_limit":180,"weight_limit":9}},`
+  + `{"panel":{"name":"Q","width":404,"height":397,"weight":5},`
+  + `"clamp":{"edge":"right","offset":650},"arm":{"upper":394,"forearm":352,"head":67,`
+  + `"elbow_limit":180,"swivel_limit":180,"weight_limit":9}}],"arrangements":[`
+  + `{"name":"A","places":[{"x":1875,"y":393,"turn":-22},`
+  + `{"x":1548,"y":681,"turn":-16,"bend":"counterclockwise"}]},`
+  + `{"name":"B","places":[{"x":1925,"y":359,"turn":13,"tilt":60},`
+  + `{"x":1687,"y":704,"turn":46,"tilt":10}]},`
+  + `{"name":"C","places":[{"x":1733,"y":523,"turn":-17,"tilt":60,"bend":"counterclockwise"},`
+  + `{"x":2236,"y":362,"turn":45}]}]}`
+
+// README.md gives this among its limits.
+test "if no positions free every switch, the first choice may block one that was clear" {
+  plan = json.decode<Plan>(partly_blocked)
+  expect Switches(scene.solve_all(plan)).way(0, 1) == :direct([1, 0])
+  expect Switches(scene.solve_all(placed(plan))).way(0, 1) is :blocked(_)
+}
 
 test "on a desk where some positions leave no switch blocked, the search finds some" {
   set_time_limit(120s)

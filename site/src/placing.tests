@@ -1,7 +1,10 @@
 // Pressing Place the clamps, and what the page then says.
 import test_tabs { css, open_tab }
 import ./catalog
-import ./driver { drawn_post, enter, findings, open_plan, toast }
+import ./driver {
+  arrangement_tab, choose_for_arrangement, drawn_post, enter, enter_place, findings, open_plan,
+  toast,
+}
 import ./fixtures { at, blocked_example, plan_with, rigid_arm, trading_places }
 import ./geometry { point }
 import ./plan { Panel }
@@ -33,6 +36,19 @@ test "placing the clamps frees a blocked switch" {
   tab.click("Place the clamps")
   expect (drawn_post(tab, 0), drawn_post(tab, 1)) != (point(1220, 50), point(660, 50))
   expect tab.is_visible("No problems") and toast(tab) == "Each clamp now serves every arrangement."
+}
+
+test "the positions that free a switch are always the same ones, with or without a fitted clamp" {
+  (is_fitted, pen_offset) = each((false, 1220), (true, 1330))
+  tab = open_tab("/")
+  tab.click(arrangement_tab("Judging color"))
+  enter_place(tab, across: 1450, forward: 600, turn: 0)
+  tab.click(arrangement_tab("Side by side"))
+  choose_for_arrangement(tab, "Delete")
+  if is_fitted { tab.click("Already fitted") }
+  tab.click("Place the clamps")
+  expect (drawn_post(tab, 0), drawn_post(tab, 1)) == (point(pen_offset, 50), point(880, 50))
+  expect tab.is_visible("No problems")
 }
 
 test "if no positions free a switch, the clamps take the first choice, with a warning" {
