@@ -3,14 +3,14 @@
 import ./clash { mounts_are_clear }
 import ./clearance
 import ./desk { Clamp, Desk, Edge, mark_spacing }
+import ./grades { Grade, all_mounts_work, grade }
 import ./move { Move }
 import ./order { Crossing }
 import ./plan { Plan, Screen }
-import ./problems
 import ./rig { Rig }
-import ./scene { Solved }
+import ./scene
 import ./shape { Shape }
-import ./switches { Switches }
+import ./switches
 
 part freeing
 
@@ -19,7 +19,8 @@ part freeing
 // together.
 pub type Outcome = placed(Plan) | stranded(screen: Size) | crowded
 
-// The search gives up after testing this many sets of clamps, so that the page never hangs.
+// The first search gives up after testing this many sets of clamps. That makes it end, but not
+// always soon: both searches hold up the page, and four very long arms can freeze it for seconds.
 const search_budget = 40_000
 
 // A position for one clamp, with the rigs that it allows in each arrangement.
@@ -46,41 +47,37 @@ pub fn place_clamps(plan: Plan) -> Outcome {
   claim if result is :stranded(screen) { screen < plan.screens.size }
 
   // It never gives a problem to a desk that had none.
-  claim if has_no_problems(plan) { result is :placed(placed) and has_no_problems(placed) }
+  claim if grade(plan) == :no_problems {
+    result is :placed(placed) and grade(placed) == :no_problems
+  }
 
   // Its first choice only gives way to one that leaves no switch blocked.
   claim if place_at_rest(plan) is :placed(first) {
-    result is :placed(placed) and (identical(placed, first) or is_free(placed))
+    result is :placed(placed) and (identical(placed, first) or grade(placed).meets(:none_blocked))
   }
 
-  had_no_problems = has_no_problems(plan)
+  // Positions will do if they block no switch, and are no worse than those that the clamps have.
+  as_it_stands = grade(plan)
+  wanted: Grade = if as_it_stands == :no_problems { :no_problems } else { :none_blocked }
+
+  // The first choice leaves the most room for error, so it's taken whenever it will do. If nothing
+  // works at rest, there are no switches to free.
   outcome = place_at_rest(plan)
   :placed(first) = outcome else return outcome
-  if had_no_problems {
-    return if has_no_problems(first) { outcome } else { :placed(copy plan) }
-  }
+  if grade(first).meets(wanted) { return outcome }
 
-  if is_free(first) { return outcome }
-  if is_free(plan) { return :placed(copy plan) }
+  // The clamps' own positions come next, since they need no search.
+  if as_it_stands.meets(wanted) { return :placed(copy plan) }
+
+  // The second search can take seconds, so it's the last thing to try.
   if free_clamps(first) is some(clamps) {
     var moved = copy plan
     for screen, clamp in clamps { moved.set_clamp(screen, clamp.edge, clamp.offset) }
-    if is_free(moved) { return :placed(moved) }
+    if grade(moved).meets(wanted) { return :placed(moved) }
   }
 
+  // A switch stays blocked, but the first choice at least serves every arrangement.
   outcome
-}
-
-// Whether each clamp serves every arrangement, and no switch is blocked.
-fn is_free(plan: Plan) -> Bool {
-  solved = scene.solve_all(plan)
-  all_mounts_work(solved) and not Switches(solved).all().any(it => it.way is :blocked(_))
-}
-
-fn has_no_problems(plan: Plan) -> Bool {
-  claim if result { is_free(plan) }
-
-  problems.with_switches(Switches(scene.solve_all(plan))).is_empty()
 }
 
 // The best positions for the arrangements at rest.
@@ -108,16 +105,6 @@ fn place_at_rest(plan: Plan) -> Outcome {
   // The search can run out of tries before it comes to the clamps' own positions.
   if all_mounts_work(scene.solve_all(plan)) { return :placed(copy plan) }
   if stranded is some(screen) { :stranded(screen) } else { :crowded }
-}
-
-fn all_mounts_work(solved: Solved) -> Bool {
-  claim if result {
-    solved.serves_every_screen() and clearance.jaws_clear_wall(solved.plan)
-  }
-
-  proof scene.working_mounts_serve(solved)
-  solved.plan.screens.all(it => solved.plan.desk.has_room_for_jaw(it.clamp.edge))
-    and solved.scenes.all(it => it.rigs.size.all_below(screen => it.mount_works(screen)))
 }
 
 // The positions from which the arm reaches every place without hitting the wall or any screen.

@@ -8,6 +8,7 @@ import ./problems
 import ./random_desks
 import ./reach
 import ./survey { Survey }
+import ./switches { Switches }
 
 fn placed(plan: Plan) -> Plan {
   :placed(found) = place_clamps(plan) else panic("no positions were found")
@@ -137,8 +138,8 @@ fn first_choice(plan: Plan) -> Plan {
 
 test "the first choice gives way to one that leaves no switch blocked" {
   first = first_choice(blocked_example())
-  expect offsets(first) == [1220, 660] and not is_free(first)
-  expect has_no_problems(placed(blocked_example()))
+  expect offsets(first) == [1220, 660] and grade(first) == :mounts_work
+  expect grade(placed(blocked_example())) == :no_problems
   expect free_clamps(first, budget: 0) is none
 }
 
@@ -191,10 +192,13 @@ test "on a desk where some positions leave no switch blocked, the search finds s
   var rng = random.new(12), searched = 0
   while searched < desks {
     var plan = random_desks.restful_plan(edit rng, screens, arrangements)
-    if not is_free(plan) or is_free(first_choice(plan)) { continue }
-    expect has_no_problems(placed(plan))
+    if not grade(plan).meets(:none_blocked) or grade(first_choice(plan)).meets(:none_blocked) {
+      continue
+    }
+
+    expect grade(placed(plan)) == :no_problems
     for screen in 0..screens { plan.set_clamp(screen, :left, 50) }
-    expect has_no_problems(placed(plan))
+    expect grade(placed(plan)) == :no_problems
     searched += 1
   }
 }
@@ -232,7 +236,7 @@ test "whichever clamps are fitted, the others are placed round them with no swit
   var rng = random.new(17), searched = 0
   while searched < desks {
     known = random_desks.restful_plan(edit rng, screens, arrangements)
-    if not has_no_problems(known) { continue }
+    if grade(known) != :no_problems { continue }
     var plan = copy known
     ticks = rng.between(1, (1 << screens) - 2)
     for screen in 0..screens {
@@ -241,7 +245,7 @@ test "whichever clamps are fitted, the others are placed round them with no swit
     }
 
     found = placed(plan)
-    expect has_no_problems(found)
+    expect grade(found) == :no_problems
     for index, screen in plan.screens {
       if screen.is_fitted {
         expect found.screens[index].clamp == known.screens[index].clamp
