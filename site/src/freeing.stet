@@ -1,8 +1,9 @@
-// Searches for clamp positions that leave no switch blocked. It only proposes them, and
-// `place_clamps` checks what it finds.
+// The second search, for clamp positions that leave no switch blocked. It only proposes them, and
+// `place_clamps` grades what it finds.
 part of placer
 
-// Work is counted in looks at a moving screen, and this many take about three seconds.
+// Work is counted in looks at a moving screen, so a desk always gets the same answer. This many
+// take about three seconds on most desks, and longer with very long arms.
 const work_budget = 2_500_000
 
 // The early passes try marks that are far apart, so as to cover the whole desk. A pass that prunes
@@ -16,65 +17,69 @@ table Pass | spacing: Int | prunes: Bool | ends_at_percent: Int {
   thorough | 10           | false        | 100
 }
 
-// `checked` has the arrangements to join, and `known` has the sets of clamps that have been tried.
+// `known` has the sets of clamps that have been tried, in this pass or an earlier one.
 data Freeing {
   plan: Plan,
-  checked: List<Size>,
+  to_join: List<Size>,
+  budget: Int,
+  pass: Pass = :coarse,
   known: Map<List<(Size, Clamp)>, Bool> = Map(),
   work: Int = 0,
 }
 
 // The plan's clamps have to serve every arrangement already. Any others that do leave the same
-// arrangements unchecked, which are those where a screen hits the wall or another screen.
-fn free_clamps(plan: Plan, budget: Int = work_budget) -> List<Clamp>? {
+// arrangements out of the switches, which are those where a screen hits the wall or another screen.
+fn free_switches(
+  plan: Plan,
+  options: [List<Candidate>],
+  budget: Int = work_budget,
+) -> List<Candidate>? {
   scenes = scene.solve_all(plan).scenes
-  checked =
+  to_join =
     List.filled_by(scenes.size, it => Size(it)).filter(it => switches.is_checked(scenes[it]))
-  options = List.filled_by(plan.screens.size, screen => best_first(candidates(plan, screen)))
-  var freeing = Freeing { plan, checked }
+  ranked = options.map(them => best_first(them))
+  var freeing = Freeing { plan, to_join, budget }
   for pass in Pass.all {
-    spaced = options.map(them => {
-      them.filter(it => it.clamp == them[0].clamp or it.clamp.offset % pass.spacing == 0)
-    })
-
-    limit = budget * pass.ends_at_percent / 100
-    if freeing.complete([], spaced, pass.prunes, limit) is some(chosen) {
-      return chosen.map(it => it.clamp)
+    freeing.pass = pass
+    if freeing.complete([], ranked.map(them => pass.marks_among(them))) is some(chosen) {
+      return chosen
     }
   }
 
   none
 }
 
+// The best is always kept, so that a fitted clamp or a short stretch isn't left with none.
+fn Pass.marks_among(self, ranked: [Candidate]) -> List<Candidate> {
+  ranked.filter(it => it.clamp == ranked[0].clamp or it.clamp.offset % @spacing == 0)
+}
+
+fn Freeing.has_work_left(self) -> Bool { @work < @budget * @pass.ends_at_percent / 100 }
+
+// Chooses the next screen's clamp, and goes on. Trying a set of clamps costs too much here to
+// strike out all the later options that it rules out, as the first search does.
 fn Freeing.complete(
   edit self,
   chosen: List<Candidate>,
   options: [List<Candidate>],
-  prunes: Bool,
-  limit: Int,
 ) -> List<Candidate>? {
   next = options.first() else return if @works(chosen) { chosen } else { none }
   for candidate in next {
-    if @work >= limit { break }
+    if not @has_work_left() { break }
     so_far = (copy chosen) + [candidate]
-    if prunes and not @is_promising(so_far, options[1..], limit) { continue }
-    if @complete(so_far, options[1..], prunes, limit) is some(found) { return found }
+    if @pass.prunes and not @is_promising(so_far, options[1..]) { continue }
+    if @complete(so_far, options[1..]) is some(found) { return found }
   }
 
   none
 }
 
 // The small sets come first, since they're cheaper to try, and come up again.
-fn Freeing.is_promising(
-  edit self,
-  chosen: [Candidate],
-  later: [List<Candidate>],
-  limit: Int,
-) -> Bool {
+fn Freeing.is_promising(edit self, chosen: [Candidate], later: [List<Candidate>]) -> Bool {
   newest = chosen.size - 1
   @suits_each(chosen[..newest], chosen[newest])
     and @works(chosen)
-    and later.all(them => them.any(it => @work < limit and @suits_each(chosen, it)))
+    and later.all(them => them.any(it => @has_work_left() and @suits_each(chosen, it)))
 }
 
 fn Freeing.suits_each(edit self, chosen: [Candidate], next: Candidate) -> Bool {
@@ -97,10 +102,8 @@ fn Freeing.posed(edit self, chosen: [Candidate]) -> List<List<Rig>>? {
   var rigs = List<List<Rig>>()
   for arrangement in 0..@plan.arrangements.size {
     @work += chosen.size * chosen.size
-    choices = chosen.map(it => it.rigs[arrangement])
-    best = scene.untangle(@plan.desk, choices)
-    if not mounts_are_clear(best.clashes) { return none }
-    rigs.push(List.filled_by(chosen.size, it => choices[it][best.picks[it]]))
+    picks = try clear_picks(@plan.desk, chosen, arrangement)
+    rigs.push(List.filled_by(chosen.size, it => chosen[it].rigs[arrangement][picks[it]]))
   }
 
   rigs
@@ -108,7 +111,7 @@ fn Freeing.posed(edit self, chosen: [Candidate]) -> List<List<Rig>>? {
 
 // It spreads out from one arrangement, and so seldom has to try every pair.
 fn Freeing.joins_all(edit self, chosen: [Candidate], rigs: [List<Rig>]) -> Bool {
-  var waiting = copy @checked, reached = List<Size>()
+  var waiting = copy @to_join, reached = List<Size>()
   reached.push(waiting.pop() else return true)
   while reached.pop() is some(here) {
     for there in copy waiting {

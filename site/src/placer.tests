@@ -131,16 +131,17 @@ test "on a desk that the plain model can fit out, the search finds positions tha
 
 fn offsets(plan: Plan) -> List<Int> { plan.screens.map(it => Int(it.clamp.offset)) }
 
-fn first_choice(plan: Plan) -> Plan {
-  :placed(found) = place_at_rest(plan) else panic("no positions were found")
+fn placed_at_rest(plan: Plan) -> Plan {
+  :placed(found) =
+    first_choice(plan, candidates.for_each_screen(plan)) else panic("no positions were found")
   found
 }
 
 test "the first choice gives way to one that leaves no switch blocked" {
-  first = first_choice(blocked_example())
+  first = placed_at_rest(blocked_example())
   expect offsets(first) == [1220, 660] and grade(first) == :mounts_work
   expect grade(placed(blocked_example())) == :no_problems
-  expect free_clamps(first, budget: 0) is none
+  expect free_switches(first, candidates.for_each_screen(first), budget: 0) is none
 }
 
 test "clamps that leave no switch blocked stay where they are, if the first choice blocks one" {
@@ -192,7 +193,7 @@ test "on a desk where some positions leave no switch blocked, the search finds s
   var rng = random.new(12), searched = 0
   while searched < desks {
     var plan = random_desks.restful_plan(edit rng, screens, arrangements)
-    if not grade(plan).meets(:none_blocked) or grade(first_choice(plan)).meets(:none_blocked) {
+    if not grade(plan).meets(:none_blocked) or grade(placed_at_rest(plan)).meets(:none_blocked) {
       continue
     }
 
