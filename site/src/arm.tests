@@ -1,4 +1,4 @@
-const plain_arm = Arm { upper: 300, forearm: 400, weight_limit: 9.00 }
+import ./fixtures { plain_arm }
 
 test "each joint turns the links beyond it" {
   pose = Pose { swing: -90 * degree, elbow: 90 * degree, swivel: 90 * degree }

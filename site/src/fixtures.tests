@@ -1,6 +1,6 @@
 // The equipment and desks that tests share. Their numbers are round, so that the answers can be
 // worked out by hand.
-import ./arm { Arm }
+import ./arm { Arm, Post }
 import ./catalog { Preset }
 import ./desk { Clamp, Desk }
 import ./move { Move }
@@ -18,6 +18,11 @@ pub const test_arm = Arm {
 
 // It only reaches the place that's 700 mm straight in from its post.
 pub const rigid_arm = Arm { ..test_arm, swing_limit: 0, elbow_limit: 0, swivel_limit: 0 }
+
+// Its links span 500 mm with the elbow square.
+pub const plain_arm = Arm { upper: 300, forearm: 400, weight_limit: 9.00 }
+
+pub const back_post = Post { x: 1000, y: 50 }
 
 // Each screen is 400 mm wide, is named by a letter, and is clamped straight behind its place.
 pub fn plan_with(places: [Place], wall_gap: Int = 500) -> Plan {

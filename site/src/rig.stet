@@ -4,6 +4,7 @@ import ./arm { Arm, Linkage, Post }
 import ./clearance
 import ./desk { Desk, foot_radius }
 import ./geometry { Point, degree, direction }
+import ./misses
 import ./plan { Panel, Screen }
 import ./reach { Place, can_reach, holds }
 import ./shape { Shape }
@@ -123,7 +124,7 @@ pub fn choices(desk: Desk, screen: Screen, place: Place) -> List<Rig> {
   if not rigs.is_empty() { return rigs }
 
   // Even a miss by a hair counts, so that a scene and a survey agree on what's in reach.
-  [Rig(reach.closest(screen.arm, post, place), screen.panel, place, is_in_place: false)]
+  [Rig(misses.closest(screen.arm, post, place), screen.panel, place, is_in_place: false)]
 }
 
 pub spec fn is_mount_of(linkage: Linkage, desk: Desk, screen: Screen) -> Bool {
