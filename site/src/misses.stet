@@ -12,9 +12,11 @@ pub fn closest(arm: Arm, post: Post, place: Place) -> Linkage {
 
   goal = Goal(arm, post, place)
   var best = Linkage(arm, post, by_search(goal))
+  var least_miss = miss(best, place)
   for pose in by_geometry(goal) {
     linkage = Linkage(arm, post, pose)
-    if miss(linkage, place) < miss(best, place) - least_gain { best = linkage }
+    missed_by = miss(linkage, place)
+    if missed_by < least_miss - least_gain { (best, least_miss) = (linkage, missed_by) }
   }
 
   best
@@ -40,11 +42,10 @@ fn by_search(goal: Goal) -> Pose {
 fn best_on_grid(goal: Goal, middle: Pose, step: Int, steps: Int) -> Pose {
   Goal { arm, post, place, .. } = goal
   var best = middle, least_miss = miss(Linkage(arm, post, middle), place)
+  elbows = List.filled_by(2 * steps + 1, it => wrapped(middle.elbow + (it - steps) * step))
   for swing in -steps..=steps {
-    for elbow in -steps..=steps {
-      bend = wrapped(middle.elbow + elbow * step)
-      wanted = goal.with_swing_and_elbow(middle.swing + swing * step, bend)
-      linkage = Linkage(arm, post, wanted)
+    for elbow in elbows {
+      linkage = Linkage(arm, post, goal.with_swing_and_elbow(middle.swing + swing * step, elbow))
       missed_by = miss(linkage, place)
       if missed_by < least_miss { (best, least_miss) = (linkage.pose, missed_by) }
     }

@@ -63,13 +63,16 @@ pub fn solutions(arm: Arm, post: Post, place: Place) -> List<Linkage> {
 
   var found = List<Linkage>()
   goal = Goal(arm, post, place)
-  if post.point().distance(goal.wrist) > F64(arm.upper + arm.forearm + 1) { return found }
+  span = post.point().distance(goal.wrist)
+  if span > F64(arm.upper + arm.forearm + 1) { return found }
 
-  // A side is the sign of the elbow's angle.
+  // A side is the sign of the elbow's angle. The free pose on each is the closest that there would
+  // be if the swing and the swivel had no limits.
+  bend = bend_to_span(arm, span)
   own_side = if place.bend == :clockwise { 1 } else { -1 }
   for side in [own_side, -own_side] {
-    linkage =
-      goal.best_of([goal.free_pose(side)]) else goal.best_of(goal.stopped_poses(side)) else continue
+    free_pose = goal.with_elbow(goal.nearest_elbow(side, side * bend))
+    linkage = goal.best_of([free_pose]) else goal.best_of(goal.stopped_poses(side)) else continue
     found.push(linkage)
   }
 
@@ -95,11 +98,11 @@ fn Goal.best_of(self, poses: [Pose]) -> Linkage? {
   best
 }
 
-// The closest pose if the swing and the swivel had no limits. The law of cosines gives the elbow.
-fn Goal.free_pose(self, side: Int) -> Pose {
-  (upper, forearm, span) = (F64(@arm.upper), F64(@arm.forearm), @post.point().distance(@wrist))
+// By the law of cosines, bending the elbow this much puts the wrist that far from the post.
+fn bend_to_span(arm: Arm, span: F64) -> Angle {
+  (upper, forearm) = (F64(arm.upper), F64(arm.forearm))
   cosine = (span * span - upper * upper - forearm * forearm) / (2.0 * upper * forearm)
-  @with_elbow(@nearest_elbow(side, side * from_radians(cosine.clamp(-1.0, 1.0).acos())))
+  from_radians(cosine.clamp(-1.0, 1.0).acos())
 }
 
 // If the free pose passes a limit, the closest that doesn't has the swing or the swivel at a stop.
