@@ -17,7 +17,7 @@ pub fn run(chosen: Action) {
   match chosen {
     :undo => editor.step_back()
     :redo => editor.step_forward()
-    :cancel_drag => editor.discard_draft()
+    :cancel_drag => editor.cancel_drag()
     :turn_clockwise => turn_selected(5)
     :turn_counterclockwise => turn_selected(-5)
   }

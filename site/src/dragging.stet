@@ -11,8 +11,8 @@ data Grip { pointer: Int, screen: Size, part: Part, offset: Point = Point {} }
 
 var last_grip: Grip? = none
 
-// The editor ends a drag by dropping its draft.
-live grip = if editor.draft is none { none } else { @last_grip }
+// The editor can end a drag by itself, as when another tab changes the plan.
+live grip = if editor.is_dragging { @last_grip } else { none }
 
 fn grip_of(event: PointerEvent) -> Grip? {
   if @grip?.pointer == event.id { @grip } else { none }
@@ -21,7 +21,7 @@ fn grip_of(event: PointerEvent) -> Grip? {
 pub fn pick_up(event: PointerEvent, screen: Size, part: Part) {
   if event.button != 0 or @grip is not none { return }
   editor.select_screen(screen)
-  editor.preview(editor.plan)
+  editor.begin_drag()
   @last_grip = Grip { pointer: event.id, screen, part }
 }
 
@@ -40,22 +40,22 @@ pub fn anchor(event: PointerEvent) {
 
 pub fn follow(event: PointerEvent) {
   held = grip_of(event) else return
-  editor.preview(moved(held.screen, held.part, position(event) + held.offset))
+  editor.continue_drag(moved(held.screen, held.part, position(event) + held.offset))
 }
 
 pub fn drop(event: PointerEvent) {
-  if grip_of(event) is not none { editor.keep_draft() }
+  if grip_of(event) is not none { editor.finish_drag() }
 }
 
 pub fn cancel(event: PointerEvent) {
-  if grip_of(event) is not none { editor.discard_draft() }
+  if grip_of(event) is not none { editor.cancel_drag() }
 }
 
 // A button that's let go over another window may never be reported.
 task cancel_on_blur {
   loop {
     await Window.wait_for(["blur"])
-    editor.discard_draft()
+    editor.cancel_drag()
   }
 }
 
@@ -84,8 +84,7 @@ fn moved(screen: Size, part: Part, to: Point) -> Plan {
 pub fn nudge_screen(event: KeyEvent, screen: Size) {
   (across, down) = arrow_step(event) else return
   from = editor.plan.place(editor.arrangement, screen).point()
-  editor.preview(moved(screen, :screen, from + point(across, down)))
-  editor.keep_draft()
+  editor.replace_plan(moved(screen, :screen, from + point(across, down)))
 }
 
 pub fn nudge_clamp(event: KeyEvent, screen: Size) {

@@ -15,12 +15,17 @@ live saved = storage.slot("plan", catalog.example_plan(), on.outside_change: for
 pub var history = undo.History<Plan>.new()
 
 // While something is dragged, this is the plan as it would be after the drop.
-pub var draft: Plan? = none
+var draft: Plan? = none
 
 var chosen_arrangement: Size = 0
 var chosen_screen: Size = 0
 
 pub live plan = @draft else @saved.value
+
+// A drag lasts from the press to the drop. Until the piece moves, or if it's brought back, the plan
+// is still the saved one, and all that's known about that can stay on the page.
+pub live is_dragging = @draft is not none
+live has_drag_changed_plan = @plan != @saved.value
 
 // What was chosen may since have been removed.
 pub live arrangement = Size(min(@chosen_arrangement, @plan.arrangements.size - 1))
@@ -31,10 +36,10 @@ live solved = scene.solve_all(@plan)
 pub live scenes = @solved.scenes
 
 // The switches wait for a drag to end, unless there's just one arrangement, which has none.
-pub live switches: Switches? = if @plan == @saved.value or @plan.arrangements.size == 1 {
-  Switches(@solved)
-} else {
+pub live switches: Switches? = if @has_drag_changed_plan and @plan.arrangements.size > 1 {
   none
+} else {
+  Switches(@solved)
 }
 
 pub live found_problems = if @switches is some(known) {
@@ -47,11 +52,11 @@ pub live surveys = List.filled_by(@plan.screens.size, screen => survey_of(screen
 
 // Surveys are most of a move's work, so during a drag only the screen that's held has one.
 fn survey_of(screen: Size) -> Survey? {
-  if @selected == screen or @plan == @saved.value { Survey(@plan, screen) } else { none }
+  if @has_drag_changed_plan and @selected != screen { none } else { Survey(@plan, screen) }
 }
 
 pub fn show_arrangement(index: Size) {
-  @draft = none
+  cancel_drag()
   @chosen_arrangement = index
 }
 
@@ -60,7 +65,7 @@ pub fn select_screen(index: Size) { @chosen_screen = index }
 // A change ends any drag, whose draft would otherwise overwrite it. This returns false if another
 // tab got in first, and the change wasn't made.
 pub fn change(make_change: fn(edit Plan)) -> ignorable Bool {
-  @draft = none
+  cancel_drag()
   if not is_up_to_date() { return false }
   var changed = copy @saved.value
   make_change(edit changed)
@@ -74,15 +79,15 @@ pub fn replace_plan(plan: Plan) -> ignorable Bool { change((edit it) => it = cop
 
 // During a drag, Undo takes back just the drag.
 pub fn step_back() {
+  if @is_dragging { return cancel_drag() }
   var restored = copy @saved.value
-  if @draft.take() is none and is_up_to_date() and @history.undo(edit restored) {
-    @saved.set(restored)
-  }
+  if is_up_to_date() and @history.undo(edit restored) { @saved.set(restored) }
 }
 
 pub fn step_forward() {
+  if @is_dragging { return }
   var restored = copy @saved.value
-  if @draft is none and is_up_to_date() and @history.redo(edit restored) { @saved.set(restored) }
+  if is_up_to_date() and @history.redo(edit restored) { @saved.set(restored) }
 }
 
 // A tab that the browser has put to sleep misses the others' saves, so it looks before it writes.
@@ -97,15 +102,16 @@ fn is_up_to_date() -> Bool {
 // Once another tab has changed the plan, an Undo or a drop here would erase its work.
 fn forget_history() {
   @history.clear()
-  @draft = none
+  cancel_drag()
 }
 
-pub fn preview(plan: Plan) { @draft = plan }
-pub fn discard_draft() { @draft = none }
+pub fn begin_drag() { @draft = @plan }
+pub fn continue_drag(plan: Plan) { @draft = plan }
+pub fn cancel_drag() { @draft = none }
 
-pub fn keep_draft() {
-  kept = @draft else return
-  replace_plan(kept)
+pub fn finish_drag() {
+  dropped = @draft else return
+  replace_plan(dropped)
 }
 
 // A screen that's moved keeps its elbow on the side where it is now, as a real arm would.
@@ -119,10 +125,8 @@ pub fn with_screen_at(screen: Size, place: Place) -> Plan {
   moved
 }
 
-pub fn move_screen(screen: Size, place: Place) {
-  preview(with_screen_at(screen, place))
-  keep_draft()
-}
+// It starts from the plan that's shown, so in the middle of a drag it keeps that too.
+pub fn move_screen(screen: Size, place: Place) { replace_plan(with_screen_at(screen, place)) }
 
 task report_damage {
   run while @saved.is_unreadable

@@ -23,7 +23,7 @@ var last_standstill: Standstill? = none
 
 // A drag or a change to the plan ends a play or a standstill, which was worked out for this one.
 var played: Plan? = none
-live is_current = editor.draft is none and @played == editor.plan
+live is_current = not editor.is_dragging and @played == editor.plan
 
 live ahead = if @is_current { @keyframes.filter(it => it.at > @elapsed) } else { [] }
 pub live is_gliding = not @ahead.is_empty()

@@ -6,6 +6,7 @@ import ./editor
 import ./geometry { in_degrees }
 import ./measure { Measure }
 import ./reach { Bend, Place, bend_of }
+import ./scene { Scene }
 import ./spans
 
 pub view PlaceFields(screen: Size) {
@@ -68,18 +69,19 @@ view Readings(linkage: Linkage) {
   </dl>
 }
 
+// The solver only takes a place's bend if it's free to, so the flip is tried before it's made.
 fn flip_elbow(screen: Size, place: Place) {
-  is_clockwise = bend_now(screen) == :clockwise
+  is_clockwise = bend_in(editor.scenes[editor.arrangement], screen) == :clockwise
   bend: Bend = if is_clockwise { :counterclockwise } else { :clockwise }
   var flipped = copy editor.plan
   flipped.set_place(editor.arrangement, screen, Place { ..place, bend })
-  editor.preview(flipped)
-  if bend_now(screen) == bend { return editor.keep_draft() }
-
-  editor.discard_draft()
-  toasts.show("Bent the other way, this arm would pass a joint’s limit or hit something.")
+  if bend_in(scene.solve(flipped, editor.arrangement), screen) == bend {
+    editor.replace_plan(flipped)
+  } else {
+    // A flip ends any drag, whether or not it's made.
+    editor.cancel_drag()
+    toasts.show("Bent the other way, this arm would pass a joint’s limit or hit something.")
+  }
 }
 
-fn bend_now(screen: Size) -> Bend {
-  bend_of(editor.scenes[editor.arrangement].rigs[screen].linkage)
-}
+fn bend_in(solved: Scene, screen: Size) -> Bend { bend_of(solved.rigs[screen].linkage) }

@@ -29,7 +29,7 @@ pub view Stage() {
     on.pointerdown={dragging.anchor(event)}
     on.pointerup={dragging.drop(event)}
     on.pointercancel={dragging.cancel(event)}
-    on.touchmove={if editor.draft is not none { event.prevent_default() }}
+    on.touchmove={if editor.is_dragging { event.prevent_default() }}
   >
     <figures.Room desk={plan.desk} frame={frame}/>
     <Captions desk={plan.desk}/>
