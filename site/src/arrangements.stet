@@ -16,8 +16,8 @@ pub view ArrangementTabs() {
       aria-label="Arrangements"
       items={List.filled_by(editor.plan.arrangements.size, index => Size(index))}
       selected={editor.arrangement}
-      on.select={motion.glide_to(value)}
-      on.pointerup={if motion.standstill is not none { motion.glide_to(editor.arrangement) }}
+      on.select={motion.play_switch_to(value)}
+      on.pointerup={if motion.standstill is not none { motion.play_switch_to(editor.arrangement) }}
     >
       view label(index) { <Summary index={index}/> }
     </tabs.Tabs>

@@ -24,8 +24,8 @@ pub view DeskFiles() {
   />
   <menus.Menu class="ghost">
     view label() { <Icon name={icons.file_plus}/><span>"New"</span> }
-    <menus.MenuItem on.click={switch_to(catalog.empty_plan())}>"Empty desk"</menus.MenuItem>
-    <menus.MenuItem on.click={switch_to(catalog.example_plan())}>"Example desk"</menus.MenuItem>
+    <menus.MenuItem on.click={replace_desk(catalog.empty_plan())}>"Empty desk"</menus.MenuItem>
+    <menus.MenuItem on.click={replace_desk(catalog.example_plan())}>"Example desk"</menus.MenuItem>
   </menus.Menu>
   <uploads.FileButton
     class="ghost"
@@ -40,7 +40,7 @@ pub view DeskFiles() {
   </button>
 }
 
-action switch_to(plan: Plan, is_from_file: Bool = false) {
+action replace_desk(plan: Plan, is_from_file: Bool = false) {
   queue if running
 
   replaced = copy editor.plan
@@ -50,7 +50,7 @@ action switch_to(plan: Plan, is_from_file: Bool = false) {
     if not await may_replace(replaced) { return }
 
     // Another tab may have changed the desk while the question was up.
-    if editor.plan != replaced { return switch_to(plan, is_from_file) }
+    if editor.plan != replaced { return replace_desk(plan, is_from_file) }
     if not editor.replace_plan(plan) { return }
     toasts.show("Opened {plan.title}. Undo goes back to {replaced.title}.")
   }
@@ -78,7 +78,7 @@ action open(file: File) {
   queue if running
 
   if await Files.read_text(file) is some(text) and json.try_decode<Plan>(text) is some(plan) {
-    switch_to(plan, is_from_file: true)
+    replace_desk(plan, is_from_file: true)
   } else {
     toasts.show("That file isn’t a desk that this page can read.", kind: :error)
   }

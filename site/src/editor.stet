@@ -45,7 +45,7 @@ pub live switches: Switches? = if @has_drag_changed_plan and @plan.arrangements.
 pub live found_problems = if @switches is some(known) {
   problems.with_switches(known)
 } else {
-  problems.find(@solved)
+  problems.at_rest(@solved)
 }
 
 pub live surveys = List.filled_by(@plan.screens.size, screen => survey_of(screen))

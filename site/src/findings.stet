@@ -44,7 +44,7 @@ view Finding(problem: Problem) {
 
   <li>
     if problem.arrangement() is some(index) {
-      <button class="link" on.click={motion.glide_to(index)}>
+      <button class="link" on.click={motion.play_switch_to(index)}>
         "{editor.plan.arrangements[index].name}:"
       </button>
       " "

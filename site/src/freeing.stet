@@ -35,8 +35,7 @@ fn free_switches(
   budget: Int = work_budget,
 ) -> List<Candidate>? {
   scenes = scene.solve_all(plan).scenes
-  to_join =
-    List.filled_by(scenes.size, it => Size(it)).filter(it => switches.is_checked(scenes[it]))
+  to_join = List.filled_by(scenes.size, it => Size(it)).filter(it => scenes[it].is_clear_at_rest())
   ranked = options.map(them => best_first(them))
   var freeing = Freeing { plan, to_join, budget }
   for pass in Pass.all {

@@ -8,7 +8,7 @@ import ./plan { Plan }
 // How long it takes to move one screen, to swing them all at once, and to finish a switch that
 // another has interrupted.
 const move_milliseconds = 400.0
-const glide_milliseconds = 550.0
+const swing_milliseconds = 550.0
 const hurry_milliseconds = 150.0
 
 // A blocked switch, stopped at its first hit.
@@ -26,7 +26,7 @@ var played: Plan? = none
 live is_current = not editor.is_dragging and @played == editor.plan
 
 live ahead = if @is_current { @keyframes.filter(it => it.at > @elapsed) } else { [] }
-pub live is_gliding = not @ahead.is_empty()
+pub live is_playing = not @ahead.is_empty()
 pub live standstill = if @is_current { @last_standstill } else { none }
 
 live at_rest = List.filled_by(editor.plan.screens.size, screen => {
@@ -46,7 +46,9 @@ fn stances_now() -> List<Stance> {
   List.filled_by(next.stances.size, it => next.stances[it].toward(last.stances[it], remaining))
 }
 
-pub action glide_to(arrangement: Size) {
+// It moves one screen at a time, or swings them all at once if the switch is blocked or not
+// checked.
+pub action play_switch_to(arrangement: Size) {
   restart if running
 
   var frames: List<Keyframe> = [Keyframe { at: 0.0, stances: @stances }]
@@ -66,14 +68,14 @@ pub action glide_to(arrangement: Size) {
 
     for stage in stages { add(edit frames, stage, move_milliseconds) }
   } else {
-    add(edit frames, @at_rest, glide_milliseconds)
+    add(edit frames, @at_rest, swing_milliseconds)
   }
 
   @keyframes = if Window.matches_media("(prefers-reduced-motion: reduce)") { [] } else { frames }
   @elapsed = 0.0
   @played = editor.plan
   began = await Window.next_frame()
-  while @is_gliding {
+  while @is_playing {
     now = await Window.next_frame()
     @elapsed = now - began
   }
@@ -84,7 +86,7 @@ pub action glide_to(arrangement: Size) {
 pub action show_first_hit(from: Size, to: Size) {
   restart if running
 
-  glide_to.stop()
+  play_switch_to.stop()
   @keyframes = []
   editor.show_arrangement(if editor.arrangement == to { to } else { from })
   switches = editor.switches else return

@@ -83,7 +83,7 @@ test "a switch that's interrupted is finished first, with no jump" {
   expect watch(tab) == [(1, point(550, 430)), (0, point(1260, 440))]
 }
 
-test "the links keep their lengths on the way, even when a glide is interrupted" {
+test "the links keep their lengths on the way, even when a switch is interrupted" {
   tab = open_tab("/")
   tab.click(arrangement_tab("Judging color"))
   wait(250ms)
@@ -98,7 +98,7 @@ test "the links keep their lengths on the way, even when a glide is interrupted"
   expect drawn_plate(tab, 0) == point(1260, 440)
 }
 
-test "a screen can be removed during a glide" {
+test "a screen can be removed during a switch" {
   tab = open_tab("/")
   tab.click(arrangement_tab("Judging color"))
   wait(100ms)

@@ -10,10 +10,11 @@ pub data Order { screens: List<Size> = [], blocked_moves: Int = 0, first_hit: Ob
 
 // Each screen that has to move does so once, and hits nothing as the others stand at its turn.
 pub spec fn is_clear_order(desk: Desk, moves: [Move], screens: [Size]) -> Bool {
-  is_whole(moves, screens) and is_clear_so_far(desk, moves, screens)
+  moves_each_once(moves, screens) and is_clear_so_far(desk, moves, screens)
 }
 
-spec fn is_whole(moves: [Move], screens: [Size]) -> Bool {
+// It lists each screen that has to move, once, and no other.
+spec fn moves_each_once(moves: [Move], screens: [Size]) -> Bool {
   (every screen, move in moves { screens.has(screen) != move.is_still() })
     and every step, screen in screens { screen < moves.size and not screens[..step].has(screen) }
 }
@@ -143,7 +144,7 @@ spec fn Order.is_borne_out(self, desk: Desk, moves: [Move]) -> Bool {
 
 spec fn Crossing.could_be_best(self, best: Order?) -> Bool {
   if best is some(found) {
-    found.is_borne_out(@desk, @moves) and is_whole(@moves, found.screens)
+    found.is_borne_out(@desk, @moves) and moves_each_once(@moves, found.screens)
   }
 }
 

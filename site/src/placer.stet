@@ -10,7 +10,6 @@ import ./order { Crossing }
 import ./plan { Plan }
 import ./rig { Rig }
 import ./scene
-import ./switches
 
 part freeing
 

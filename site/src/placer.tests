@@ -29,7 +29,7 @@ test "two clamps that are each in the other's way are both moved" {
   plan.set_clamp(0, :back, 1100)
   plan.set_clamp(1, :back, 900)
   found = placed(plan)
-  expect problems.find(scene.solve_all(found)) == []
+  expect problems.at_rest(scene.solve_all(found)) == []
 }
 
 expect place_clamps(plan_with([at(400, 500), at(1000, 790)])) == :stranded(1)
@@ -64,7 +64,7 @@ test "a desk whose clamps already work isn't called crowded" {
     plan.set_clamp(screen, :back, offset)
   }
 
-  expect problems.find(scene.solve_all(plan)) == []
+  expect problems.at_rest(scene.solve_all(plan)) == []
   expect place_clamps(plan) is :placed(_)
 }
 
@@ -120,7 +120,7 @@ test "on a desk that the plain model can fit out, the search finds positions tha
     if is_by_wall { plan.set_desk(Desk { ..plan.desk, wall_gap: rng.below(20) }) }
 
     // Few of these desks are clear, and the page rules the rest out far faster than the model.
-    if not problems.find(scene.solve_all(plan)).is_empty() { continue }
+    if not problems.at_rest(scene.solve_all(plan)).is_empty() { continue }
     if not (is_clear_in_model(plan) catch TooClose(_) { false }) { continue }
     for screen in 0..screens { plan.set_clamp(screen, :left, 50) }
     is_accepted = is_clear_in_model(placed(plan)) catch TooClose(_) { continue }

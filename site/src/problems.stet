@@ -6,7 +6,7 @@ import ./desk { jaw_room }
 import ./plan { Plan }
 import ./reach
 import ./scene { Scene, Solved, unflagged_screens_are_clear, working_mounts_serve }
-import ./switches { Switch, Switches, are_joined, is_checked }
+import ./switches { Switch, Switches, are_joined }
 
 pub type Problem =
   | overloaded(screen: Size)
@@ -18,7 +18,7 @@ pub type Problem =
 // The problems at rest, and then the switches that are blocked.
 pub fn with_switches(switches: Switches) -> List<Problem> {
   // No problem at rest is left out.
-  claim every problem in find(switches.solved) { result.has(problem) }
+  claim every problem in at_rest(switches.solved) { result.has(problem) }
 
   // "No problems" means that the artist can get from every arrangement to every other.
   claim if result.is_empty() {
@@ -30,7 +30,7 @@ pub fn with_switches(switches: Switches) -> List<Problem> {
   // Every switch that's blocked is listed.
   claim every switch in switches.all() { lists_if_blocked(result, switch) }
 
-  var found = find(switches.solved)
+  var found = at_rest(switches.solved)
   all = switches.all()
   for done, switch in all {
     invariant every earlier in all[..done] { lists_if_blocked(found, earlier) }
@@ -49,8 +49,8 @@ spec fn lists_if_blocked(problems: [Problem], switch: Switch) -> Bool {
   }
 }
 
-// The problems at rest.
-pub fn find(solved: Solved) -> List<Problem> {
+// The problems that the arrangements have while no screen is moving.
+pub fn at_rest(solved: Solved) -> List<Problem> {
   // An overloaded arm is always flagged, whatever else is wrong, and no other arm is.
   claim every index, screen in solved.plan.screens {
     result.has(:overloaded(index)) == (screen.panel.weight > screen.arm.weight_limit)
@@ -69,7 +69,7 @@ pub fn find(solved: Solved) -> List<Problem> {
   claim if result.is_empty() { solved.serves_every_screen() and solved.screens_are_clear() }
   claim if result.is_empty() { clearance.jaws_clear_wall(solved.plan) }
   claim if result.is_empty() {
-    every scene in solved.scenes { is_checked(scene) }
+    every scene in solved.scenes { scene.is_clear_at_rest() }
   }
 
   var found = List<Problem>()
@@ -82,7 +82,7 @@ pub fn find(solved: Solved) -> List<Problem> {
 
   proof working_mounts_serve(solved)
   proof unflagged_screens_are_clear(solved)
-  proof unflagged_scenes_are_checked(solved.scenes)
+  proof unflagged_scenes_are_clear_at_rest(solved.scenes)
   found + in_scenes(solved.scenes)
 }
 
@@ -93,9 +93,9 @@ spec fn lists_all(problems: [Problem], arrangement: Size, scene: Scene) -> Bool 
     }
 }
 
-proof fn unflagged_scenes_are_checked(scenes: [Scene]) {
+proof fn unflagged_scenes_are_clear_at_rest(scenes: [Scene]) {
   claim if every arrangement, scene in scenes { lists_all([], arrangement, scene) } {
-    every scene in scenes { is_checked(scene) }
+    every scene in scenes { scene.is_clear_at_rest() }
   }
 }
 

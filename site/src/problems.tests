@@ -6,7 +6,7 @@ import ./reach { Place }
 
 fn sentences(plan: Plan) -> List<Text> {
   solved = scene.solve_all(plan)
-  find(solved).map(problem => problem.describe(plan, solved.scenes))
+  at_rest(solved).map(problem => problem.describe(plan, solved.scenes))
 }
 
 expect sentences(catalog.example_plan()) == []
@@ -23,7 +23,7 @@ test "a miss is measured, in the arrangement that has it" {
   var plan = plan_with([at(500, 500), at(1500, 500)])
   plan.copy_arrangement(0)
   plan.set_place(1, 1, at(1500, 870))
-  expect find(scene.solve_all(plan)) == [:out_of_reach(1, 1)]
+  expect at_rest(scene.solve_all(plan)) == [:out_of_reach(1, 1)]
   expect sentences(plan) == ["B is out of its arm’s reach, by 120 mm."]
 }
 
@@ -47,7 +47,7 @@ fn pen_display_at(swing_limit: JointLimit, place: Place) -> Plan {
 // The millimeters by which the page says that the first screen is out of reach, if it is.
 fn stated_miss(plan: Plan) -> Int? {
   solved = scene.solve_all(plan)
-  problem = try find(solved).first_where(it => it is :out_of_reach(0, 0))
+  problem = try at_rest(solved).first_where(it => it is :out_of_reach(0, 0))
   words = problem.describe(plan, solved.scenes).cut_text(", by ").1 else panic("there's no miss")
   words.cut(' ').0.to_int() else panic("the miss isn't a number")
 }
@@ -59,5 +59,5 @@ test "a screen that a nudge would bring into reach isn't said to be far out" {
   expect stated_miss(plan) is some(miss) and miss <= most
 }
 
-expect find(scene.solve_all(pen_display_at(90, Place { x: 1360, y: 293, turn: -10 }))) == []
+expect at_rest(scene.solve_all(pen_display_at(90, Place { x: 1360, y: 293, turn: -10 }))) == []
 expect stated_miss(pen_display_at(180, Place { x: 800, y: 880 })) == 100

@@ -84,6 +84,11 @@ pub fn solve(plan: Plan, arrangement: Size) -> Scene {
   Scene { rigs, clashes: best.clashes }
 }
 
+// Whether there's no miss and no clash. A switch is only checked between two such scenes.
+pub fn Scene.is_clear_at_rest(self) -> Bool {
+  @clashes.is_empty() and @rigs.all(it => it.is_in_place)
+}
+
 // Whether the screen is in its place, with no clash that its arm or clamp is part of.
 pub fn Scene.mount_works(self, screen: Size) -> Bool {
   @rigs[screen].is_in_place and not @clashes.any(it => it.involves_mount(screen))
@@ -134,7 +139,8 @@ pub fn untangle(desk: Desk, choices: [List<Rig>]) -> Combination {
   best else panic("every screen has a choice")
 }
 
-spec fn is_whole(best: Combination?, desk: Desk, choices: [List<Rig>]) -> Bool {
+// If there is one yet, it has a pick for every screen, and all of their clashes.
+spec fn could_be_best(best: Combination?, desk: Desk, choices: [List<Rig>]) -> Bool {
   if best is some(found) {
     found.picks.size == choices.size and found.misses_no_clash(desk, choices)
   } else {
@@ -143,8 +149,8 @@ spec fn is_whole(best: Combination?, desk: Desk, choices: [List<Rig>]) -> Bool {
 }
 
 fn complete(desk: Desk, choices: [List<Rig>], so_far: Combination, edit best: Combination?) {
-  proved require so_far.misses_no_clash(desk, choices) and is_whole(best, desk, choices)
-  claim is_whole(best, desk, choices)
+  proved require so_far.misses_no_clash(desk, choices) and could_be_best(best, desk, choices)
+  claim could_be_best(best, desk, choices)
 
   if not so_far.could_beat(best) { return }
   screen = so_far.picks.size

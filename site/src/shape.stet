@@ -81,20 +81,22 @@ pub spec fn paths_are_apart(one: [Point], other: [Point], gap: F64) -> Bool {
   }
 }
 
-type Share = F64 where 0.0 <= it <= 1.0
+// How far along a segment a point is. Only the claims use it, so no change to the code can narrow
+// it.
+type Fraction = F64 where 0.0 <= it <= 1.0
 
 spec fn are_apart(one: Segment, other: Segment, gap: F64) -> Bool {
   opaque
 
-  every here: Share {
-    every there: Share {
+  every here: Fraction {
+    every there: Fraction {
       point_on(one, here).squared_distance(point_on(other, there)) > gap * gap
     }
   }
 }
 
-spec fn point_on(segment: Segment, share: Share) -> Point {
-  segment.from + (segment.to - segment.from) * share
+spec fn point_on(segment: Segment, fraction: Fraction) -> Point {
+  segment.from + (segment.to - segment.from) * fraction
 }
 
 // A point where the two shapes touch, if they do.

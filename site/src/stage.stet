@@ -56,7 +56,7 @@ pub view Stage() {
     }
     if motion.standstill is some(stopped) {
       <ClashMark at={stopped.contact}/>
-    } else if not motion.is_gliding {
+    } else if not motion.is_playing {
       <Overlay scene={editor.scenes[editor.arrangement]}/>
     }
   </svg>
@@ -69,7 +69,7 @@ view Partway(from: Size, to: Size) {
 
   <p class="partway" role="status">
     "Partway from {names[from]} to {names[to]}. "
-    <button class="link" on.click={motion.glide_to(editor.arrangement)}>
+    <button class="link" on.click={motion.play_switch_to(editor.arrangement)}>
       "Back to {names[editor.arrangement]}"
     </button>
   </p>

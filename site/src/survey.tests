@@ -98,7 +98,7 @@ fn check_verdicts(take plan: Plan) {
   }
 }
 
-fn has_problems(plan: Plan) -> Bool { not problems.find(scene.solve_all(plan)).is_empty() }
+fn has_problems(plan: Plan) -> Bool { not problems.at_rest(scene.solve_all(plan)).is_empty() }
 
 test "a desk with no problems has none after a clamp moves to a mark that's recommended" {
   set_time_limit(120s)

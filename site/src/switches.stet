@@ -2,7 +2,7 @@
 import ./move { Move, Stance }
 import ./order { Crossing, Obstruction, Order }
 import ./plan { Plan }
-import ./scene { Scene, Solved }
+import ./scene { Solved }
 
 pub type Way =
   | direct(screens: List<Size>)
@@ -13,7 +13,7 @@ pub type Way =
 pub data Switch { from: Size, to: Size, way: Way }
 
 // `orders[later][earlier]` is the best order from one arrangement straight to another, if both
-// are checked. Like a Solved, it keeps what it was worked out from.
+// are clear at rest. Like a Solved, it keeps what it was worked out from.
 pub type Switches { pub readonly solved: Solved, orders: List<List<Order?>> }
   claim @orders.size == @solved.scenes.size
   claim every later, row in @orders {
@@ -24,7 +24,8 @@ pub type Switches { pub readonly solved: Solved, orders: List<List<Order?>> }
 spec fn is_order_for(best: Order?, solved: Solved, from: Size, to: Size) -> Bool {
   require from < to < solved.scenes.size
 
-  (best is not none) == (is_checked(solved.scenes[from]) and is_checked(solved.scenes[to]))
+  (best is not none)
+      == (solved.scenes[from].is_clear_at_rest() and solved.scenes[to].is_clear_at_rest())
     and if best is some(found) {
       match found.first_hit {
         some(first) => is_real_hit(solved, from, to, first)
@@ -45,8 +46,8 @@ spec fn is_clear_order(solved: Solved, from: Size, to: Size, screens: [Size]) ->
 spec fn has_clear_switch(solved: Solved, one: Size, other: Size) -> Bool {
   (from, to) = (min(one, other), max(one, other))
   from < to < solved.scenes.size
-    and is_checked(solved.scenes[from])
-    and is_checked(solved.scenes[to])
+    and solved.scenes[from].is_clear_at_rest()
+    and solved.scenes[to].is_clear_at_rest()
     and any screens: List<Size> { is_clear_order(solved, from, to, screens) }
 }
 
@@ -65,7 +66,8 @@ pub spec fn Way.is_true_of(self, solved: Solved, from: Size, to: Size) -> Bool {
     :direct(screens) => is_clear_order(solved, from, to, screens) and are_joined(solved, from, to)
     :by_way_of(stops) => leads_to(solved, from, stops, to) and are_joined(solved, from, to)
     :blocked(first) => is_real_hit(solved, from, to, first)
-    :not_checked => not is_checked(solved.scenes[from]) or not is_checked(solved.scenes[to])
+    :not_checked =>
+      not solved.scenes[from].is_clear_at_rest() or not solved.scenes[to].is_clear_at_rest()
   }
 }
 
@@ -83,12 +85,11 @@ fn straight_order(solved: Solved, from: Size, to: Size) -> Order? {
   require from < to < solved.scenes.size
   claim is_order_for(result, solved, from, to)
 
-  if not is_checked(solved.scenes[from]) or not is_checked(solved.scenes[to]) { return none }
-  Crossing(solved.plan.desk, moves(solved, from, to)).best_order()
-}
+  if not solved.scenes[from].is_clear_at_rest() or not solved.scenes[to].is_clear_at_rest() {
+    return none
+  }
 
-pub fn is_checked(scene: Scene) -> Bool {
-  scene.clashes.is_empty() and scene.rigs.all(it => it.is_in_place)
+  Crossing(solved.plan.desk, moves(solved, from, to)).best_order()
 }
 
 fn moves(solved: Solved, from: Size, to: Size) -> List<Move> {

@@ -84,8 +84,8 @@ proof fn lane_keeps_apart(one: Segment, other: Segment, across: Point, width: F6
   require one.has_lane_to(other, across, width)
   claim are_apart(one, other, gap)
 
-  prove every here: Share {
-    every there: Share {
+  prove every here: Fraction {
+    every there: Fraction {
       point_on(one, here).squared_distance(point_on(other, there)) > gap * gap
     }
   } by {
@@ -95,12 +95,12 @@ proof fn lane_keeps_apart(one: Segment, other: Segment, across: Point, width: F6
   }
 }
 
-proof fn lies_between_ends(segment: Segment, share: Share, across: Point) {
+proof fn lies_between_ends(segment: Segment, fraction: Fraction, across: Point) {
   require is_on_plan(segment), across.is_unit()
 
   spec (from, to) = (segment.from.dot(across), segment.to.dot(across))
-  claim min(from, to) - 1e-6 <= point_on(segment, share).dot(across) <= max(from, to) + 1e-6
-  claim point_on(segment, share).is_within(30_001.0)
+  claim min(from, to) - 1e-6 <= point_on(segment, fraction).dot(across) <= max(from, to) + 1e-6
+  claim point_on(segment, fraction).is_within(30_001.0)
 }
 
 // This is Pythagoras: the distance squared is the square across the lane plus the square along it.
