@@ -1,4 +1,3 @@
-// Pressing Place the clamps, and what the page then says.
 import test_tabs { css, open_tab }
 import ./catalog
 import ./driver {
@@ -63,7 +62,8 @@ test "a screen that no clamp can serve is named, and nothing moves" {
   tab = open_tab("/")
   enter(tab, "Forearm mm", "100")
   tab.click("Place the clamps")
-  expect tab.has_text(css(".toast"), "No position serves Pen display in every arrangement.")
+  expect toast(tab)
+    == "No position serves Pen display in every arrangement. Try moving it, or a different arm."
   expect (drawn_post(tab, 0), drawn_post(tab, 1)) == (point(1330, 50), point(620, 50))
 }
 
