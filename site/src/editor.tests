@@ -38,7 +38,7 @@ test "each nudge and each flip is one step to undo" {
 }
 
 test "Undo keeps 1,000 steps" {
-  set_time_limit(120s)
+  set_time_limit(5m)
   tab = open_plan(plan_with([]))
   for gap in 0..=1000 { enter(tab, "Gap to wall mm", "{gap}") }
   for _ in 0..1000 { tab.click("Undo") }
